@@ -1,0 +1,115 @@
+// The frame, and where each cluster is in it. Only this file can change a Board, and every function
+// here has to keep its claims, so no gesture on the page can make two beads overlap.
+import ./cluster { Bead, Cell, Cluster, Pose, Turn, are_in_separate_cells }
+
+pub data Frame { width: Size, height: Size }
+
+pub fn Frame.holds(self, cell: Cell) -> Bool {
+  claim result == (0 <= cell.x < @width and 0 <= cell.y < @height)
+
+  cell.x >= 0 and cell.y >= 0 and cell.x < @width and cell.y < @height
+}
+
+// A cluster keeps its turn while it waits in the tray.
+pub type Place = tray(Turn) | frame(Pose)
+
+pub fn Place.turn(self) -> Turn {
+  match self {
+    :tray(turn) => turn
+    :frame(pose) => pose.turn
+  }
+}
+
+// A cluster and where it is. `beads` has the cells of the frame that it takes up.
+pub type Piece {
+  pub readonly cluster: Cluster,
+  pub readonly place: Place,
+  pub readonly beads: List<Bead>,
+}
+  claim match @place {
+    :tray(_) => @beads.is_empty()
+    :frame(pose) => @beads == @cluster.posed(pose)
+  }
+  claim are_in_separate_cells(@beads)
+
+fn Piece.new(cluster: Cluster, place: Place) -> Piece {
+  beads = match place {
+    :tray(_) => List<Bead>()
+    :frame(pose) => cluster.posed(pose)
+  }
+
+  Piece { cluster, place, beads }
+}
+
+pub fn Piece.is_in_frame(self) -> Bool { @place is :frame(_) }
+
+pub spec fn are_apart(these: [Bead], those: [Bead]) -> Bool {
+  every one in these {
+    every other in those { one.cell != other.cell }
+  }
+}
+
+pub type Board { pub readonly frame: Frame, pub readonly pieces: List<Piece> }
+  // No bead sticks out of the frame.
+  claim every piece in @pieces {
+    every bead in piece.beads { @frame.holds(bead.cell) }
+  }
+  // No two clusters overlap.
+  claim every i, one in @pieces {
+    every j, other in @pieces { i == j or are_apart(one.beads, other.beads) }
+  }
+
+// Every cluster starts in the tray.
+pub fn Board.new(frame: Frame, clusters: [Cluster]) -> Board {
+  Board { frame, pieces: clusters.map(cluster => Piece(cluster, :tray(0))) }
+}
+
+// Whether a cluster would be inside the frame at this pose, and clear of all the others.
+pub fn Board.has_room(self, index: Size, pose: Pose) -> Bool {
+  require index < @pieces.size
+  spec wanted = @pieces[index].cluster.posed(pose)
+  claim result
+    == ((every bead in wanted { @frame.holds(bead.cell) })
+      and every other, piece in @pieces { other == index or are_apart(wanted, piece.beads) })
+
+  for bead in @pieces[index].cluster.posed(pose) {
+    if not @frame.holds(bead.cell) { return false }
+    for other, piece in @pieces {
+      if other != index and piece.beads.any(taken => taken.cell == bead.cell) { return false }
+    }
+  }
+
+  true
+}
+
+// Moves one cluster. Returns false, and changes nothing, if there's no room for it.
+pub fn Board.move(edit self, index: Size, place: Place) -> ignorable Bool {
+  require index < @pieces.size
+  claim result == match place {
+    :tray(_) => true
+    :frame(pose) => (old self).has_room(index, pose)
+  }
+
+  claim if result { @pieces[index].place == place } else { identical(self, old self) }
+  claim @frame == old @frame and @pieces.size == old @pieces.size
+  claim @pieces[index].cluster == old @pieces[index].cluster
+  claim every other, piece in @pieces { other == index or piece == old @pieces[other] }
+
+  if place is :frame(pose) and not @has_room(index, pose) { return false }
+  @pieces[index] = Piece(@pieces[index].cluster, place)
+  true
+}
+
+pub fn Board.places(self) -> List<Place> { @pieces.map(piece => piece.place) }
+
+// Returns every cluster to the tray, at the turn that it has now.
+pub fn Board.clear(edit self) {
+  for index in 0..@pieces.size { @move(index, :tray(@pieces[index].place.turn())) }
+}
+
+// All the beads that are in the frame.
+pub fn Board.beads(self) -> List<Bead> {
+  claim every bead in result { @frame.holds(bead.cell) }
+
+  @pieces.flat_map(piece => piece.beads)
+}
