@@ -1,0 +1,71 @@
+// A puzzle, and the one test of whether it has been won.
+import ./board { Board, Frame }
+import ./cluster { Bead, Cluster }
+import ./pour { Bin, fills, gives, tipped }
+
+// The frame is poured upright. In some puzzles the same arrangement is also poured sideways.
+pub type Way = upright | sideways
+
+pub data Puzzle {
+  frame: Frame,
+  clusters: List<Cluster>,
+  bins: List<Bin>,
+  side_bins: List<Bin>? = none,
+}
+  // There's a bin below every column, so no bead can fall where it isn't counted.
+  where bins.size == frame.width and (side_bins is none or side_bins?.size == frame.height)
+
+pub fn Puzzle.empty_board(self) -> Board { Board(@frame, @clusters) }
+
+pub fn Puzzle.is_won_by(self, beads: [Bead]) -> Bool {
+  // Any arrangement that gives the profiles wins, and no other does.
+  claim result
+    == (gives(beads, @bins)
+      and (if @side_bins is some(side_bins) { gives(tipped(beads, @frame), side_bins) }))
+
+  // Nobody wins with a bin that's a bead short or a bead over, whichever way it's poured.
+  claim if result {
+    every column in 0..@frame.width {
+      beads.count(bead => bead.cell.x == column) == @bins[column].slots.size
+    }
+  }
+
+  claim if result and @side_bins is some(side_bins) {
+    every row in 0..@frame.height {
+      beads.count(bead => bead.cell.y == row) == side_bins[@frame.height - 1 - row].slots.size
+    }
+  }
+
+  if not fills(beads, @bins) { return false }
+  side_bins = @side_bins else return true
+  fills(tipped(beads, @frame), side_bins)
+}
+
+pub fn Puzzle.ways(self) -> List<Way> {
+  if @side_bins is none { [:upright] } else { [:upright, :sideways] }
+}
+
+// One bin after a pour. For a sideways pour, its beads' cells are those of the tipped frame.
+pub data Landing { bin: Bin, stack: List<Bead>, outcome: pour.Outcome }
+
+// Pours the beads one way, and returns what each bin gets, from left to right.
+pub fn Puzzle.pour(self, beads: [Bead], way: Way) -> List<Landing> {
+  match way {
+    :upright => landings(beads, @bins)
+    :sideways => landings(tipped(beads, @frame), @side_bins else [])
+  }
+}
+
+fn landings(beads: [Bead], bins: [Bin]) -> List<Landing> {
+  claim result.size == bins.size
+  claim every column, landing in result {
+    landing.bin == bins[column]
+      and landing.stack == pour.stack_in(beads, column)
+      and landing.outcome == landing.bin.judge(landing.stack)
+  }
+
+  List.filled_by(bins.size, column => {
+    stack = pour.stack_in(beads, column)
+    Landing { bin: bins[column], outcome: bins[column].judge(stack), stack }
+  })
+}
