@@ -1,0 +1,131 @@
+// Where everything is on the stage. Lengths are in cells, so a bead is about 1 wide.
+import ../rules/board { Frame, Place }
+import ../rules/cluster { Cell, Cluster, Turn }
+import ../rules/puzzle { Puzzle }
+
+pub data Point { x: F64, y: F64 }
+
+pub fn Point.plus(self, other: Point) -> Point { Point { x: @x + other.x, y: @y + other.y } }
+
+pub fn Point.minus(self, other: Point) -> Point { Point { x: @x - other.x, y: @y - other.y } }
+
+pub fn Point.times(self, factor: F64) -> Point { Point { x: @x * factor, y: @y * factor } }
+
+pub data Area { corner: Point, width: F64, height: F64 }
+
+// The machine is the frame and its bins. Its own lengths are from the frame's top left corner.
+const margin = 0.6
+const chute = 0.65
+const label_room = 0.9
+
+pub fn middle_of(cell: Cell) -> Point { Point { x: F64(cell.x) + 0.5, y: F64(cell.y) + 0.5 } }
+
+pub fn bin_mouth(frame: Frame) -> F64 { F64(frame.height) + chute }
+
+// A bin is as deep as the frame is tall, so even a full column can't overflow it.
+pub fn bin_floor(frame: Frame) -> F64 { bin_mouth(frame) + F64(frame.height) }
+
+// The middle of a bead that has landed with `level` others under it.
+pub fn resting_point(frame: Frame, column: Int, level: Int) -> Point {
+  Point { x: F64(column) + 0.5, y: bin_floor(frame) - F64(level) - 0.5 }
+}
+
+pub data Layout {
+  width: F64,
+  height: F64,
+  machine: Area,
+  tray: Area,
+  slots: List<Point>,
+  // Clusters are drawn smaller while they're in the tray.
+  tray_scale: F64,
+}
+
+// The tray is beside the machine on a wide screen, and above it on a tall one.
+pub fn arrange(puzzle: Puzzle, is_tall: Bool) -> Layout {
+  width = F64(puzzle.frame.width) + 2.0 * margin
+  height = bin_floor(puzzle.frame) + label_room + margin
+  count = puzzle.clusters.size
+  if is_tall {
+    with_tray_above(width, height, count)
+  } else {
+    with_tray_beside(width, height, count)
+  }
+}
+
+fn with_tray_beside(width: F64, height: F64, count: Size) -> Layout {
+  across = if count <= 3 { 1 } else { 2 }
+  down = F64(count.ceil_div(across))
+  slot_height = min(3.9, (height - 0.6) / down)
+  tray = Area {
+    corner: Point { x: 0.1, y: 0.3 },
+    width: 3.3 * F64(across),
+    height: slot_height * down,
+  }
+
+  machine = Area { corner: Point { x: tray.width + 0.6, y: 0.0 }, width, height }
+  Layout {
+    width: machine.corner.x + width,
+    height,
+    machine,
+    tray,
+    slots: slots_in(tray, count, across),
+    tray_scale: min(0.72, (slot_height - 0.8) / 4.0),
+  }
+}
+
+fn with_tray_above(width: F64, height: F64, count: Size) -> Layout {
+  across = if count <= 5 { count } else { count.ceil_div(2) }
+  whole_width = max(width, 2.3 * F64(across) + 0.6)
+  tray = Area {
+    corner: Point { x: 0.3, y: 0.1 },
+    width: whole_width - 0.6,
+    height: 2.9 * F64(count.ceil_div(across)),
+  }
+
+  machine = Area {
+    corner: Point { x: (whole_width - width) / 2.0, y: tray.height + 0.2 },
+    width,
+    height,
+  }
+
+  Layout {
+    width: whole_width,
+    height: machine.corner.y + height,
+    machine,
+    tray,
+    slots: slots_in(tray, count, across),
+    tray_scale: 0.52,
+  }
+}
+
+// The middle of each cluster's place in the tray. It's a little high, to leave room for its counts.
+fn slots_in(tray: Area, count: Size, across: Size) -> List<Point> {
+  width = tray.width / F64(across)
+  height = tray.height / F64(count.ceil_div(across))
+  List.filled_by(count, index => {
+    x = (F64(index % across) + 0.5) * width
+    y = (F64(index / across) + 0.5) * height - 0.22
+    tray.corner.plus(Point { x, y })
+  })
+}
+
+// The frame's top left corner on the stage.
+pub fn Layout.origin(self) -> Point { @machine.corner.plus(Point { x: margin, y: margin }) }
+
+// How a cluster is drawn: where its pivot is on the stage, and at what turn and size.
+pub data Stance { pivot: Point, turn: Turn, scale: F64 = 1.0 }
+
+pub fn Layout.stance(self, index: Size, cluster: Cluster, place: Place) -> Stance {
+  match place {
+    :frame(pose) => Stance { pivot: @origin().plus(middle_of(pose.pivot)), turn: pose.turn }
+    :tray(turn) => {
+      bounds = cluster.bounds(turn)
+      middle = Point {
+        x: F64(bounds.left + bounds.right) / 2.0,
+        y: F64(bounds.top + bounds.bottom) / 2.0,
+      }
+
+      Stance { pivot: @slots[index].minus(middle.times(@tray_scale)), turn, scale: @tray_scale }
+    }
+  }
+}

@@ -1,0 +1,65 @@
+// Beads, glue and clusters, as parts of an SVG drawing whose unit is one cell.
+import ../geometry/layout { Point, Stance }
+import ../rules/cluster { Bead, Cluster, Color }
+
+// The gradients that the drawing's parts refer to.
+pub view Paints() {
+  <defs>
+    <radialGradient id="glass" cx="0.36" cy="0.3" r="0.78">
+      <stop offset="0" stop-color="white" stop-opacity="0.62"/>
+      <stop offset="0.32" stop-color="white" stop-opacity="0.1"/>
+      <stop offset="0.62" stop-color="#0b1030" stop-opacity="0.04"/>
+      <stop offset="1" stop-color="#0b1030" stop-opacity="0.55"/>
+    </radialGradient>
+    <linearGradient id="brass" x1="0" y1="0" x2="1" y2="1">
+      <stop offset="0" stop-color="#f6d68e"/>
+      <stop offset="0.45" stop-color="#bd8b38"/>
+      <stop offset="0.7" stop-color="#e2b560"/>
+      <stop offset="1" stop-color="#8f6524"/>
+    </linearGradient>
+  </defs>
+}
+
+// A glass bead at the origin.
+pub view Marble(color: Color) {
+  <g class="marble" data-color={color.name}>
+    <circle r="0.42" fill="currentColor"/>
+    <circle r="0.42" fill="url(#glass)"/>
+    <ellipse cx="-0.14" cy="-0.19" rx="0.085" ry="0.06" fill="white" opacity="0.85"/>
+  </g>
+}
+
+// A coat of glue on each bead, and a bridge to each of its neighbors.
+pub view Glue(beads: [Bead]) {
+  <g class="glue">
+    for i, bead in beads key i { <circle cx={bead.cell.x} cy={bead.cell.y} r="0.475"/> }
+    for i, (from, to) in cluster.joints(beads) key i {
+      <path
+        d="M-0.3 -0.36 Q0 -0.14 0.3 -0.36 V0.36 Q0 0.14 -0.3 0.36 Z"
+        transform="translate({F64(from.x + to.x) / 2.0} {F64(from.y + to.y) / 2.0}) rotate({if from.x == to.x { 90 } else { 0 }})"
+      />
+    }
+  </g>
+}
+
+pub view Glued(cluster: Cluster, stance: Stance) {
+  degrees = stance.turn * 90
+
+  <g
+    class="glued"
+    style.transform="translate({stance.pivot.x}px, {stance.pivot.y}px) scale({stance.scale}) rotate({degrees}deg)"
+  >
+    <Glue beads={cluster.beads}/>
+    // Each bead is turned back, so that the light falls on all of them from the same side.
+    for i, bead in cluster.beads key i {
+      <g style.transform="translate({bead.cell.x}px, {bead.cell.y}px) rotate({-degrees}deg)">
+        <Marble color={bead.color}/>
+      </g>
+    }
+  </g>
+}
+
+// Some browsers won't draw type that's under a pixel high, so it's set large and scaled down.
+pub view Label(at: Point, degrees: F64 = 0.0, children: view()) {
+  <text transform="translate({at.x} {at.y}) rotate({degrees}) scale(0.025)">children()</text>
+}

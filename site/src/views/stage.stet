@@ -1,0 +1,55 @@
+// The drawing that the game is played on: the tray, the machine and the clusters.
+import ../geometry/layout { Point }
+import ../rules/board { Piece }
+import ../state/game
+import ../state/screen
+import ./beads { Glued, Label, Paints }
+import ./machine { Bins, Casing }
+
+pub view Stage() {
+  stage = screen.stage
+  origin = stage.origin()
+
+  <svg
+    id="stage"
+    viewBox="0 0 {stage.width} {stage.height}"
+    role="group"
+    aria-label="The tray, the frame and the bins"
+  >
+    <Paints/>
+    <Tray/>
+    <g transform="translate({origin.x} {origin.y})">
+      <Casing frame={game.puzzle.frame}/>
+      <Bins frame={game.puzzle.frame} landings={game.puzzle.pour(game.board.beads(), :upright)}/>
+    </g>
+    for index, piece in game.board.pieces key index {
+      <g class="cluster">
+        <Glued cluster={piece.cluster} stance={stage.stance(index, piece.cluster, piece.place)}/>
+      </g>
+    }
+  </svg>
+}
+
+view Tray() {
+  area = screen.stage.tray
+
+  <g id="tray">
+    <rect x={area.corner.x} y={area.corner.y} width={area.width} height={area.height} rx="0.42"/>
+    for index, piece in game.board.pieces if not piece.is_in_frame() key index {
+      <ColumnCounts index={index} piece={piece}/>
+    }
+  </g>
+}
+
+// Under each of a cluster's columns, the number of beads that it would drop.
+view ColumnCounts(index: Size, piece: Piece) {
+  stance = screen.stage.stance(index, piece.cluster, piece.place)
+  bounds = piece.cluster.bounds(stance.turn)
+
+  <g class="counts" aria-hidden="true">
+    for column, count in piece.cluster.column_counts(stance.turn) key column {
+      offset = Point { x: F64(bounds.left + column), y: F64(bounds.bottom) + 1.0 }
+      <Label at={stance.pivot.plus(offset.times(stance.scale))}>"{count}"</Label>
+    }
+  </g>
+}
