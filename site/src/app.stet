@@ -1,5 +1,6 @@
 // Build the Bell Curve: a puzzle of glued beads that have to pour into an exact shape.
 import ./state/game
+import ./views/controls { Controls }
 import ./views/stage { Stage }
 
 view Page() {
@@ -14,6 +15,7 @@ view Page() {
         <p class="note">{game.level.note}</p>
       </section>
       <div class="stage"><Stage/></div>
+      <Controls/>
     </main>
   </div>
 }

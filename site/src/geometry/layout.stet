@@ -1,4 +1,5 @@
 // Where everything is on the stage. Lengths are in cells, so a bead is about 1 wide.
+import math
 import ../rules/board { Frame, Place }
 import ../rules/cluster { Cell, Cluster, Turn }
 import ../rules/puzzle { Puzzle }
@@ -10,6 +11,14 @@ pub fn Point.plus(self, other: Point) -> Point { Point { x: @x + other.x, y: @y 
 pub fn Point.minus(self, other: Point) -> Point { Point { x: @x - other.x, y: @y - other.y } }
 
 pub fn Point.times(self, factor: F64) -> Point { Point { x: @x * factor, y: @y * factor } }
+
+pub fn Point.distance_to(self, other: Point) -> F64 { (@x - other.x).hypot(@y - other.y) }
+
+// The point after a clockwise turn about the origin.
+pub fn Point.rotated(self, degrees: F64) -> Point {
+  radians = degrees * math.tau / 360.0
+  Point { x: @x * radians.cos() - @y * radians.sin(), y: @x * radians.sin() + @y * radians.cos() }
+}
 
 pub data Area { corner: Point, width: F64, height: F64 }
 
@@ -111,6 +120,14 @@ fn slots_in(tray: Area, count: Size, across: Size) -> List<Point> {
 
 // The frame's top left corner on the stage.
 pub fn Layout.origin(self) -> Point { @machine.corner.plus(Point { x: margin, y: margin }) }
+
+// The point of the stage that's at a pixel of its element, in which it's scaled to fit and
+// centered.
+pub fn Layout.point_at(self, pixel: Point, box_width: F64, box_height: F64) -> Point {
+  scale = min(box_width / @width, box_height / @height)
+  from_middle = pixel.minus(Point { x: box_width / 2.0, y: box_height / 2.0 })
+  from_middle.times(1.0 / scale).plus(Point { x: @width / 2.0, y: @height / 2.0 })
+}
 
 // How a cluster is drawn: where its pivot is on the stage, and at what turn and size.
 pub data Stance { pivot: Point, turn: Turn, scale: F64 = 1.0 }

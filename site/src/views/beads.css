@@ -11,3 +11,17 @@ text {
   text-anchor: middle;
   dominant-baseline: central;
 }
+
+.glued,
+.turned { transition: transform 0.2s cubic-bezier(0.3, 0.8, 0.4, 1); }
+
+/* A carried cluster keeps up with the pointer. */
+.glued.carried { transition: none; }
+
+/* This makes a small bead in the tray as easy to press as one in the frame. */
+.reach { fill: transparent; }
+
+@media (prefers-reduced-motion: reduce) {
+  .glued,
+  .turned { transition: none; }
+}

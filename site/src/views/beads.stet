@@ -42,20 +42,34 @@ pub view Glue(beads: [Bead]) {
   </g>
 }
 
-pub view Glued(cluster: Cluster, stance: Stance) {
-  degrees = stance.turn * 90
+pub view Glued(cluster: Cluster, stance: Stance, is_carried: Bool = false) {
+  // This goes on past 360, so that the fourth turn doesn't spin back through the other three.
+  var degrees = stance.turn * 90
+
+  task turn_the_short_way {
+    restart on stance.turn
+
+    @degrees += (stance.turn * 90 - @degrees + 90).floor_mod(360) - 90
+  }
 
   <g
     class="glued"
-    style.transform="translate({stance.pivot.x}px, {stance.pivot.y}px) scale({stance.scale}) rotate({degrees}deg)"
+    class.carried={is_carried}
+    style.transform="translate({stance.pivot.x}px, {stance.pivot.y}px)"
   >
-    <Glue beads={cluster.beads}/>
-    // Each bead is turned back, so that the light falls on all of them from the same side.
-    for i, bead in cluster.beads key i {
-      <g style.transform="translate({bead.cell.x}px, {bead.cell.y}px) rotate({-degrees}deg)">
-        <Marble color={bead.color}/>
-      </g>
-    }
+    <g class="turned" style.transform="scale({stance.scale}) rotate({@degrees}deg)">
+      <Glue beads={cluster.beads}/>
+      // Each bead is turned back, so that the light falls on all of them from the same side.
+      for i, bead in cluster.beads key i {
+        <g
+          class="turned"
+          style.transform="translate({bead.cell.x}px, {bead.cell.y}px) rotate({-@degrees}deg)"
+        >
+          <circle class="reach" r={0.5 / stance.scale + 0.1}/>
+          <Marble color={bead.color}/>
+        </g>
+      }
+    </g>
   </g>
 }
 

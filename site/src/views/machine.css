@@ -29,3 +29,15 @@
 }
 
 .tally { color: var(--haze); }
+.forecast { fill: currentColor; }
+
+.cross {
+  stroke: var(--bad);
+  stroke-width: 0.07;
+  stroke-linecap: round;
+}
+
+[data-outcome="exact"] .tally { color: var(--good); }
+[data-outcome="exact"] .tube { fill: #6fe3ab1a; stroke: #6fe3ab80; }
+:is([data-outcome="over"], [data-outcome="wrong-colors"]) .tally { color: var(--bad); }
+:is([data-outcome="over"], [data-outcome="wrong-colors"]) .tube { fill: #ff8f8517; stroke: #ff8f8573; }

@@ -2,6 +2,7 @@
 import ../geometry/layout { Point, bin_floor, bin_mouth, resting_point }
 import ../geometry/outline
 import ../rules/board { Frame }
+import ../rules/pour { Outcome }
 import ../rules/puzzle { Landing }
 import ./beads { Label }
 
@@ -45,7 +46,7 @@ view Tube(frame: Frame, column: Size, landing: Landing) {
   (mouth, floor) = (bin_mouth(frame), bin_floor(frame))
   left = F64(column) + 0.03
 
-  <g class="bin">
+  <g class="bin" data-outcome={name_of(landing.outcome)}>
     <path
       class="tube"
       d="M{left} {mouth - 0.1} V{floor - 0.47} a0.47 0.47 0 0 0 0.94 0 V{mouth - 0.1}"
@@ -54,10 +55,27 @@ view Tube(frame: Frame, column: Size, landing: Landing) {
       at = resting_point(frame, column, level)
       <circle class="slot" cx={at.x} cy={at.y} r="0.36"/>
     }
+    // A dot shows where each bead would land.
+    for level, bead in landing.stack key level {
+      at = resting_point(frame, column, level)
+      <g class="forecast" data-color={bead.color.name} transform="translate({at.x} {at.y})">
+        <circle r="0.2"/>
+        if not landing.bin.takes(level, bead.color) {
+          <path class="cross" d="M-0.27 -0.27 L0.27 0.27 M0.27 -0.27 L-0.27 0.27"/>
+        }
+      </g>
+    }
     <g class="tally">
       <Label at={Point { x: F64(column) + 0.5, y: floor + 0.58 }}>
         "{landing.stack.size}/{landing.bin.slots.size}"
       </Label>
     </g>
   </g>
+}
+
+table name_of(outcome: Outcome) -> Literal {
+  :exact        => "exact"
+  :short(_)     => "short"
+  :over(_)      => "over"
+  :wrong_colors => "wrong-colors"
 }

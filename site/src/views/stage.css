@@ -3,6 +3,7 @@
   width: 100%;
   height: 100%;
   overflow: visible;
+  touch-action: none;
   user-select: none;
   -webkit-user-select: none;
 }

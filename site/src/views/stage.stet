@@ -2,8 +2,10 @@
 import ../geometry/layout { Point }
 import ../rules/board { Piece }
 import ../state/game
+import ../state/hand
 import ../state/screen
-import ./beads { Glued, Label, Paints }
+import ./beads { Label, Paints }
+import ./clusters { Clusters }
 import ./machine { Bins, Casing }
 
 pub view Stage() {
@@ -15,18 +17,15 @@ pub view Stage() {
     viewBox="0 0 {stage.width} {stage.height}"
     role="group"
     aria-label="The tray, the frame and the bins"
+    on.pointerdown={hand.touch_stage(event)}
   >
     <Paints/>
     <Tray/>
     <g transform="translate({origin.x} {origin.y})">
       <Casing frame={game.puzzle.frame}/>
-      <Bins frame={game.puzzle.frame} landings={game.puzzle.pour(game.board.beads(), :upright)}/>
+      <Bins frame={game.puzzle.frame} landings={game.puzzle.pour(hand.preview.beads(), :upright)}/>
     </g>
-    for index, piece in game.board.pieces key index {
-      <g class="cluster">
-        <Glued cluster={piece.cluster} stance={stage.stance(index, piece.cluster, piece.place)}/>
-      </g>
-    }
+    <Clusters/>
   </svg>
 }
 
@@ -35,7 +34,9 @@ view Tray() {
 
   <g id="tray">
     <rect x={area.corner.x} y={area.corner.y} width={area.width} height={area.height} rx="0.42"/>
-    for index, piece in game.board.pieces if not piece.is_in_frame() key index {
+    for index, piece in game.board.pieces
+        if not piece.is_in_frame() and hand.carried?.index != index
+        key index {
       <ColumnCounts index={index} piece={piece}/>
     }
   </g>

@@ -1,0 +1,87 @@
+import test_tabs { BrowserTab, css, open_blank_tab, open_tab, wait }
+import ./player { carry, cell_on_stage, cluster, drag, first_bead, message, tallies, whereabouts }
+
+with test_tabs
+
+const nothing_placed = "0/1 0/2 0/4 0/5 0/4 0/2 0/1"
+
+test "a click turns a cluster clockwise, and four bring it round" {
+  tab = open_tab("/")
+  for counts in ["1, 2, 2", "2, 3", "2, 2, 1", "3, 2"] {
+    tab.click(cluster(1))
+    wait(300ms)
+    expect whereabouts(tab, 1) == "Cluster 1, columns of {counts}, in the tray"
+  }
+}
+
+test "a cluster snaps to the cells that it's dropped on, and is drawn there" {
+  tab = open_tab("/")
+  drag(tab, 2, 1.3, 3.8)
+  expect whereabouts(tab, 2) == "Cluster 2, columns of 1, 2, 1, from column 1 and row 3"
+  expect tallies(tab) == "1/1 2/2 1/4 0/5 0/4 0/2 0/1"
+  expect message(tab) == "Bins that match: 2 of 7."
+  (x, y) = first_bead(tab, 2)
+  (cell_x, cell_y) = cell_on_stage(tab, 1.0, 4.0)
+  expect (x - cell_x).abs() < 1.0 and (y - cell_y).abs() < 1.0
+}
+
+test "the bins count a carried cluster where it would land, and cross out what's too many" {
+  tab = open_tab("/")
+  carry(tab, 1, 1.0, 1.0)
+  expect tallies(tab) == "3/1 2/2 0/4 0/5 0/4 0/2 0/1"
+  expect tab.count(css(".footprint circle")) == 5
+  expect tab.count(css(".forecast")) == 5 and tab.count(css(".cross")) == 2
+  expect tab.texts(css("[data-outcome=over] .tally")) == ["3/1"]
+  expect tab.texts(css("[data-outcome=exact] .tally")) == ["2/2"]
+}
+
+test "a cluster that's dropped on another goes back, and the page says why" {
+  tab = open_tab("/")
+  drag(tab, 1, 3.0, 2.0)
+  drag(tab, 3, 2.5, 4.0)
+  expect whereabouts(tab, 3).ends_with("in the tray")
+  expect message(tab) == "There's no room for it there. Clusters can't overlap or stick out."
+  expect tallies(tab) == "0/1 0/2 3/4 2/5 0/4 0/2 0/1"
+}
+
+test "a cluster that's dragged out of the frame goes back to the tray" {
+  tab = open_tab("/")
+  drag(tab, 1, 3.0, 2.0)
+  drag(tab, 1, -3.0, 2.0)
+  expect tallies(tab) == nothing_placed
+}
+
+fn on_a_phone() -> BrowserTab {
+  tab = open_blank_tab()
+  tab.add_touch_screen()
+  tab.resize(390, 800)
+  tab.visit("/")
+  tab
+}
+
+fn touch_and_carry(tab: BrowserTab, number: Int, column: F64, row: F64) {
+  (x, y) = first_bead(tab, number)
+  tab.finger_down(css(".stage"), x, y)
+  (to_x, to_y) = cell_on_stage(tab, column, row)
+  tab.finger_move(css(".stage"), to_x, to_y)
+}
+
+test "a touch that's interrupted leaves the cluster where it was" {
+  tab = on_a_phone()
+  touch_and_carry(tab, 1, 3.0, 2.0)
+  expect tallies(tab) == "0/1 0/2 3/4 2/5 0/4 0/2 0/1"
+  tab.cancel_touch()
+  expect tallies(tab) == nothing_placed
+}
+
+test "a second finger turns the carried cluster about the first, and picks up nothing itself" {
+  tab = on_a_phone()
+  touch_and_carry(tab, 1, 4.0, 2.0)
+  (x, y) = first_bead(tab, 4)
+  tab.finger_down(css(".stage"), x, y, finger: 2)
+  tab.finger_up(finger: 2)
+  tab.finger_up()
+  expect whereabouts(tab, 1) == "Cluster 1, columns of 1, 2, 2, from column 2 and row 2"
+  expect whereabouts(tab, 4) == "Cluster 4, columns of 1, 3, 1, in the tray"
+  expect not tab.overflows_horizontally(css("html"))
+}

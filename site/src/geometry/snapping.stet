@@ -1,0 +1,42 @@
+// Where a cluster goes when it's let go or turned. These only propose a place: the board decides.
+import ../rules/board { Board, Place }
+import ../rules/cluster { Cell, Pose, Turn }
+import ./layout { Point, middle_of }
+
+// How far, in cells, a cluster may slide from where it's let go, or from where it's turned.
+const drop_reach = 1.1
+const turn_reach = 2.3
+
+// The pose with room whose pivot is nearest to a point of the frame, if there's one within reach.
+fn nearest_room(board: Board, index: Size, turn: Turn, pivot: Point, reach: F64) -> Pose? {
+  var nearest: Pose? = none, shortest = reach
+  for y in 0..board.frame.height {
+    for x in 0..board.frame.width {
+      pose = Pose { pivot: Cell { x, y }, turn }
+      distance = middle_of(pose.pivot).distance_to(pivot)
+      if distance < shortest and board.has_room(index, pose) {
+        (nearest, shortest) = (pose, distance)
+      }
+    }
+  }
+
+  nearest
+}
+
+// A cluster that's let go away from the frame goes to the tray. Returns none if it's over the frame
+// and there's no room for it there.
+pub fn after_drop(board: Board, index: Size, turn: Turn, pivot: Point) -> Place? {
+  if nearest_room(board, index, turn, pivot, drop_reach) is some(pose) { return :frame(pose) }
+  is_over_frame =
+    0.0 <= pivot.x <= F64(board.frame.width) and 0.0 <= pivot.y <= F64(board.frame.height)
+  if is_over_frame { none } else { :tray(turn) }
+}
+
+// A cluster that has no room to turn goes to the tray, so that every turn can still be reached.
+pub fn after_turn(board: Board, index: Size, quarters: Int) -> Place {
+  place = board.pieces[index].place
+  turn = cluster.after_turning(place.turn(), quarters)
+  :frame(pose) = place else return :tray(turn)
+  room = nearest_room(board, index, turn, middle_of(pose.pivot), turn_reach) else return :tray(turn)
+  :frame(room)
+}

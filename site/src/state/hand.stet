@@ -1,0 +1,119 @@
+// The cluster that's being carried. The board doesn't change until it's put down, so a gesture
+// that's interrupted leaves everything as it was.
+import page
+import ../geometry/layout { Point, Stance }
+import ../geometry/snapping
+import ../rules/board { Board, Place }
+import ../rules/cluster { Turn }
+import ./game
+import ./screen
+
+// A press that moves fewer pixels than this is a tap, which turns the cluster.
+const tap_slop = 6.0
+
+// `start` is in the window's pixels.
+data Press { index: Size, pointer: Int, start: Point }
+
+// `at` is the pointer's place on the stage, and `grip` is how far that is from the pivot.
+data Drag { index: Size, pointer: Int, at: Point, grip: Point, turn: Turn }
+
+type Hand = empty | pressing(Press) | dragging(Drag)
+
+var hand = Hand.empty
+
+// `destination` is where the cluster would go if it were put down now, or none if there's no room.
+pub data Carried { index: Size, stance: Stance, destination: Place? }
+
+pub live carried: Carried? = match @hand {
+  :empty | :pressing(_) => none
+  :dragging(drag) => carried_by(drag, game.board, screen.stage.origin())
+}
+
+// The board as it would be with the carried cluster put down, for the bins to count.
+pub live preview = with_put_down(game.board, @carried)
+
+fn carried_by(drag: Drag, board: Board, origin: Point) -> Carried {
+  pivot = drag.at.minus(drag.grip)
+  Carried {
+    index: drag.index,
+    stance: Stance { pivot, turn: drag.turn },
+    destination: snapping.after_drop(board, drag.index, drag.turn, pivot.minus(origin)),
+  }
+}
+
+fn with_put_down(take board: Board, carried: Carried?) -> Board {
+  if carried is some(held) { board.move(held.index, held.destination else :tray(0)) }
+  board
+}
+
+fn in_window(event: PointerEvent) -> Point { Point { x: event.client_x, y: event.client_y } }
+
+fn on_stage(pixel: Point) -> Point {
+  box = page.rect("#stage") else panic("the stage is always drawn")
+  corner = Point { x: box.x, y: box.y }
+  screen.stage.point_at(pixel.minus(corner), box.width, box.height)
+}
+
+pub fn press(index: Size, event: PointerEvent) {
+  if event.button != 0 or @hand is not :empty { return }
+  @hand = :pressing(Press { index, pointer: event.id, start: in_window(event) })
+}
+
+pub fn slide(event: PointerEvent) {
+  pixel = in_window(event)
+  match @hand {
+    :pressing(held) if held.pointer == event.id and held.start.distance_to(pixel) >= tap_slop => {
+      @hand = :dragging(Drag { ..picked_up(held), at: on_stage(pixel) })
+    }
+    :dragging(drag) if drag.pointer == event.id =>
+      @hand = :dragging(Drag { ..drag, at: on_stage(pixel) })
+    else => {}
+  }
+}
+
+// A cluster grows as it leaves the tray, and the bead that was pressed stays under the pointer.
+fn picked_up(held: Press) -> Drag {
+  piece = game.board.pieces[held.index]
+  stance = screen.stage.stance(held.index, piece.cluster, piece.place)
+  at = on_stage(held.start)
+  grip = at.minus(stance.pivot).times(1.0 / stance.scale)
+  Drag { index: held.index, pointer: held.pointer, at, grip, turn: stance.turn }
+}
+
+pub fn lift(event: PointerEvent) {
+  match @hand {
+    :pressing(held) if held.pointer == event.id => {
+      @hand = :empty
+      game.turn(held.index, 1)
+    }
+    :dragging(drag) if drag.pointer == event.id => put_down()
+    else => {}
+  }
+}
+
+fn put_down() {
+  held = @carried else return
+  @hand = :empty
+  game.put(held.index, held.destination)
+}
+
+// A second finger, anywhere on the stage, turns the cluster that the first is carrying.
+pub fn touch_stage(event: PointerEvent) {
+  if @hand is :dragging(drag) and drag.pointer != event.id { turn_carried(1) }
+}
+
+pub fn turn_carried(quarters: Int) {
+  :dragging(drag) = @hand else return
+  turn = cluster.after_turning(drag.turn, quarters)
+  @hand = :dragging(Drag { ..drag, turn, grip: drag.grip.rotated(F64(quarters) * 90.0) })
+}
+
+pub fn cancel() { @hand = :empty }
+
+// A button that's let go in another window may never be reported.
+task cancel_on_leaving {
+  loop {
+    await Window.wait_for(["blur"])
+    cancel()
+  }
+}

@@ -1,0 +1,64 @@
+// The clusters while they're glued, which are the things to press and drag.
+import ../geometry/layout { middle_of }
+import ../rules/board { Piece }
+import ../state/game
+import ../state/hand { Carried }
+import ../state/screen
+import ./beads { Glued }
+
+pub view Clusters() {
+  if hand.carried is some(carried) { <Footprint carried={carried}/> }
+  for index, piece in game.board.pieces key index { <Handle index={index} piece={piece}/> }
+
+  // The carried cluster is drawn again over the others. Moving its own element there would lose
+  // the pointer and the focus.
+  if hand.carried is some(carried) {
+    <g class="in-hand" class.blocked={carried.destination is none} key={carried.index}>
+      <Glued cluster={game.board.pieces[carried.index].cluster} stance={carried.stance} is_carried/>
+    </g>
+  }
+}
+
+view Handle(index: Size, piece: Piece) {
+  carried = if hand.carried?.index == index { hand.carried } else { none }
+  stance = carried?.stance else screen.stage.stance(index, piece.cluster, piece.place)
+
+  <g
+    id="cluster-{index + 1}"
+    class="cluster"
+    class.lifted={carried is not none}
+    role="button"
+    aria-label={describe(index, piece)}
+    on.pointerdown={hand.press(index, event)}
+    on.pointermove={hand.slide(event)}
+    on.pointerup={hand.lift(event)}
+    on.pointercancel={hand.cancel()}
+    on.contextmenu={event.prevent_default()}
+  >
+    <Glued cluster={piece.cluster} stance={stance} is_carried={carried is not none}/>
+  </g>
+}
+
+// The cells that the carried cluster would take up.
+view Footprint(carried: Carried) {
+  <g class="footprint">
+    for i, bead in hand.preview.pieces[carried.index].beads key i {
+      at = screen.stage.origin().plus(middle_of(bead.cell))
+      <circle cx={at.x} cy={at.y} r="0.44"/>
+    }
+  </g>
+}
+
+fn describe(index: Size, piece: Piece) -> Text {
+  turn = piece.place.turn()
+  counts = piece.cluster.column_counts(turn).map(count => "{count}").join(", ")
+  whereabouts = match piece.place {
+    :tray(_) => "in the tray"
+    :frame(pose) => {
+      bounds = piece.cluster.bounds(turn)
+      "from column {pose.pivot.x + bounds.left + 1} and row {pose.pivot.y + bounds.top + 1}"
+    }
+  }
+
+  "Cluster {index + 1}, columns of {counts}, {whereabouts}"
+}
