@@ -85,3 +85,14 @@ test "a second finger turns the carried cluster about the first, and picks up no
   expect whereabouts(tab, 4) == "Cluster 4, columns of 1, 3, 1, in the tray"
   expect not tab.overflows_horizontally(css("html"))
 }
+
+test "Escape or Undo in the middle of a drag drops nothing" {
+  key = each("escape", "ctrl+z")
+  tab = open_tab("/")
+  tab.click(cluster(4))
+  carry(tab, 1, 3.0, 2.0)
+  tab.press(key)
+  tab.pointer_up()
+  expect tallies(tab) == nothing_placed
+  expect whereabouts(tab, 1) == "Cluster 1, columns of 3, 2, in the tray"
+}

@@ -40,3 +40,14 @@ pub fn drag(tab: BrowserTab, number: Int, column: F64, row: F64) {
   tab.pointer_up()
   wait(300ms)
 }
+
+// Turns a cluster clockwise, and steers it from the tray so that its left edge is in `column` and
+// its top edge is in `row`.
+pub fn place(tab: BrowserTab, number: Int, column: Int, row: Int, turns: Int = 0) {
+  tab.focus(cluster(number))
+  for _ in 0..turns { tab.press("r") }
+  tab.press("enter")
+  for _ in 1..column { tab.press("right") }
+  for _ in 1..row { tab.press("down") }
+  tab.press("enter")
+}

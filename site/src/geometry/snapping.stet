@@ -40,3 +40,19 @@ pub fn after_turn(board: Board, index: Size, quarters: Int) -> Place {
   room = nearest_room(board, index, turn, middle_of(pose.pivot), turn_reach) else return :tray(turn)
   :frame(room)
 }
+
+// Where the keys pick a cluster up: where it is, or for one in the tray, the top left corner.
+pub fn first_pose(board: Board, index: Size) -> Pose {
+  match board.pieces[index].place {
+    :frame(pose) => pose
+    :tray(turn) => inside_frame(board, index, Pose { pivot: Cell { x: 0, y: 0 }, turn })
+  }
+}
+
+// Slides a pose in from any edge of the frame that it sticks out of.
+pub fn inside_frame(board: Board, index: Size, pose: Pose) -> Pose {
+  bounds = board.pieces[index].cluster.bounds(pose.turn)
+  x = pose.pivot.x.clamp(-bounds.left, board.frame.width - 1 - bounds.right)
+  y = pose.pivot.y.clamp(-bounds.top, board.frame.height - 1 - bounds.bottom)
+  Pose { ..pose, pivot: Cell { x, y } }
+}

@@ -1,23 +1,35 @@
 // The puzzle that's being played, and how its clusters are arranged.
+import extra/undo as history
 import ../geometry/snapping
-import ../rules/board { Place }
+import ../rules/board { Board, Place }
 import ../rules/levels
 
 pub var level = levels.all[0]
 pub var board = levels.all[0].design.puzzle.empty_board()
 
+var steps = history.History<Board>.new()
+
 // What there is to say about the latest move, if it didn't go as asked.
 pub var notice: Text? = none
 
 pub live puzzle = @level.design.puzzle
+pub live can_undo = @steps.can_undo()
+pub live can_redo = @steps.can_redo()
+pub live has_beads_in_frame = @board.pieces.any(piece => piece.is_in_frame())
+
+// Every change to the arrangement comes through here, as one step that can be undone.
+fn rearrange(take next: Board) {
+  @notice = none
+  if next != @board { @steps.record(replace(edit @board, next)) }
+}
 
 // Moves a cluster, or says why it can't. A place that's none is one that has no room.
 pub fn put(index: Size, place: Place?) {
-  has_moved = place is some(wanted) and @board.move(index, wanted)
-  @notice = if has_moved {
-    none
+  var next = @board
+  if place is some(wanted) and next.move(index, wanted) {
+    rearrange(next)
   } else {
-    "There's no room for it there. Clusters can't overlap or stick out."
+    @notice = "There's no room for it there. Clusters can't overlap or stick out."
   }
 }
 
@@ -28,4 +40,20 @@ pub fn turn(index: Size, quarters: Int) {
   if was_in_frame and place is :tray(_) {
     @notice = "There was no room to turn it there, so it's back in the tray."
   }
+}
+
+pub fn clear() {
+  var next = @board
+  next.clear()
+  rearrange(next)
+}
+
+pub fn undo() {
+  @notice = none
+  @steps.undo(edit @board)
+}
+
+pub fn redo() {
+  @notice = none
+  @steps.redo(edit @board)
 }

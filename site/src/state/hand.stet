@@ -4,7 +4,7 @@ import page
 import ../geometry/layout { Point, Stance }
 import ../geometry/snapping
 import ../rules/board { Board, Place }
-import ../rules/cluster { Turn }
+import ../rules/cluster { Cell, Pose, Turn }
 import ./game
 import ./screen
 
@@ -17,7 +17,8 @@ data Press { index: Size, pointer: Int, start: Point }
 // `at` is the pointer's place on the stage, and `grip` is how far that is from the pivot.
 data Drag { index: Size, pointer: Int, at: Point, grip: Point, turn: Turn }
 
-type Hand = empty | pressing(Press) | dragging(Drag)
+// A cluster is dragged by a pointer, or steered over the frame a cell at a time by the keys.
+type Hand = empty | pressing(Press) | dragging(Drag) | steering(index: Size, pose: Pose)
 
 var hand = Hand.empty
 
@@ -27,7 +28,14 @@ pub data Carried { index: Size, stance: Stance, destination: Place? }
 pub live carried: Carried? = match @hand {
   :empty | :pressing(_) => none
   :dragging(drag) => carried_by(drag, game.board, screen.stage.origin())
+  :steering(index, pose) => Carried {
+    index,
+    stance: screen.stage.stance(index, game.board.pieces[index].cluster, :frame(pose)),
+    destination: if game.board.has_room(index, pose) { some(:frame(pose)) } else { none },
+  }
 }
+
+pub live is_steering = @hand is :steering(_, _)
 
 // The board as it would be with the carried cluster put down, for the bins to count.
 pub live preview = with_put_down(game.board, @carried)
@@ -55,7 +63,7 @@ fn on_stage(pixel: Point) -> Point {
 }
 
 pub fn press(index: Size, event: PointerEvent) {
-  if event.button != 0 or @hand is not :empty { return }
+  if event.button != 0 or @hand is :pressing(_) | :dragging(_) { return }
   @hand = :pressing(Press { index, pointer: event.id, start: in_window(event) })
 }
 
@@ -99,13 +107,50 @@ fn put_down() {
 
 // A second finger, anywhere on the stage, turns the cluster that the first is carrying.
 pub fn touch_stage(event: PointerEvent) {
-  if @hand is :dragging(drag) and drag.pointer != event.id { turn_carried(1) }
+  if @hand is :dragging(drag) and drag.pointer != event.id { turn(drag.index, 1) }
 }
 
-pub fn turn_carried(quarters: Int) {
-  :dragging(drag) = @hand else return
-  turn = cluster.after_turning(drag.turn, quarters)
-  @hand = :dragging(Drag { ..drag, turn, grip: drag.grip.rotated(F64(quarters) * 90.0) })
+// Turns the cluster that's being carried, or if there's none, the one at `index`.
+pub fn turn(index: Size, quarters: Int) {
+  match @hand {
+    :empty | :pressing(_) => game.turn(index, quarters)
+    :dragging(drag) => {
+      grip = drag.grip.rotated(F64(quarters) * 90.0)
+      @hand = :dragging(Drag { ..drag, turn: cluster.after_turning(drag.turn, quarters), grip })
+    }
+    :steering(held, pose) =>
+      steer(held, Pose { ..pose, turn: cluster.after_turning(pose.turn, quarters) })
+  }
+}
+
+fn steer(index: Size, pose: Pose) {
+  @hand = :steering(index, snapping.inside_frame(game.board, index, pose))
+}
+
+// A cluster that has no room stays in the hand, so that it can be steered on from there.
+pub fn pick_up_or_put_down(index: Size) {
+  match @hand {
+    :empty => steer(index, snapping.first_pose(game.board, index))
+    :steering(held, _) if @carried?.destination is none => game.put(held, none)
+    :steering(_, _) => put_down()
+    :pressing(_) | :dragging(_) => {}
+  }
+}
+
+pub fn step(index: Size, right: Int, down: Int) {
+  if @hand is :empty { pick_up_or_put_down(index) }
+  :steering(held, pose) = @hand else return
+  steer(held, Pose { ..pose, pivot: Cell { x: pose.pivot.x + right, y: pose.pivot.y + down } })
+}
+
+pub fn send_to_tray(index: Size) {
+  last_turn = @carried?.stance.turn else game.board.pieces[index].place.turn()
+  cancel()
+  game.put(index, :tray(last_turn))
+}
+
+pub fn lose_focus() {
+  if @hand is :steering(_, _) { cancel() }
 }
 
 pub fn cancel() { @hand = :empty }

@@ -1,6 +1,17 @@
 .cluster {
   cursor: grab;
+  outline: none;
   -webkit-tap-highlight-color: transparent;
+}
+
+.cluster:hover :global(.glue) { opacity: 0.95; }
+
+.cluster:focus-visible :global(.glue),
+.in-hand :global(.glue) {
+  fill: white;
+  stroke: white;
+  stroke-width: 0.07;
+  opacity: 1;
 }
 
 .cluster.lifted {
@@ -9,7 +20,8 @@
 }
 
 .in-hand { pointer-events: none; }
-.in-hand.blocked { opacity: 0.55; }
+.in-hand.blocked { opacity: 0.7; }
+.in-hand.blocked :global(.glue) { fill: var(--bad); stroke: var(--bad); }
 
 .footprint {
   fill: #ffffff21;

@@ -1,6 +1,8 @@
 // The clusters while they're glued, which are the things to press and drag.
 import ../geometry/layout { middle_of }
-import ../rules/board { Piece }
+import ../rules/board { Piece, Place }
+import ../rules/cluster { Cluster }
+import ../state/commands
 import ../state/game
 import ../state/hand { Carried }
 import ../state/screen
@@ -28,7 +30,10 @@ view Handle(index: Size, piece: Piece) {
     class="cluster"
     class.lifted={carried is not none}
     role="button"
-    aria-label={describe(index, piece)}
+    tabindex="0"
+    aria-label={describe(index, piece.cluster, carried?.destination else piece.place)}
+    on.keydown={if commands.press_on_cluster(index, event) { event.prevent_default() }}
+    on.blur={hand.lose_focus()}
     on.pointerdown={hand.press(index, event)}
     on.pointermove={hand.slide(event)}
     on.pointerup={hand.lift(event)}
@@ -49,13 +54,13 @@ view Footprint(carried: Carried) {
   </g>
 }
 
-fn describe(index: Size, piece: Piece) -> Text {
-  turn = piece.place.turn()
-  counts = piece.cluster.column_counts(turn).map(count => "{count}").join(", ")
-  whereabouts = match piece.place {
+fn describe(index: Size, cluster: Cluster, place: Place) -> Text {
+  turn = place.turn()
+  counts = cluster.column_counts(turn).map(count => "{count}").join(", ")
+  whereabouts = match place {
     :tray(_) => "in the tray"
     :frame(pose) => {
-      bounds = piece.cluster.bounds(turn)
+      bounds = cluster.bounds(turn)
       "from column {pose.pivot.x + bounds.left + 1} and row {pose.pivot.y + bounds.top + 1}"
     }
   }

@@ -18,6 +18,14 @@
   line-height: 1.35;
 }
 
+.buttons {
+  display: flex;
+  flex-wrap: wrap;
+  gap: 0.5rem;
+}
+
+.buttons button { min-width: 2.75rem; min-height: 2.75rem; }
+
 @media (orientation: portrait) {
   .controls { gap: 0.5rem; }
   .message { min-height: 3.1rem; padding-block: 0.2rem; font-size: 0.85rem; line-height: 1.25; }

@@ -1,0 +1,64 @@
+import test_tabs { css, open_tab }
+import ./player { cluster, message, place, tallies, whereabouts }
+
+with test_tabs
+
+const nothing_placed = "0/1 0/2 0/4 0/5 0/4 0/2 0/1"
+
+test "the keys turn a cluster, steer it and put it down" {
+  tab = open_tab("/")
+  place(tab, 1, 3, 2, turns: 1)
+  expect whereabouts(tab, 1) == "Cluster 1, columns of 1, 2, 2, from column 3 and row 2"
+  expect tallies(tab) == "0/1 0/2 1/4 2/5 2/4 0/2 0/1"
+  tab.press("shift+r")
+  expect whereabouts(tab, 1).starts_with("Cluster 1, columns of 3, 2, from")
+  tab.press("delete")
+  expect tallies(tab) == nothing_placed
+}
+
+test "steering stops at the frame's edges" {
+  tab = open_tab("/")
+  place(tab, 1, 12, 12)
+  expect whereabouts(tab, 1) == "Cluster 1, columns of 3, 2, from column 6 and row 4"
+}
+
+test "a cluster can't be put down on another, and can be steered on from there" {
+  tab = open_tab("/")
+  place(tab, 1, 1, 1)
+  place(tab, 2, 1, 1)
+  expect message(tab) == "There's no room for it there. Clusters can't overlap or stick out."
+  expect tab.count(css(".in-hand.blocked")) == 1
+  for key in ["right", "right", "enter"] { tab.press(key) }
+  expect tallies(tab) == "3/1 2/2 1/4 2/5 1/4 0/2 0/1"
+}
+
+test "Escape or Tab puts a steered cluster back" {
+  key = each("escape", "tab")
+  tab = open_tab("/")
+  tab.press_in(cluster(1), "right")
+  expect tallies(tab) == "0/1 3/2 2/4 0/5 0/4 0/2 0/1"
+  tab.press(key)
+  expect tallies(tab) == nothing_placed
+}
+
+test "moves can be undone and redone, and so can emptying the frame" {
+  tab = open_tab("/")
+  expect tab.is_disabled("Undo") and tab.is_disabled("Redo") and tab.is_disabled("Empty the frame")
+  place(tab, 1, 3, 1)
+  place(tab, 2, 5, 1)
+  tab.click("Empty the frame")
+  expect tallies(tab) == nothing_placed
+  tab.click("Undo")
+  expect tallies(tab) == "0/1 0/2 3/4 2/5 1/4 2/2 1/1"
+  tab.press("ctrl+z")
+  expect tallies(tab) == "0/1 0/2 3/4 2/5 0/4 0/2 0/1"
+  tab.click("Redo")
+  expect tallies(tab) == "0/1 0/2 3/4 2/5 1/4 2/2 1/1"
+}
+
+test "putting a cluster back where it was isn't a move to undo" {
+  tab = open_tab("/")
+  place(tab, 1, 3, 1)
+  for key in ["enter", "enter", "ctrl+z"] { tab.press(key) }
+  expect tallies(tab) == nothing_placed
+}

@@ -1,0 +1,50 @@
+// What the buttons and the keyboard's shortcuts do. Both go through `run`, so they can't disagree.
+import widgets/shortcuts
+import ./game
+import ./hand
+
+pub table Command | label: Str        | keys: Str {
+  undo            | "Undo"            | "mod+z"
+  redo            | "Redo"            | "mod+shift+z"
+  clear           | "Empty the frame" | "e"
+}
+
+pub fn is_available(command: Command) -> Bool {
+  match command {
+    :undo => game.can_undo
+    :redo => game.can_redo
+    :clear => game.has_beads_in_frame
+  }
+}
+
+pub fn run(command: Command) {
+  if not is_available(command) { return }
+  hand.cancel()
+  match command {
+    :undo => game.undo()
+    :redo => game.redo()
+    :clear => game.clear()
+  }
+}
+
+pub const all_shortcuts: List<shortcuts.Command<Command>> = Command.all.map(
+  command => shortcuts.Command { id: command, label: command.label, keys: command.keys }
+)
+
+// Handles a key that's pressed on a cluster. Returns false if it's not one that a cluster takes.
+pub fn press_on_cluster(index: Size, key: KeyEvent) -> Bool {
+  if key.ctrl or key.meta or key.alt { return false }
+  match key.key {
+    "Enter" | " " => if not key.repeat { hand.pick_up_or_put_down(index) }
+    "ArrowLeft" => hand.step(index, -1, 0)
+    "ArrowRight" => hand.step(index, 1, 0)
+    "ArrowUp" => hand.step(index, 0, -1)
+    "ArrowDown" => hand.step(index, 0, 1)
+    "r" | "R" => hand.turn(index, if key.shift { -1 } else { 1 })
+    "Delete" | "Backspace" => hand.send_to_tray(index)
+    "Escape" => hand.cancel()
+    else => return false
+  }
+
+  true
+}
