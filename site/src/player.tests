@@ -1,5 +1,6 @@
 // What a player does and sees, for the page tests to share.
-import test_tabs { BrowserTab, css, wait }
+import test_tabs { BoundingBox, BrowserTab, css, wait }
+import ./rules/cluster as rules { Color }
 
 // Clusters are numbered from 1, as they are on the page.
 pub fn cluster(number: Int) -> Text { css("#cluster-{number}") }
@@ -50,4 +51,32 @@ pub fn place(tab: BrowserTab, number: Int, column: Int, row: Int, turns: Int = 0
   for _ in 1..column { tab.press("right") }
   for _ in 1..row { tab.press("down") }
   tab.press("enter")
+}
+
+// This isn't the answer that the first level was made from.
+pub fn build_the_bell(tab: BrowserTab) {
+  place(tab, 1, 1, 5, turns: 1)
+  place(tab, 2, 5, 4)
+  place(tab, 3, 3, 1, turns: 3)
+  place(tab, 4, 3, 4)
+}
+
+// The colors that are drawn in a row of bins, with a list for each bin from the bottom up. It goes
+// by where the beads are on the screen.
+pub fn heaps(tab: BrowserTab, bins: Str = ".bins") -> List<Text> {
+  var beads = List<(BoundingBox, Text)>()
+  for color in Color.all {
+    target = css("{bins} .loose [data-color={color.name}]")
+    if tab.count(target) == 0 { continue }
+    for box in tab.bounding_boxes(target) { beads.push((box, color.name)) }
+  }
+
+  beads.sort_with((a, b) => a.0.y > b.0.y)
+  tab.bounding_boxes(css("{bins} .tube"))
+    .map(tube => beads.filter(bead => is_inside(bead.0, tube)).map(bead => bead.1).join(" "))
+}
+
+fn is_inside(inner: BoundingBox, outer: BoundingBox) -> Bool {
+  (x, y) = (inner.x + inner.width / 2.0, inner.y + inner.height / 2.0)
+  outer.x < x < outer.x + outer.width and outer.y < y < outer.y + outer.height
 }

@@ -27,16 +27,19 @@ const margin = 0.6
 const chute = 0.65
 const label_room = 0.9
 
+// Beads that rest on each other are closer than the rows of the frame.
+pub const bead_pitch = 0.86
+
 pub fn middle_of(cell: Cell) -> Point { Point { x: F64(cell.x) + 0.5, y: F64(cell.y) + 0.5 } }
 
 pub fn bin_mouth(frame: Frame) -> F64 { F64(frame.height) + chute }
 
 // A bin is as deep as the frame is tall, so even a full column can't overflow it.
-pub fn bin_floor(frame: Frame) -> F64 { bin_mouth(frame) + F64(frame.height) }
+pub fn bin_floor(frame: Frame) -> F64 { bin_mouth(frame) + F64(frame.height) * bead_pitch + 0.15 }
 
 // The middle of a bead that has landed with `level` others under it.
 pub fn resting_point(frame: Frame, column: Int, level: Int) -> Point {
-  Point { x: F64(column) + 0.5, y: bin_floor(frame) - F64(level) - 0.5 }
+  Point { x: F64(column) + 0.5, y: bin_floor(frame) - F64(level) * bead_pitch - 0.47 }
 }
 
 pub data Layout {
@@ -84,7 +87,7 @@ fn with_tray_beside(width: F64, height: F64, count: Size) -> Layout {
 
 fn with_tray_above(width: F64, height: F64, count: Size) -> Layout {
   across = if count <= 5 { count } else { count.ceil_div(2) }
-  whole_width = max(width, 2.3 * F64(across) + 0.6)
+  whole_width = max(width, 11.8)
   tray = Area {
     corner: Point { x: 0.3, y: 0.1 },
     width: whole_width - 0.6,
@@ -103,7 +106,7 @@ fn with_tray_above(width: F64, height: F64, count: Size) -> Layout {
     machine,
     tray,
     slots: slots_in(tray, count, across),
-    tray_scale: 0.52,
+    tray_scale: 0.55,
   }
 }
 

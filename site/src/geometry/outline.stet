@@ -1,9 +1,8 @@
 // The smooth line that's drawn over the tops of the heights that the bins ask for.
 
 // Returns an SVG path from the left edge of the first bin to the right edge of the last. It passes
-// over the middle of each bin at just that bin's height above `floor`.
-pub fn through(heights: [Size], floor: F64) -> Text {
-  ys = heights.map(height => floor - F64(height))
+// over the middle of each bin at just the y that's given for it.
+pub fn through(ys: [F64]) -> Text {
   slopes = List.filled_by(ys.size, i => slope_at(ys, i))
   last = ys.size - 1
   var path = "M0 {ys[0] - slopes[0] / 2.0} L0.5 {ys[0]}"
@@ -24,5 +23,5 @@ fn slope_at(ys: [F64], i: Size) -> F64 {
   if before * after <= 0.0 { 0.0 } else { 2.0 * before * after / (before + after) }
 }
 
-expect through([1, 3, 1], 10.0)
+expect through([9.0, 7.0, 9.0])
   == "M0 9.5 L0.5 9 C0.875 8.625 1.125 7 1.5 7 C1.875 7 2.125 8.625 2.5 9 L3 9.5"

@@ -2,15 +2,19 @@
 import widgets/shortcuts
 import ./game
 import ./hand
+import ./release
 
-pub table Command | label: Str        | keys: Str {
-  undo            | "Undo"            | "mod+z"
-  redo            | "Redo"            | "mod+shift+z"
-  clear           | "Empty the frame" | "e"
+pub table Command | label: Str                    | keys: Str {
+  advance         | "Release the beads, or go on" | "g"
+  undo            | "Undo"                        | "mod+z"
+  redo            | "Redo"                        | "mod+shift+z"
+  clear           | "Empty the frame"             | "e"
 }
 
 pub fn is_available(command: Command) -> Bool {
+  if release.phase != :arranging { return command == :advance }
   match command {
+    :advance => game.has_beads_in_frame
     :undo => game.can_undo
     :redo => game.can_redo
     :clear => game.has_beads_in_frame
@@ -21,9 +25,19 @@ pub fn run(command: Command) {
   if not is_available(command) { return }
   hand.cancel()
   match command {
+    :advance => advance()
     :undo => game.undo()
     :redo => game.redo()
     :clear => game.clear()
+  }
+}
+
+// This is the main button, whose job follows the phase.
+fn advance() {
+  match release.phase {
+    :arranging => release.start()
+    :pouring => release.skip()
+    :won | :missed => release.glue_again()
   }
 }
 

@@ -19,6 +19,7 @@
   opacity: 0;
 }
 
+.left-over { opacity: 0.5; }
 .in-hand { pointer-events: none; }
 .in-hand.blocked { opacity: 0.7; }
 .in-hand.blocked :global(.glue) { fill: var(--bad); stroke: var(--bad); }

@@ -5,12 +5,24 @@ import ../rules/cluster { Cluster }
 import ../state/commands
 import ../state/game
 import ../state/hand { Carried }
+import ../state/release
 import ../state/screen
 import ./beads { Glued }
 
 pub view Clusters() {
   if hand.carried is some(carried) { <Footprint carried={carried}/> }
-  for index, piece in game.board.pieces key index { <Handle index={index} piece={piece}/> }
+  for index, piece in game.board.pieces key index {
+    if release.phase == :arranging {
+      <Handle index={index} piece={piece}/>
+    } else if not piece.is_in_frame() {
+      <g class="left-over">
+        <Glued
+          cluster={piece.cluster}
+          stance={screen.stage.stance(index, piece.cluster, piece.place)}
+        />
+      </g>
+    }
+  }
 
   // The carried cluster is drawn again over the others. Moving its own element there would lose
   // the pointer and the focus.

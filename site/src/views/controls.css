@@ -15,8 +15,12 @@
   border-left: 3px solid var(--brass);
   border-radius: 0 var(--radius) var(--radius) 0;
   background: #ffffff0d;
+  font-size: 1rem;
   line-height: 1.35;
 }
+
+.message[data-phase="won"] { border-color: var(--good); background: #6fe3ab1f; }
+.message[data-phase="missed"] { border-color: var(--bad); background: #ff8f851a; }
 
 .buttons {
   display: flex;
@@ -26,7 +30,14 @@
 
 .buttons button { min-width: 2.75rem; min-height: 2.75rem; }
 
+.buttons .icon { flex: 1; background: #a9cfff1a; font-size: 1.1rem; }
+.buttons .icon:hover:enabled { background: #a9cfff33; }
+.buttons .primary { flex: 1 0 100%; min-height: 3.25rem; font-size: 1.1rem; font-weight: 600; }
+
 @media (orientation: portrait) {
+  .buttons { flex-wrap: nowrap; gap: 0.35rem; }
+  .buttons .icon { flex: none; }
+  .buttons .primary { flex: 1; order: 1; min-height: 2.75rem; font-size: 1rem; }
   .controls { gap: 0.5rem; }
   .message { min-height: 3.1rem; padding-block: 0.2rem; font-size: 0.85rem; line-height: 1.25; }
 }

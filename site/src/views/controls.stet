@@ -3,11 +3,21 @@ import icons { Icon }
 import ../state/commands { Command }
 import ../state/game
 import ../state/hand
+import ../state/release { Phase }
+import ./wording
 
 pub view Controls() {
   <section class="controls">
-    <p class="message" role="status">{game.notice else advice()}</p>
+    <p class="message" role="status" data-phase={release.phase.name}>{message()}</p>
     <div class="buttons">
+      <button
+        id="advance"
+        class="primary"
+        disabled={not commands.is_available(:advance)}
+        on.click={commands.run(:advance)}
+      >
+        {advance_label(release.phase)}
+      </button>
       <Tool command={:undo}><Icon name={icons.undo_2}/></Tool>
       <Tool command={:redo}><Icon name={icons.redo_2}/></Tool>
       <Tool command={:clear}><Icon name={icons.eraser}/></Tool>
@@ -27,16 +37,20 @@ view Tool(command: Command, children: view()) {
   </button>
 }
 
-fn advice() -> Text {
-  if hand.is_steering {
-    return "The arrows move it, R turns it, and Enter puts it down."
-  }
+table advance_label(phase: Phase) -> Str {
+  :arranging      => "Release"
+  :pouring        => "Skip"
+  :won or :missed => "Glue again"
+}
 
-  beads = game.board.beads()
-  if beads.is_empty() {
-    return "Drag a cluster into the frame. Tap or click one to turn it."
+fn message() -> Text {
+  beads = hand.preview.beads()
+  match release.phase {
+    :arranging if game.notice is some(notice) => notice
+    :arranging if hand.is_steering => "The arrows move it, R turns it, and Enter puts it down."
+    :arranging => wording.progress(game.puzzle, beads)
+    :pouring => "The glue dissolves, and every bead drops straight down."
+    :won => "Exact! All {beads.size} beads landed where they should."
+    :missed => wording.miss(game.puzzle, beads)
   }
-
-  landings = game.puzzle.ways().flat_map(way => game.puzzle.pour(beads, way))
-  "Bins that match: {landings.count(landing => landing.outcome is :exact)} of {landings.size}."
 }

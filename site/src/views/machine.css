@@ -6,38 +6,14 @@
 
 .lane { fill: #ffffff07; }
 .dimple { fill: #ffffff2b; }
-.plinth { fill: url(#brass); }
-.under-curve { fill: #e8b6591c; }
+.gate { fill: var(--well); }
 
-.curve {
-  fill: none;
-  stroke: var(--brass);
-  stroke-width: 0.055;
-  stroke-linecap: round;
+/* A wave runs through a heap that has won. */
+@media (prefers-reduced-motion: no-preference) {
+  .cheering { animation: cheer 0.9s ease-in-out 2; }
 }
 
-.tube {
-  fill: #a9cfff0d;
-  stroke: #a9cfff38;
-  stroke-width: 0.025;
+@keyframes cheer {
+  25% { transform: translateY(-0.35px); }
+  50% { transform: none; }
 }
-
-.slot {
-  fill: #09111d8c;
-  stroke: #e8d3a68c;
-  stroke-width: 0.035;
-}
-
-.tally { color: var(--haze); }
-.forecast { fill: currentColor; }
-
-.cross {
-  stroke: var(--bad);
-  stroke-width: 0.07;
-  stroke-linecap: round;
-}
-
-[data-outcome="exact"] .tally { color: var(--good); }
-[data-outcome="exact"] .tube { fill: #6fe3ab1a; stroke: #6fe3ab80; }
-:is([data-outcome="over"], [data-outcome="wrong-colors"]) .tally { color: var(--bad); }
-:is([data-outcome="over"], [data-outcome="wrong-colors"]) .tube { fill: #ff8f8517; stroke: #ff8f8573; }

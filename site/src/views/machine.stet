@@ -1,15 +1,39 @@
-// The frame and its bins, drawn from the frame's top left corner.
-import ../geometry/layout { Point, bin_floor, bin_mouth, resting_point }
-import ../geometry/outline
+// The frame and its bins, and the beads once they've been released. It's all drawn from the
+// frame's top left corner.
+import ../geometry/falling { Faller }
+import ../geometry/timeline { Scene }
 import ../rules/board { Frame }
-import ../rules/pour { Outcome }
-import ../rules/puzzle { Landing }
-import ./beads { Label }
+import ../state/game
+import ../state/hand
+import ../state/release
+import ./beads { Glue, Marble }
+import ./bins { Bins }
 
-pub view Casing(frame: Frame) {
+pub view Machine() {
+  frame = game.puzzle.frame
+  live landings = game.puzzle.pour(hand.preview.beads(), :upright)
+  shown = if release.scene is some(scene) {
+    falling.landed_by(frame, @landings, scene.fall)
+  } else {
+    @landings
+  }
+
+  <Casing frame={frame}/>
+  if release.scene is some(scene) {
+    <Gate frame={frame} opening={1.0 - scene.glue}/>
+    <MeltingGlue scene={scene}/>
+  }
+  <Bins frame={frame} landings={shown} is_judged={release.phase is :won | :missed}>
+    if release.scene is some(scene) {
+      <LooseBeads fallers={falling.beads_at(frame, @landings, scene.fall)}/>
+    }
+  </Bins>
+}
+
+view Casing(frame: Frame) {
   (width, height) = (F64(frame.width), F64(frame.height))
 
-  <rect class="rim" x="-0.2" y="-0.2" width={width + 0.4} height={height + 0.4} rx="0.42"/>
+  <rect class="rim" x="-0.2" y="-0.2" width={width + 0.4} height={height + 0.4} rx="0.3"/>
   <rect id="frame" width={width} height={height} fill="transparent"/>
   for x in 0..frame.width {
     if x % 2 == 1 {
@@ -21,61 +45,32 @@ pub view Casing(frame: Frame) {
   }
 }
 
-pub view Bins(frame: Frame, landings: [Landing]) {
-  floor = bin_floor(frame)
-  curve = outline.through(landings.map(landing => landing.bin.slots.size), floor - 0.3)
+// The gap that opens in the bottom of the frame, from its middle outward.
+view Gate(frame: Frame, opening: F64) {
+  width = F64(frame.width) * opening
 
-  <g class="bins">
-    <path class="under-curve" d="{curve} V{floor} H0 Z"/>
-    for column, landing in landings key column {
-      <Tube frame={frame} column={column} landing={landing}/>
-    }
-    <path class="curve" d={curve}/>
-    <rect
-      class="plinth"
-      x="-0.3"
-      y={floor + 0.02}
-      width={F64(frame.width) + 0.6}
-      height="0.16"
-      rx="0.08"
-    />
+  <rect
+    class="gate"
+    x={(F64(frame.width) - width) / 2.0}
+    y={F64(frame.height) + 0.09}
+    width={width}
+    height="0.22"
+  />
+}
+
+// The glue leaves a faint stain, which shows where the clusters were.
+view MeltingGlue(scene: Scene) {
+  <g opacity={0.09 + 0.91 * scene.glue} transform="translate(0.5 0.5)">
+    for index, piece in game.board.pieces key index { <Glue beads={piece.beads}/> }
   </g>
 }
 
-view Tube(frame: Frame, column: Size, landing: Landing) {
-  (mouth, floor) = (bin_mouth(frame), bin_floor(frame))
-  left = F64(column) + 0.03
-
-  <g class="bin" data-outcome={name_of(landing.outcome)}>
-    <path
-      class="tube"
-      d="M{left} {mouth - 0.1} V{floor - 0.47} a0.47 0.47 0 0 0 0.94 0 V{mouth - 0.1}"
-    />
-    for level, _ in landing.bin.slots key level {
-      at = resting_point(frame, column, level)
-      <circle class="slot" cx={at.x} cy={at.y} r="0.36"/>
-    }
-    // A dot shows where each bead would land.
-    for level, bead in landing.stack key level {
-      at = resting_point(frame, column, level)
-      <g class="forecast" data-color={bead.color.name} transform="translate({at.x} {at.y})">
-        <circle r="0.2"/>
-        if not landing.bin.takes(level, bead.color) {
-          <path class="cross" d="M-0.27 -0.27 L0.27 0.27 M0.27 -0.27 L-0.27 0.27"/>
-        }
+view LooseBeads(fallers: [Faller]) {
+  for i, faller in fallers key i {
+    <g class="loose" transform="translate({faller.at.x} {faller.at.y})">
+      <g class.cheering={release.phase == :won} style.animation-delay="{faller.at.x * 0.07}s">
+        <Marble color={faller.color}/>
       </g>
-    }
-    <g class="tally">
-      <Label at={Point { x: F64(column) + 0.5, y: floor + 0.58 }}>
-        "{landing.stack.size}/{landing.bin.slots.size}"
-      </Label>
     </g>
-  </g>
-}
-
-table name_of(outcome: Outcome) -> Literal {
-  :exact        => "exact"
-  :short(_)     => "short"
-  :over(_)      => "over"
-  :wrong_colors => "wrong-colors"
+  }
 }

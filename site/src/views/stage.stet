@@ -6,7 +6,7 @@ import ../state/hand
 import ../state/screen
 import ./beads { Label, Paints }
 import ./clusters { Clusters }
-import ./machine { Bins, Casing }
+import ./machine { Machine }
 
 pub view Stage() {
   stage = screen.stage
@@ -21,10 +21,7 @@ pub view Stage() {
   >
     <Paints/>
     <Tray/>
-    <g transform="translate({origin.x} {origin.y})">
-      <Casing frame={game.puzzle.frame}/>
-      <Bins frame={game.puzzle.frame} landings={game.puzzle.pour(hand.preview.beads(), :upright)}/>
-    </g>
+    <g transform="translate({origin.x} {origin.y})"><Machine/></g>
     <Clusters/>
   </svg>
 }

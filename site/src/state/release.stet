@@ -1,0 +1,47 @@
+// The release: the glue melts, the beads pour, and the arrangement is judged. The board itself is
+// left alone, so that gluing again brings back just what was there.
+import ../geometry/timeline
+import ./game
+
+// A press this soon after a release is the second half of a double click, and not a skip.
+const double_click_time = 0.4
+
+// The seconds since the release, or none while the clusters are glued.
+var elapsed: F64? = none
+
+pub type Phase = arranging | pouring | won | missed
+
+pub live phase: Phase = match @elapsed {
+  none => :arranging
+  some(seconds) if seconds < timeline.duration => :pouring
+  some(_) => if game.puzzle.is_won_by(game.board.beads()) { :won } else { :missed }
+}
+
+pub live scene = @elapsed.map(seconds => timeline.scene_at(seconds))
+
+pub fn start() {
+  is_in_a_hurry = Window.matches_media("(prefers-reduced-motion: reduce)")
+  advance_to(if is_in_a_hurry { timeline.duration } else { 0.0 })
+}
+
+pub fn skip() {
+  if @elapsed is some(seconds) and seconds > double_click_time { advance_to(timeline.duration) }
+}
+
+pub fn glue_again() { @elapsed = none }
+
+fn advance_to(seconds: F64) { @elapsed = min(seconds, timeline.duration) }
+
+task play {
+  run while @phase == :pouring
+
+  var last_frame = await Window.next_frame()
+  loop {
+    now = await Window.next_frame()
+    seconds = @elapsed else return
+
+    // A hidden tab gets no frames, so the pour waits for whoever left it.
+    advance_to(seconds + min(now - last_frame, 100.0) / 1000.0)
+    last_frame = now
+  }
+}

@@ -1,0 +1,81 @@
+// A row of bins below a frame, drawn from the frame's top left corner.
+import ../geometry/layout { Point, bead_pitch, bin_floor, bin_mouth, resting_point }
+import ../geometry/outline
+import ../rules/board { Frame }
+import ../rules/pour { Outcome }
+import ../rules/puzzle { Landing }
+import ./beads { Label }
+
+// `children` are the loose beads, which go in front of the slots and behind the crosses.
+pub view Bins(frame: Frame, landings: [Landing], is_judged: Bool, children: view()) {
+  floor = bin_floor(frame)
+  curve =
+    outline.through(landings.map(landing => floor - 0.4 - F64(landing.bin.slots.size) * bead_pitch))
+
+  <g
+    class="bins"
+    class.judged={is_judged}
+    class.filled={landings.all(landing => landing.outcome is :exact)}
+  >
+    <path class="under-curve" d="{curve} V{floor} H0 Z"/>
+    for column, landing in landings key column {
+      <Tube frame={frame} column={column} landing={landing}/>
+    }
+    <path class="curve" d={curve}/>
+    <rect
+      class="plinth"
+      x="-0.3"
+      y={floor + 0.02}
+      width={F64(frame.width) + 0.6}
+      height="0.16"
+      rx="0.08"
+    />
+    children()
+    for column, landing in landings key column {
+      for level, bead in landing.stack if not landing.bin.takes(level, bead.color) key level {
+        <Cross at={resting_point(frame, column, level)}/>
+      }
+    }
+  </g>
+}
+
+view Tube(frame: Frame, column: Size, landing: Landing) {
+  (mouth, floor) = (bin_mouth(frame), bin_floor(frame))
+  left = F64(column) + 0.03
+
+  <g class="bin" data-outcome={name_of(landing.outcome)}>
+    <path
+      class="tube"
+      d="M{left} {mouth - 0.1} V{floor - 0.47} a0.47 0.47 0 0 0 0.94 0 V{mouth - 0.1}"
+    />
+    for level, _ in landing.bin.slots key level {
+      at = resting_point(frame, column, level)
+      <circle class="slot" cx={at.x} cy={at.y} r="0.36"/>
+    }
+    // A dot shows where each bead would land.
+    for level, bead in landing.stack key level {
+      at = resting_point(frame, column, level)
+      <circle class="forecast" data-color={bead.color.name} cx={at.x} cy={at.y} r="0.2"/>
+    }
+    <g class="tally">
+      <Label at={Point { x: F64(column) + 0.5, y: floor + 0.58 }}>
+        "{landing.stack.size}/{landing.bin.slots.size}"
+      </Label>
+    </g>
+  </g>
+}
+
+// Marks a bead that's one too many, or of the wrong color.
+view Cross(at: Point) {
+  <g class="cross" transform="translate({at.x + 0.24} {at.y - 0.22})">
+    <circle r="0.17"/>
+    <path d="M-0.07 -0.07 L0.07 0.07 M0.07 -0.07 L-0.07 0.07"/>
+  </g>
+}
+
+table name_of(outcome: Outcome) -> Literal {
+  :exact        => "exact"
+  :short(_)     => "short"
+  :over(_)      => "over"
+  :wrong_colors => "wrong-colors"
+}

@@ -1,0 +1,29 @@
+// The sentences that say how the bins stand.
+import ../rules/cluster { Bead }
+import ../rules/puzzle { Landing, Puzzle }
+
+pub fn progress(puzzle: Puzzle, beads: [Bead]) -> Text {
+  if beads.is_empty() {
+    return "Drag a cluster into the frame. Tap or click one to turn it."
+  }
+
+  if puzzle.is_won_by(beads) { return "Every bin matches. Release the beads!" }
+  landings = puzzle.ways().flat_map(way => puzzle.pour(beads, way))
+  "Bins that match: {landings.count(landing => landing.outcome is :exact)} of {landings.size}."
+}
+
+pub fn miss(puzzle: Puzzle, beads: [Bead]) -> Text {
+  "Not yet: {faults(puzzle.pour(beads, :upright))}."
+}
+
+fn faults(landings: [Landing]) -> Text {
+  short = landings.count(landing => landing.outcome is :short(_))
+  over = landings.count(landing => landing.outcome is :over(_))
+  var parts = List<Text>()
+  if short > 0 { parts.push("{short.with_noun("bin is", "bins are")} short") }
+  if over > 0 {
+    parts.push("{over.with_noun("bin has", "bins have")} too many")
+  }
+
+  parts.join(" and ")
+}
