@@ -9,25 +9,6 @@
   padding: 0 clamp(0.75rem, 3vw, 2.5rem) 1rem;
 }
 
-header {
-  display: flex;
-  align-items: center;
-  justify-content: space-between;
-  height: 3.75rem;
-}
-
-h1 {
-  display: flex;
-  align-items: center;
-  gap: 0.6rem;
-  margin: 0;
-  font-size: 1.2rem;
-  font-weight: 500;
-  white-space: nowrap;
-}
-
-h1 img { width: 1.9rem; }
-
 main {
   display: grid;
   grid-template:
@@ -72,8 +53,6 @@ h2 {
 
 @media (orientation: portrait) {
   .page { padding-bottom: 0.6rem; }
-  header { height: 3rem; }
-  h1 { font-size: 1.05rem; }
 
   main {
     grid-template: "brief" auto "stage" minmax(20rem, 1fr) "controls" auto / minmax(0, 1fr);

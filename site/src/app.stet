@@ -1,9 +1,11 @@
 // Build the Bell Curve: a puzzle of glued beads that have to pour into an exact shape.
 import widgets/shortcuts
 import widgets/tooltips
+import ./rules/levels
 import ./state/commands
 import ./state/game
 import ./views/controls { Controls }
+import ./views/masthead { Masthead }
 import ./views/stage { Stage }
 
 view Page() {
@@ -15,16 +17,15 @@ view Page() {
       if @listener.press(event, commands.all_shortcuts) is some(command) { commands.run(command) }
     }
   >
-    <header>
-      <h1><img src="/icon.svg" alt=""/>"Build the Bell Curve"</h1>
-    </header>
+    <title>"{game.level.title} · Build the Bell Curve"</title>
+    <Masthead/>
     <main>
       <section class="brief">
-        <p class="chapter">{game.level.chapter.title}</p>
+        <p class="chapter">{levels.heading(game.level)}</p>
         <h2>{game.level.title}</h2>
         <p class="note">{game.level.note}</p>
       </section>
-      <div class="stage"><Stage/></div>
+      <div class="stage"><Stage key={game.level.id}/></div>
       <Controls/>
     </main>
     <tooltips.Tooltips/>

@@ -102,6 +102,16 @@ pub fn Board.move(edit self, index: Size, place: Place) -> ignorable Bool {
 
 pub fn Board.places(self) -> List<Place> { @pieces.map(piece => piece.place) }
 
+// Puts the clusters at places that were saved, which may have come from anywhere. One that has no
+// room is left where it is.
+pub fn Board.restore(edit self, places: [Place]) {
+  if places.size != @pieces.size { return }
+  for index, place in places {
+    if place is :frame(pose) and not @frame.holds(pose.pivot) { continue }
+    @move(index, place)
+  }
+}
+
 // Returns every cluster to the tray, at the turn that it has now.
 pub fn Board.clear(edit self) {
   for index in 0..@pieces.size { @move(index, :tray(@pieces[index].place.turn())) }

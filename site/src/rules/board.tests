@@ -45,3 +45,11 @@ test "no run of moves loses a bead or puts two in a cell" (attempts: List<Attemp
     expect cells.size == 4 * board.pieces.count(piece => piece.is_in_frame())
   }
 }
+
+test "saved places that overlap or are far outside the frame are left out" {
+  var board = small_board()
+  board.restore([at(0, 1), at(1, 0)])
+  expect board.places() == [at(0, 1), Place.tray(0)]
+  board.restore([at(Int.max_value(), 0), at(2, 1)])
+  expect board.places() == [at(0, 1), at(2, 1)]
+}

@@ -13,6 +13,13 @@ pub data Level { key id: Text, chapter: Chapter, title: Text, note: Text, design
 
 pub const all: List<Level> = curves()
 
+pub fn find(id: Str) -> Level? { all.first_where(level => level.id == id) }
+
+pub fn heading(level: Level) -> Text {
+  index = all.find_where(other => other.id == level.id) else return level.chapter.title
+  "{level.chapter.title} · {index + 1} of {all.size}"
+}
+
 fn drawn(heap: Str, answer: Str) -> Design {
   bins = sketch.bins_from(heap)
   frame = Frame { width: bins.size, height: answer.lines().size }

@@ -1,7 +1,9 @@
 // What the buttons and the keyboard's shortcuts do. Both go through `run`, so they can't disagree.
 import widgets/shortcuts
+import ./address
 import ./game
 import ./hand
+import ./progress
 import ./release
 
 pub table Command | label: Str                    | keys: Str {
@@ -12,7 +14,8 @@ pub table Command | label: Str                    | keys: Str {
 }
 
 pub fn is_available(command: Command) -> Bool {
-  if release.phase != :arranging { return command == :advance }
+  if release.phase == :pouring { return command == :advance }
+  if release.phase != :arranging { return command is :advance | :undo }
   match command {
     :advance => game.has_beads_in_frame
     :undo => game.can_undo
@@ -26,18 +29,28 @@ pub fn run(command: Command) {
   hand.cancel()
   match command {
     :advance => advance()
-    :undo => game.undo()
+    :undo => if release.phase == :arranging { game.undo() } else { release.glue_again() }
     :redo => game.redo()
     :clear => game.clear()
   }
 }
 
-// This is the main button, whose job follows the phase.
+// The main button has whichever of these jobs comes next.
+pub type Advance = release | skip | glue_again | next_level(id: Text)
+
+pub live next_advance: Advance = match release.phase {
+  :arranging => :release
+  :pouring => :skip
+  :won if progress.next_unsolved(game.level.id) is some(next) => :next_level(next.id)
+  :won | :missed => :glue_again
+}
+
 fn advance() {
-  match release.phase {
-    :arranging => release.start()
-    :pouring => release.skip()
-    :won | :missed => release.glue_again()
+  match @next_advance {
+    :release => release.start()
+    :skip => release.skip()
+    :glue_again => release.glue_again()
+    :next_level(id) => address.go_to(id)
   }
 }
 

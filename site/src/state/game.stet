@@ -2,7 +2,8 @@
 import extra/undo as history
 import ../geometry/snapping
 import ../rules/board { Board, Place }
-import ../rules/levels
+import ../rules/levels { Level }
+import ./progress
 
 pub var level = levels.all[0]
 pub var board = levels.all[0].design.puzzle.empty_board()
@@ -17,10 +18,27 @@ pub live can_undo = @steps.can_undo()
 pub live can_redo = @steps.can_redo()
 pub live has_beads_in_frame = @board.pieces.any(piece => piece.is_in_frame())
 
+// Opens a level as it was left.
+pub fn open(take opened: Level) {
+  @board = opened.design.puzzle.empty_board()
+  @board.restore(progress.arrangement(opened.id))
+  @level = opened
+  @steps.clear()
+  @notice = none
+  progress.note_visit(@level.id)
+}
+
+pub fn say(take words: Text) { @notice = words }
+
+fn after_change() {
+  @notice = none
+  progress.note_arrangement(@level.id, @board.places())
+}
+
 // Every change to the arrangement comes through here, as one step that can be undone.
 fn rearrange(take next: Board) {
-  @notice = none
   if next != @board { @steps.record(replace(edit @board, next)) }
+  after_change()
 }
 
 // Moves a cluster, or says why it can't. A place that's none is one that has no room.
@@ -49,11 +67,11 @@ pub fn clear() {
 }
 
 pub fn undo() {
-  @notice = none
   @steps.undo(edit @board)
+  after_change()
 }
 
 pub fn redo() {
-  @notice = none
   @steps.redo(edit @board)
+  after_change()
 }

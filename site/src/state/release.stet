@@ -2,6 +2,7 @@
 // left alone, so that gluing again brings back just what was there.
 import ../geometry/timeline
 import ./game
+import ./progress
 
 // A press this soon after a release is the second half of a double click, and not a skip.
 const double_click_time = 0.4
@@ -30,7 +31,10 @@ pub fn skip() {
 
 pub fn glue_again() { @elapsed = none }
 
-fn advance_to(seconds: F64) { @elapsed = min(seconds, timeline.duration) }
+fn advance_to(seconds: F64) {
+  @elapsed = min(seconds, timeline.duration)
+  if @phase == :won { progress.note_win(game.level.id) }
+}
 
 task play {
   run while @phase == :pouring

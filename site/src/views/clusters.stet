@@ -14,7 +14,7 @@ pub view Clusters() {
   for index, piece in game.board.pieces key index {
     if release.phase == :arranging {
       <Handle index={index} piece={piece}/>
-    } else if not piece.is_in_frame() {
+    } else if release.phase != :won and not piece.is_in_frame() {
       <g class="left-over">
         <Glued
           cluster={piece.cluster}

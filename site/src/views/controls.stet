@@ -1,9 +1,9 @@
 // What the game has to say, and the buttons that go with it.
 import icons { Icon }
-import ../state/commands { Command }
+import ../state/commands { Advance, Command }
 import ../state/game
 import ../state/hand
-import ../state/release { Phase }
+import ../state/release
 import ./wording
 
 pub view Controls() {
@@ -16,7 +16,7 @@ pub view Controls() {
         disabled={not commands.is_available(:advance)}
         on.click={commands.run(:advance)}
       >
-        {advance_label(release.phase)}
+        {advance_label(commands.next_advance)}
       </button>
       <Tool command={:undo}><Icon name={icons.undo_2}/></Tool>
       <Tool command={:redo}><Icon name={icons.redo_2}/></Tool>
@@ -37,10 +37,11 @@ view Tool(command: Command, children: view()) {
   </button>
 }
 
-table advance_label(phase: Phase) -> Str {
-  :arranging      => "Release"
-  :pouring        => "Skip"
-  :won or :missed => "Glue again"
+table advance_label(advance: Advance) -> Str {
+  :release       => "Release"
+  :skip          => "Skip"
+  :glue_again    => "Glue again"
+  :next_level(_) => "Next level"
 }
 
 fn message() -> Text {

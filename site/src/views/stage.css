@@ -15,3 +15,22 @@
 }
 
 .counts { color: var(--haze); }
+
+.plaque {
+  fill: var(--haze);
+  font-size: 15px;
+  text-anchor: middle;
+}
+
+.cheer {
+  fill: var(--brass);
+  font: italic 58px var(--font-heading);
+}
+
+@media (prefers-reduced-motion: no-preference) {
+  .cheer { animation: arrive 0.5s cubic-bezier(0.2, 1.5, 0.4, 1); }
+}
+
+@keyframes arrive {
+  from { opacity: 0; transform: scale(0.5); }
+}

@@ -1,8 +1,11 @@
 // The drawing that the game is played on: the tray, the machine and the clusters.
 import ../geometry/layout { Point }
 import ../rules/board { Piece }
+import ../rules/levels
 import ../state/game
 import ../state/hand
+import ../state/progress
+import ../state/release
 import ../state/screen
 import ./beads { Label, Paints }
 import ./clusters { Clusters }
@@ -31,11 +34,21 @@ view Tray() {
 
   <g id="tray">
     <rect x={area.corner.x} y={area.corner.y} width={area.width} height={area.height} rx="0.42"/>
-    for index, piece in game.board.pieces
-        if not piece.is_in_frame() and hand.carried?.index != index
-        key index {
-      <ColumnCounts index={index} piece={piece}/>
+    if release.phase == :won {
+      <Plaque at={area.corner.plus(Point { x: area.width / 2.0, y: area.height / 2.0 })}/>
+    } else {
+      for index, piece in game.board.pieces key index {
+        if piece.is_in_frame() or hand.carried?.index == index { continue }
+        <ColumnCounts index={index} piece={piece}/>
+      }
     }
+  </g>
+}
+
+view Plaque(at: Point) {
+  <g class="plaque" transform="translate({at.x} {at.y}) scale(0.025)" aria-hidden="true">
+    <text class="cheer" y="6">"Exact!"</text>
+    <text y="36">"{progress.solved_count} of {levels.all.size} levels solved"</text>
   </g>
 }
 

@@ -1,0 +1,42 @@
+h3 {
+  margin: 0;
+  color: var(--brass);
+  font-size: 0.75rem;
+  letter-spacing: 0.12em;
+  text-transform: uppercase;
+}
+
+ul {
+  display: grid;
+  grid-template-columns: repeat(auto-fill, minmax(min(7.5rem, 28%), 1fr));
+  gap: 0.6rem;
+  margin: -0.4rem 0 0;
+  padding: 0;
+  list-style: none;
+}
+
+li { margin: 0; }
+
+.level {
+  display: grid;
+  align-content: start;
+  justify-items: center;
+  gap: 0.45rem;
+  width: 100%;
+  height: 100%;
+  padding: 0.6rem 0.3rem;
+  border: 1px solid #ffffff14;
+  border-radius: var(--radius);
+  background: #ffffff0a;
+  font-size: 0.85rem;
+  text-align: center;
+  white-space: normal;
+}
+
+.level:hover { background: #ffffff1a; }
+.level[aria-current] { border-color: var(--brass); }
+.level b { color: var(--good); }
+
+svg { width: 86%; }
+circle { fill: none; stroke: currentColor; stroke-width: 0.09; opacity: 0.65; }
+.solved circle { fill: currentColor; opacity: 1; }

@@ -1,0 +1,66 @@
+// The list of levels. Each shows its shape, which fills with beads once it's solved.
+import ../rules/levels { Chapter, Level }
+import ../rules/pour { Bin }
+import ../state/address
+import ../state/game
+import ../state/progress
+import ./sheet { Sheet }
+
+pub view Gallery(on.close) {
+  <Sheet
+    title="Levels"
+    subtitle="{progress.solved_count} of {levels.all.size} solved"
+    on.close={on.close()}
+  >
+    for chapter in Chapter.all {
+      <h3>{chapter.title}</h3>
+      <ul>
+        for level in levels.all if level.chapter == chapter {
+          <li>
+            <Card
+              level={level}
+              on.choose={
+                address.go_to(level.id)
+                on.close()
+              }
+            />
+          </li>
+        }
+      </ul>
+    }
+  </Sheet>
+}
+
+view Card(level: Level, on.choose) {
+  is_solved = progress.is_solved(level.id)
+  is_open = level.id == game.level.id
+
+  <button
+    class="plain level"
+    class.solved={is_solved}
+    aria-current={if is_open { "page" }}
+    aria-label={if is_solved { "{level.title}, solved" } else { level.title }}
+    autofocus={is_open}
+    on.click={on.choose()}
+  >
+    <Heap bins={level.design.puzzle.bins}/>
+    <span>
+      {level.title}if is_solved { <b>" ✓"</b> }
+    </span>
+  </button>
+}
+
+view Heap(bins: [Bin]) {
+  <svg viewBox="{F64(bins.size) / 2.0 - 4.7} -6.1 9.4 6.2" aria-hidden="true">
+    for column, bin in bins key column {
+      for level, slot in bin.slots key level {
+        <circle
+          data-color={(slot else :amber).name}
+          cx={F64(column) + 0.5}
+          cy={-F64(level) - 0.5}
+          r="0.4"
+        />
+      }
+    }
+  </svg>
+}
