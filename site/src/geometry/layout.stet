@@ -67,10 +67,10 @@ pub fn arrange(puzzle: Puzzle, is_tall: Bool) -> Layout {
 fn with_tray_beside(width: F64, height: F64, count: Size) -> Layout {
   across = if count <= 3 { 1 } else { 2 }
   down = F64(count.ceil_div(across))
-  slot_height = min(3.9, (height - 0.6) / down)
+  slot_height = min(4.1, (height - 0.6) / down)
   tray = Area {
     corner: Point { x: 0.1, y: 0.3 },
-    width: 3.3 * F64(across),
+    width: 3.4 * F64(across),
     height: slot_height * down,
   }
 
@@ -81,7 +81,7 @@ fn with_tray_beside(width: F64, height: F64, count: Size) -> Layout {
     machine,
     tray,
     slots: slots_in(tray, count, across),
-    tray_scale: min(0.72, (slot_height - 0.8) / 4.0),
+    tray_scale: min(0.7, (slot_height - 0.9) / 4.0),
   }
 }
 

@@ -41,6 +41,8 @@ pub fn Puzzle.is_won_by(self, beads: [Bead]) -> Bool {
   fills(tipped(beads, @frame), side_bins)
 }
 
+pub fn Puzzle.has_layers(self) -> Bool { @bins.any(bin => bin.slots.any(slot => slot is not none)) }
+
 pub fn Puzzle.ways(self) -> List<Way> {
   if @side_bins is none { [:upright] } else { [:upright, :sideways] }
 }

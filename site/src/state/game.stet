@@ -14,6 +14,7 @@ var steps = history.History<Board>.new()
 pub var notice: Text? = none
 
 pub live puzzle = @level.design.puzzle
+pub live has_layers = @puzzle.has_layers()
 pub live can_undo = @steps.can_undo()
 pub live can_redo = @steps.can_redo()
 pub live has_beads_in_frame = @board.pieces.any(piece => piece.is_in_frame())

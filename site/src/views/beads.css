@@ -3,6 +3,16 @@
   opacity: 0.72;
 }
 
+.mark {
+  fill: none;
+  stroke: currentColor;
+  stroke-width: 0.045;
+  stroke-linecap: round;
+  stroke-linejoin: round;
+}
+
+.engraved { color: #0b103080; }
+
 text {
   fill: currentColor;
   font-size: 15px;

@@ -21,12 +21,27 @@ pub view Paints() {
 }
 
 // A glass bead at the origin.
-pub view Marble(color: Color) {
+pub view Marble(color: Color, is_marked: Bool) {
   <g class="marble" data-color={color.name}>
     <circle r="0.42" fill="currentColor"/>
     <circle r="0.42" fill="url(#glass)"/>
     <ellipse cx="-0.14" cy="-0.19" rx="0.085" ry="0.06" fill="white" opacity="0.85"/>
+    if is_marked { <g class="engraved"><Mark color={color}/></g> }
   </g>
+}
+
+// Where color counts, each color also has a mark, for people who can't tell them apart.
+pub view Mark(color: Color) { <path class="mark" d={mark_of(color)}/> }
+
+table mark_of(color: Color) -> Literal {
+  :coral  => "M0 -0.12 L0.13 0.1 H-0.13 Z"
+  :amber  => "M0.12 0 a0.12 0.12 0 1 0 -0.24 0 a0.12 0.12 0 1 0 0.24 0"
+  :lime   => "M-0.1 0.12 L0.1 -0.12"
+  :jade   => "M-0.1 -0.1 H0.1 V0.1 H-0.1 Z"
+  :sky    => "M-0.17 0.02 Q-0.085 -0.13 0 0 T0.17 -0.02"
+  :violet => "M0 -0.14 L0.14 0 L0 0.14 L-0.14 0 Z"
+  :rose   => "M0 -0.13 V0.13 M-0.13 0 H0.13"
+  :pearl  => "M0 -0.14 V0.14 M-0.12 -0.07 L0.12 0.07 M-0.12 0.07 L0.12 -0.07"
 }
 
 // A coat of glue on each bead, and a bridge to each of its neighbors.
@@ -42,7 +57,7 @@ pub view Glue(beads: [Bead]) {
   </g>
 }
 
-pub view Glued(cluster: Cluster, stance: Stance, is_carried: Bool = false) {
+pub view Glued(cluster: Cluster, stance: Stance, is_marked: Bool, is_carried: Bool = false) {
   // This goes on past 360, so that the fourth turn doesn't spin back through the other three.
   var degrees = stance.turn * 90
 
@@ -66,7 +81,7 @@ pub view Glued(cluster: Cluster, stance: Stance, is_carried: Bool = false) {
           style.transform="translate({bead.cell.x}px, {bead.cell.y}px) rotate({-@degrees}deg)"
         >
           <circle class="reach" r={0.5 / stance.scale + 0.1}/>
-          <Marble color={bead.color}/>
+          <Marble color={bead.color} is_marked={is_marked}/>
         </g>
       }
     </g>

@@ -17,10 +17,16 @@
   transition: fill 0.2s, stroke 0.2s;
 }
 
-.slot {
+.slot circle {
   fill: #09111d8c;
   stroke: #e8d3a68c;
   stroke-width: 0.035;
+}
+
+.slot[data-color] circle {
+  fill: color-mix(in srgb, currentColor 24%, var(--well));
+  stroke: currentColor;
+  stroke-width: 0.055;
 }
 
 .cross circle { fill: #c9261d; stroke: var(--well); stroke-width: 0.03; }

@@ -2,9 +2,10 @@
 import ../geometry/layout { Point, bead_pitch, bin_floor, bin_mouth, resting_point }
 import ../geometry/outline
 import ../rules/board { Frame }
+import ../rules/cluster { Color }
 import ../rules/pour { Outcome }
 import ../rules/puzzle { Landing }
-import ./beads { Label }
+import ./beads { Label, Mark }
 
 // `children` are the loose beads, which go in front of the slots and behind the crosses.
 pub view Bins(frame: Frame, landings: [Landing], is_judged: Bool, children: view()) {
@@ -32,6 +33,9 @@ pub view Bins(frame: Frame, landings: [Landing], is_judged: Bool, children: view
     />
     children()
     for column, landing in landings key column {
+      // While a bin is short, more beads may yet go in under these and lift them to the right
+      // slots.
+      if landing.outcome is :short(_) and not is_judged { continue }
       for level, bead in landing.stack if not landing.bin.takes(level, bead.color) key level {
         <Cross at={resting_point(frame, column, level)}/>
       }
@@ -43,14 +47,18 @@ view Tube(frame: Frame, column: Size, landing: Landing) {
   (mouth, floor) = (bin_mouth(frame), bin_floor(frame))
   left = F64(column) + 0.03
 
-  <g class="bin" data-outcome={name_of(landing.outcome)}>
+  <g
+    class="bin"
+    role="img"
+    aria-label={describe(column, landing)}
+    data-outcome={name_of(landing.outcome)}
+  >
     <path
       class="tube"
       d="M{left} {mouth - 0.1} V{floor - 0.47} a0.47 0.47 0 0 0 0.94 0 V{mouth - 0.1}"
     />
-    for level, _ in landing.bin.slots key level {
-      at = resting_point(frame, column, level)
-      <circle class="slot" cx={at.x} cy={at.y} r="0.36"/>
+    for level, color in landing.bin.slots key level {
+      <Slot at={resting_point(frame, column, level)} color={color}/>
     }
     // A dot shows where each bead would land.
     for level, bead in landing.stack key level {
@@ -65,12 +73,25 @@ view Tube(frame: Frame, column: Size, landing: Landing) {
   </g>
 }
 
+view Slot(at: Point, color: Color?) {
+  <g class="slot" data-color={color?.name} transform="translate({at.x} {at.y})">
+    <circle r="0.36"/>
+    if color is some(wanted) { <Mark color={wanted}/> }
+  </g>
+}
+
 // Marks a bead that's one too many, or of the wrong color.
 view Cross(at: Point) {
   <g class="cross" transform="translate({at.x + 0.24} {at.y - 0.22})">
     <circle r="0.17"/>
     <path d="M-0.07 -0.07 L0.07 0.07 M0.07 -0.07 L-0.07 0.07"/>
   </g>
+}
+
+fn describe(column: Size, landing: Landing) -> Text {
+  count = "Bin {column + 1} gets {landing.stack.size} of {landing.bin.slots.size}"
+  colors = landing.bin.slots.filter_map(slot => slot?.name)
+  if colors.is_empty() { count } else { "{count}, and wants {colors.join(" under ")}" }
 }
 
 table name_of(outcome: Outcome) -> Literal {

@@ -1,7 +1,8 @@
 // The clusters while they're glued, which are the things to press and drag.
 import ../geometry/layout { middle_of }
 import ../rules/board { Piece, Place }
-import ../rules/cluster { Cluster }
+import ../rules/cluster { Cluster, Turn }
+import ../rules/pour
 import ../state/commands
 import ../state/game
 import ../state/hand { Carried }
@@ -17,6 +18,7 @@ pub view Clusters() {
     } else if release.phase != :won and not piece.is_in_frame() {
       <g class="left-over">
         <Glued
+          is_marked={game.has_layers}
           cluster={piece.cluster}
           stance={screen.stage.stance(index, piece.cluster, piece.place)}
         />
@@ -28,7 +30,12 @@ pub view Clusters() {
   // the pointer and the focus.
   if hand.carried is some(carried) {
     <g class="in-hand" class.blocked={carried.destination is none} key={carried.index}>
-      <Glued cluster={game.board.pieces[carried.index].cluster} stance={carried.stance} is_carried/>
+      <Glued
+        is_marked={game.has_layers}
+        cluster={game.board.pieces[carried.index].cluster}
+        stance={carried.stance}
+        is_carried
+      />
     </g>
   }
 }
@@ -52,7 +59,12 @@ view Handle(index: Size, piece: Piece) {
     on.pointercancel={hand.cancel()}
     on.contextmenu={event.prevent_default()}
   >
-    <Glued cluster={piece.cluster} stance={stance} is_carried={carried is not none}/>
+    <Glued
+      is_marked={game.has_layers}
+      cluster={piece.cluster}
+      stance={stance}
+      is_carried={carried is not none}
+    />
   </g>
 }
 
@@ -68,7 +80,12 @@ view Footprint(carried: Carried) {
 
 fn describe(index: Size, cluster: Cluster, place: Place) -> Text {
   turn = place.turn()
-  counts = cluster.column_counts(turn).map(count => "{count}").join(", ")
+  columns = if game.has_layers {
+    colors_by_column(cluster, turn)
+  } else {
+    cluster.column_counts(turn).map(count => "{count}").join(", ")
+  }
+
   whereabouts = match place {
     :tray(_) => "in the tray"
     :frame(pose) => {
@@ -77,5 +94,15 @@ fn describe(index: Size, cluster: Cluster, place: Place) -> Text {
     }
   }
 
-  "Cluster {index + 1}, columns of {counts}, {whereabouts}"
+  "Cluster {index + 1}, columns of {columns}, {whereabouts}"
+}
+
+fn colors_by_column(cluster: Cluster, turn: Turn) -> Text {
+  bounds = cluster.bounds(turn)
+  columns = List.filled_by(bounds.right - bounds.left + 1, column => {
+    stack = pour.stack_in(cluster.turned(turn), bounds.left + column)
+    stack.map(bead => bead.color.name).join(" under ")
+  })
+
+  columns.join(", ")
 }

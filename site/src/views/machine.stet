@@ -69,7 +69,7 @@ view LooseBeads(fallers: [Faller]) {
   for i, faller in fallers key i {
     <g class="loose" transform="translate({faller.at.x} {faller.at.y})">
       <g class.cheering={release.phase == :won} style.animation-delay="{faller.at.x * 0.07}s">
-        <Marble color={faller.color}/>
+        <Marble color={faller.color} is_marked={game.has_layers}/>
       </g>
     </g>
   }

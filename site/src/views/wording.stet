@@ -19,11 +19,17 @@ pub fn miss(puzzle: Puzzle, beads: [Bead]) -> Text {
 fn faults(landings: [Landing]) -> Text {
   short = landings.count(landing => landing.outcome is :short(_))
   over = landings.count(landing => landing.outcome is :over(_))
+  muddled = landings.count(landing => landing.outcome is :wrong_colors)
   var parts = List<Text>()
   if short > 0 { parts.push("{short.with_noun("bin is", "bins are")} short") }
   if over > 0 {
     parts.push("{over.with_noun("bin has", "bins have")} too many")
   }
 
-  parts.join(" and ")
+  if muddled > 0 {
+    parts.push("{muddled.with_noun("bin has", "bins have")} the wrong colors")
+  }
+
+  last = parts.pop() else return "every bin matches"
+  if parts.is_empty() { last } else { "{parts.join(", ")} and {last}" }
 }
