@@ -54,14 +54,20 @@ pub data Layout {
 
 // The tray is beside the machine on a wide screen, and above it on a tall one.
 pub fn arrange(puzzle: Puzzle, is_tall: Bool) -> Layout {
-  width = F64(puzzle.frame.width) + 2.0 * margin
-  height = bin_floor(puzzle.frame) + label_room + margin
+  (width, height) = machine_size(puzzle)
   count = puzzle.clusters.size
   if is_tall {
     with_tray_above(width, height, count)
   } else {
     with_tray_beside(width, height, count)
   }
+}
+
+// A label takes more room when its bin is lying down, as each is at some time if the frame tips.
+fn machine_size(puzzle: Puzzle) -> (F64, F64) {
+  height = margin + bin_floor(puzzle.frame) + label_room
+  if puzzle.side_bins is none { return (F64(puzzle.frame.width) + 2.0 * margin, height) }
+  (margin + bin_floor(puzzle.frame.on_its_side()) + label_room + 0.4, height + 0.4)
 }
 
 fn with_tray_beside(width: F64, height: F64, count: Size) -> Layout {
@@ -88,25 +94,23 @@ fn with_tray_beside(width: F64, height: F64, count: Size) -> Layout {
 fn with_tray_above(width: F64, height: F64, count: Size) -> Layout {
   across = if count <= 5 { count } else { count.ceil_div(2) }
   whole_width = max(width, 11.8)
+
+  // A wide machine is drawn small on a phone, so its tray is enlarged to stay easy to press.
+  tray_scale = whole_width * 0.045
   tray = Area {
     corner: Point { x: 0.3, y: 0.1 },
     width: whole_width - 0.6,
-    height: 2.9 * F64(count.ceil_div(across)),
+    height: (4.0 * tray_scale + 0.8) * F64(count.ceil_div(across)),
   }
 
-  machine = Area {
-    corner: Point { x: (whole_width - width) / 2.0, y: tray.height + 0.2 },
-    width,
-    height,
-  }
-
+  corner = Point { x: (whole_width - width) / 2.0, y: tray.height + 0.2 }
   Layout {
     width: whole_width,
-    height: machine.corner.y + height,
-    machine,
+    height: corner.y + height,
+    machine: Area { corner, width, height },
     tray,
     slots: slots_in(tray, count, across),
-    tray_scale: 0.55,
+    tray_scale,
   }
 }
 
@@ -123,6 +127,18 @@ fn slots_in(tray: Area, count: Size, across: Size) -> List<Point> {
 
 // The frame's top left corner on the stage.
 pub fn Layout.origin(self) -> Point { @machine.corner.plus(Point { x: margin, y: margin }) }
+
+// The SVG transform that puts the machine on the stage, tipped clockwise about its middle. It
+// shrinks enough to stay in its own area.
+pub fn Layout.machine_transform(self, degrees: F64) -> Text {
+  half = Point { x: @machine.width / 2.0, y: @machine.height / 2.0 }
+  reach = Point { x: half.x, y: -half.y }.rotated(degrees).x
+  drop = half.rotated(degrees).y
+  scale = min(half.x / reach, half.y / drop)
+  middle = @machine.corner.plus(half)
+  tip = "translate({middle.x} {middle.y}) rotate({degrees}) scale({scale})"
+  "{tip} translate({margin - half.x} {margin - half.y})"
+}
 
 // The point of the stage that's at a pixel of its element, in which it's scaled to fit and
 // centered.

@@ -17,8 +17,8 @@ pub fn through(ys: [F64]) -> Text {
 
 // The line is level at a peak, in a valley and on a plateau, so that it never overshoots them.
 fn slope_at(ys: [F64], i: Size) -> F64 {
-  if i == 0 { return (ys[1] - ys[0]) / 2.0 }
-  if i == ys.size - 1 { return (ys[i] - ys[i - 1]) / 2.0 }
+  if i == 0 { return min((ys[1] - ys[0]) / 2.0, 0.0) }
+  if i == ys.size - 1 { return max((ys[i] - ys[i - 1]) / 2.0, 0.0) }
   (before, after) = (ys[i] - ys[i - 1], ys[i + 1] - ys[i])
   if before * after <= 0.0 { 0.0 } else { 2.0 * before * after / (before + after) }
 }

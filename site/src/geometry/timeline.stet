@@ -1,14 +1,57 @@
 // The order and length of what happens after a release.
+import ../rules/puzzle { Puzzle, Way }
 import ./falling
 
-const melting_time = 0.6
+// What's on show at one moment. `way` is the pour that the beads are in, and `fall` is how many
+// seconds they are into it. `glue` runs from 1 down to 0, and `tilt` from 0 up to 90 degrees.
+pub data Scene { way: Way = :upright, glue: F64 = 0.0, fall: F64 = 0.0, tilt: F64 = 0.0 }
 
-// What's on show at one moment. `glue` runs from 1 down to 0, and `fall` is in seconds.
-pub data Scene { glue: F64 = 0.0, fall: F64 = 0.0 }
+// Both pours have to start from the same arrangement. So before the frame is tipped, the first pour
+// is run backward, and the glue sets again.
+table Act    | seconds: F64 {
+  melt       | 0.6
+  fall       | falling.duration
+  pause      | 0.4
+  rewind     | 0.7
+  harden     | 0.25
+  tip        | 1.1
+  melt_again | 0.5
+  fall_again | falling.duration
+}
 
-pub const duration = melting_time + falling.duration
+fn acts(puzzle: Puzzle) -> List<Act> {
+  if puzzle.side_bins is none { [:melt, :fall] } else { Act.all }
+}
 
-pub fn scene_at(seconds: F64) -> Scene {
-  if seconds < melting_time { return Scene { glue: 1.0 - seconds / melting_time } }
-  Scene { fall: seconds - melting_time }
+pub fn duration(puzzle: Puzzle) -> F64 { acts(puzzle).sum(act => act.seconds) }
+
+pub fn scene_at(puzzle: Puzzle, seconds: F64) -> Scene {
+  var left = seconds, latest = Act.melt
+  for act in acts(puzzle) {
+    if left < act.seconds { return scene_in(act, left / act.seconds) }
+    (left, latest) = (left - act.seconds, act)
+  }
+
+  scene_in(latest, 1.0)
+}
+
+// `done` is the share of the act that has passed.
+fn scene_in(act: Act, done: F64) -> Scene {
+  match act {
+    :melt => Scene { glue: 1.0 - done }
+    :fall => Scene { fall: done * falling.duration }
+    :pause => Scene { fall: falling.duration }
+    :rewind => Scene { fall: (1.0 - done) * falling.duration }
+    :harden => Scene { glue: done }
+    :tip => Scene { glue: 1.0, tilt: 90.0 * done * done * (3.0 - 2.0 * done) }
+    :melt_again => Scene { way: :sideways, glue: 1.0 - done, tilt: 90.0 }
+    :fall_again => Scene { way: :sideways, fall: done * falling.duration, tilt: 90.0 }
+  }
+}
+
+// How long it is since the beads were let go this way, which is negative if they haven't been yet.
+// It doesn't run backward, so the upright bins keep their count through the second pour.
+pub fn since_let_go(seconds: F64, way: Way) -> F64 {
+  act = if way == :upright { Act.fall } else { Act.fall_again }
+  seconds - Act.all[..Int(act)].sum(earlier => earlier.seconds)
 }

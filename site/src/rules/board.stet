@@ -10,6 +10,8 @@ pub fn Frame.holds(self, cell: Cell) -> Bool {
   cell.x >= 0 and cell.y >= 0 and cell.x < @width and cell.y < @height
 }
 
+pub fn Frame.on_its_side(self) -> Frame { Frame { width: @height, height: @width } }
+
 // A cluster keeps its turn while it waits in the tray.
 pub type Place = tray(Turn) | frame(Pose)
 

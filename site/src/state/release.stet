@@ -8,31 +8,34 @@ import ./progress
 const double_click_time = 0.4
 
 // The seconds since the release, or none while the clusters are glued.
-var elapsed: F64? = none
+pub var elapsed: F64? = none
+
+live duration = timeline.duration(game.puzzle)
 
 pub type Phase = arranging | pouring | won | missed
 
 pub live phase: Phase = match @elapsed {
   none => :arranging
-  some(seconds) if seconds < timeline.duration => :pouring
+  some(seconds) if seconds < @duration => :pouring
   some(_) => if game.puzzle.is_won_by(game.board.beads()) { :won } else { :missed }
 }
 
-pub live scene = @elapsed.map(seconds => timeline.scene_at(seconds))
+pub live scene = @elapsed.map(seconds => timeline.scene_at(game.puzzle, seconds))
+pub live tilt = @scene?.tilt else 0.0
 
 pub fn start() {
   is_in_a_hurry = Window.matches_media("(prefers-reduced-motion: reduce)")
-  advance_to(if is_in_a_hurry { timeline.duration } else { 0.0 })
+  advance_to(if is_in_a_hurry { @duration } else { 0.0 })
 }
 
 pub fn skip() {
-  if @elapsed is some(seconds) and seconds > double_click_time { advance_to(timeline.duration) }
+  if @elapsed is some(seconds) and seconds > double_click_time { advance_to(@duration) }
 }
 
 pub fn glue_again() { @elapsed = none }
 
 fn advance_to(seconds: F64) {
-  @elapsed = min(seconds, timeline.duration)
+  @elapsed = min(seconds, @duration)
   if @phase == :won { progress.note_win(game.level.id) }
 }
 

@@ -8,7 +8,7 @@ import ../rules/puzzle { Landing }
 import ./beads { Label, Mark }
 
 // `children` are the loose beads, which go in front of the slots and behind the crosses.
-pub view Bins(frame: Frame, landings: [Landing], is_judged: Bool, children: view()) {
+pub view Bins(frame: Frame, landings: [Landing], degrees: F64, is_judged: Bool, children: view()) {
   floor = bin_floor(frame)
   curve =
     outline.through(landings.map(landing => floor - 0.4 - F64(landing.bin.slots.size) * bead_pitch))
@@ -20,7 +20,7 @@ pub view Bins(frame: Frame, landings: [Landing], is_judged: Bool, children: view
   >
     <path class="under-curve" d="{curve} V{floor} H0 Z"/>
     for column, landing in landings key column {
-      <Tube frame={frame} column={column} landing={landing}/>
+      <Tube frame={frame} column={column} landing={landing} degrees={degrees}/>
     }
     <path class="curve" d={curve}/>
     <rect
@@ -43,7 +43,7 @@ pub view Bins(frame: Frame, landings: [Landing], is_judged: Bool, children: view
   </g>
 }
 
-view Tube(frame: Frame, column: Size, landing: Landing) {
+view Tube(frame: Frame, column: Size, landing: Landing, degrees: F64) {
   (mouth, floor) = (bin_mouth(frame), bin_floor(frame))
   left = F64(column) + 0.03
 
@@ -65,8 +65,12 @@ view Tube(frame: Frame, column: Size, landing: Landing) {
       at = resting_point(frame, column, level)
       <circle class="forecast" data-color={bead.color.name} cx={at.x} cy={at.y} r="0.2"/>
     }
+    // The tally stays upright as the bin tips, and moves out to make room for its width.
     <g class="tally">
-      <Label at={Point { x: F64(column) + 0.5, y: floor + 0.58 }}>
+      <Label
+        at={Point { x: F64(column) + 0.5, y: floor + 0.58 + degrees.abs() / 450.0 }}
+        degrees={-degrees}
+      >
         "{landing.stack.size}/{landing.bin.slots.size}"
       </Label>
     </g>

@@ -8,6 +8,16 @@
 .dimple { fill: #ffffff2b; }
 .gate { fill: var(--well); }
 
+.tip-sign { color: var(--haze); opacity: 0.8; }
+
+.tip-sign path {
+  fill: none;
+  stroke: currentColor;
+  stroke-width: 0.05;
+  stroke-linecap: round;
+  stroke-linejoin: round;
+}
+
 /* A wave runs through a heap that has won. */
 @media (prefers-reduced-motion: no-preference) {
   .cheering { animation: cheer 0.9s ease-in-out 2; }

@@ -1,33 +1,62 @@
 // The frame and its bins, and the beads once they've been released. It's all drawn from the
 // frame's top left corner.
 import ../geometry/falling { Faller }
+import ../geometry/layout { Point }
 import ../geometry/timeline { Scene }
 import ../rules/board { Frame }
+import ../rules/puzzle { Way }
 import ../state/game
 import ../state/hand
 import ../state/release
-import ./beads { Glue, Marble }
+import ./beads { Glue, Label, Marble }
 import ./bins { Bins }
 
 pub view Machine() {
   frame = game.puzzle.frame
-  live landings = game.puzzle.pour(hand.preview.beads(), :upright)
-  shown = if release.scene is some(scene) {
-    falling.landed_by(frame, @landings, scene.fall)
-  } else {
-    @landings
-  }
 
   <Casing frame={frame}/>
-  if release.scene is some(scene) {
-    <Gate frame={frame} opening={1.0 - scene.glue}/>
-    <MeltingGlue scene={scene}/>
+  if release.scene is some(scene) { <MeltingGlue scene={scene}/> }
+  <g id="upright"><Outlet way={:upright} frame={frame} degrees={release.tilt}/></g>
+  if game.puzzle.side_bins is not none {
+    // These bins are drawn as they'll be once the frame is tipped, and then turned back.
+    <g id="sideways" transform="translate(0 {frame.height}) rotate(-90)">
+      <Outlet way={:sideways} frame={frame.on_its_side()} degrees={release.tilt - 90.0}/>
+    </g>
+    if release.phase == :arranging { <TipSign frame={frame}/> }
   }
-  <Bins frame={frame} landings={shown} is_judged={release.phase is :won | :missed}>
-    if release.scene is some(scene) {
-      <LooseBeads fallers={falling.beads_at(frame, @landings, scene.fall)}/>
+}
+
+// The bins on one side of the frame, and the beads while they pour that way. `degrees` is how far
+// those bins are from upright.
+view Outlet(way: Way, frame: Frame, degrees: F64) {
+  live landings = game.puzzle.pour(hand.preview.beads(), way)
+  live counted = match release.elapsed {
+    none => @landings
+    some(seconds) => falling.landed_by(frame, @landings, timeline.since_let_go(seconds, way))
+  }
+
+  <Bins
+    frame={frame}
+    landings={@counted}
+    degrees={degrees}
+    is_judged={release.phase is :won | :missed}
+  >
+    if release.scene is some(scene) and scene.way == way {
+      <Gate frame={frame} opening={1.0 - scene.glue}/>
+      <LooseBeads fallers={falling.beads_at(frame, @landings, scene.fall)} degrees={degrees}/>
     }
   </Bins>
+}
+
+// This fills the corner between the two rows of bins, and says why there are two.
+view TipSign(frame: Frame) {
+  (x, y) = (F64(frame.width) + 2.9, F64(frame.height) + 2.2)
+
+  <g class="tip-sign" aria-hidden="true">
+    <path d="M{x + 0.7} {y - 1.3} q0 1.3 -1.4 1.3 m0.3 -0.26 l-0.3 0.26 l0.3 0.26"/>
+    <Label at={Point { x, y: y + 0.8 }}>"These bins swing down"</Label>
+    <Label at={Point { x, y: y + 1.3 }}>"for a second pour"</Label>
+  </g>
 }
 
 view Casing(frame: Frame) {
@@ -65,9 +94,9 @@ view MeltingGlue(scene: Scene) {
   </g>
 }
 
-view LooseBeads(fallers: [Faller]) {
+view LooseBeads(fallers: [Faller], degrees: F64) {
   for i, faller in fallers key i {
-    <g class="loose" transform="translate({faller.at.x} {faller.at.y})">
+    <g class="loose" transform="translate({faller.at.x} {faller.at.y}) rotate({-degrees})">
       <g class.cheering={release.phase == :won} style.animation-delay="{faller.at.x * 0.07}s">
         <Marble color={faller.color} is_marked={game.has_layers}/>
       </g>

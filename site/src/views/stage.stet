@@ -1,5 +1,5 @@
 // The drawing that the game is played on: the tray, the machine and the clusters.
-import ../geometry/layout { Point }
+import ../geometry/layout { Area, Point }
 import ../rules/board { Piece }
 import ../rules/levels
 import ../state/game
@@ -13,7 +13,6 @@ import ./machine { Machine }
 
 pub view Stage() {
   stage = screen.stage
-  origin = stage.origin()
 
   <svg
     id="stage"
@@ -24,7 +23,7 @@ pub view Stage() {
   >
     <Paints/>
     <Tray/>
-    <g transform="translate({origin.x} {origin.y})"><Machine/></g>
+    <g transform={stage.machine_transform(release.tilt)}><Machine/></g>
     <Clusters/>
   </svg>
 }
@@ -35,7 +34,7 @@ view Tray() {
   <g id="tray">
     <rect x={area.corner.x} y={area.corner.y} width={area.width} height={area.height} rx="0.42"/>
     if release.phase == :won {
-      <Plaque at={area.corner.plus(Point { x: area.width / 2.0, y: area.height / 2.0 })}/>
+      <Plaque area={area}/>
     } else {
       for index, piece in game.board.pieces key index {
         if piece.is_in_frame() or hand.carried?.index == index { continue }
@@ -45,8 +44,11 @@ view Tray() {
   </g>
 }
 
-view Plaque(at: Point) {
-  <g class="plaque" transform="translate({at.x} {at.y}) scale(0.025)" aria-hidden="true">
+view Plaque(area: Area) {
+  at = area.corner.plus(Point { x: area.width / 2.0, y: area.height / 2.0 })
+  scale = min(0.025, area.width / 190.0)
+
+  <g class="plaque" transform="translate({at.x} {at.y}) scale({scale})" aria-hidden="true">
     <text class="cheer" y="6">"Exact!"</text>
     <text y="36">"{progress.solved_count} of {levels.all.size} levels solved"</text>
   </g>

@@ -13,7 +13,9 @@ pub fn progress(puzzle: Puzzle, beads: [Bead]) -> Text {
 }
 
 pub fn miss(puzzle: Puzzle, beads: [Bead]) -> Text {
-  "Not yet: {faults(puzzle.pour(beads, :upright))}."
+  upright = faults(puzzle.pour(beads, :upright))
+  if puzzle.side_bins is none { return "Not yet: {upright}." }
+  "Not yet. Upright, {upright}. Sideways, {faults(puzzle.pour(beads, :sideways))}."
 }
 
 fn faults(landings: [Landing]) -> Text {
