@@ -9,6 +9,8 @@ pub data Bead { cell: Cell, color: Color }
 // A number of quarter turns clockwise.
 pub type Turn = Int where 0 <= it < 4
 
+pub const all_turns: List<Turn> = [0, 1, 2, 3]
+
 pub fn after_turning(turn: Turn, quarters: Int) -> Turn { (turn + quarters).floor_mod(4) }
 
 // Where a cluster's pivot is, and how far the cluster is turned about it.

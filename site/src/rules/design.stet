@@ -1,6 +1,6 @@
 // Makes a puzzle backward from one of its answers, so that it's known to have one.
 import ./board { Frame, Place }
-import ./cluster { Bead, Cell, Cluster, Color, Pose, Turn, after_turning }
+import ./cluster { Bead, Cell, Cluster, Color, Pose, Turn, after_turning, all_turns }
 import ./pour { Bin }
 import ./puzzle { Puzzle }
 
@@ -50,8 +50,7 @@ fn tint(index: Size) -> Color {
 // Whether every quarter turn changes how many beads are over each bin. A square isn't crooked, and
 // nor is a straight line.
 pub fn is_crooked(cluster: Cluster) -> Bool {
-  turns: List<Turn> = [0, 1, 2, 3]
-  turns.all(turn => {
+  all_turns.all(turn => {
     counts = cluster.column_counts(turn)
     counts.size > 1 and counts != cluster.column_counts(after_turning(turn, 1))
   })

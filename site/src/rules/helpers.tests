@@ -1,6 +1,8 @@
+import random
 import ./board { Board, Place }
-import ./cluster { Cell, Cluster }
+import ./cluster { Cell, Cluster, Pose }
 import ./design { Design }
+import ./hints
 import ./puzzle { Puzzle }
 
 // The board with each cluster at its place, all of which have to have room.
@@ -29,4 +31,25 @@ pub fn expect_fair(dealt: Design) {
   expect dealt.puzzle.clusters.all(
     cluster => design.is_crooked(cluster) and is_in_one_piece(cluster)
   )
+}
+
+// The board after some moves at random, which is about as muddled as a player could make it.
+pub fn scattered(puzzle: Puzzle, seed: Int) -> Board {
+  var rng = random.new(seed), board = puzzle.empty_board()
+  for _ in 0..40 {
+    pivot = Cell { x: rng.below(puzzle.frame.width), y: rng.below(puzzle.frame.height) }
+    board.move(rng.below(puzzle.clusters.size), :frame(Pose { pivot, turn: rng.below(4) }))
+  }
+
+  board
+}
+
+// At worst, each cluster is taken out once and put back once.
+pub fn expect_hints_win(dealt: Design, take board: Board) {
+  for _ in 0..2 * board.pieces.size {
+    hint = hints.for_board(dealt, board) else break
+    expect board.move(hint.index, hint.place)
+  }
+
+  expect dealt.puzzle.is_won_by(board.beads())
 }

@@ -8,6 +8,7 @@ import ./release
 
 pub table Command | label: Str                    | keys: Str {
   advance         | "Release the beads, or go on" | "g"
+  hint            | "Hint"                        | "h"
   undo            | "Undo"                        | "mod+z"
   redo            | "Redo"                        | "mod+shift+z"
   clear           | "Empty the frame"             | "e"
@@ -18,6 +19,7 @@ pub fn is_available(command: Command) -> Bool {
   if release.phase != :arranging { return command is :advance | :undo }
   match command {
     :advance => game.has_beads_in_frame
+    :hint => not game.is_ready
     :undo => game.can_undo
     :redo => game.can_redo
     :clear => game.has_beads_in_frame
@@ -29,6 +31,7 @@ pub fn run(command: Command) {
   hand.cancel()
   match command {
     :advance => advance()
+    :hint => game.take_hint()
     :undo => if release.phase == :arranging { game.undo() } else { release.glue_again() }
     :redo => game.redo()
     :clear => game.clear()

@@ -2,6 +2,7 @@
 import extra/undo as history
 import ../geometry/snapping
 import ../rules/board { Board, Place }
+import ../rules/hints
 import ../rules/levels { Level }
 import ./progress
 
@@ -13,8 +14,12 @@ var steps = history.History<Board>.new()
 // What there is to say about the latest move, if it didn't go as asked.
 pub var notice: Text? = none
 
+// The cluster that a hint has just moved.
+pub var hinted: Size? = none
+
 pub live puzzle = @level.design.puzzle
 pub live has_layers = @puzzle.has_layers()
+pub live is_ready = @puzzle.is_won_by(@board.beads())
 pub live can_undo = @steps.can_undo()
 pub live can_redo = @steps.can_redo()
 pub live has_beads_in_frame = @board.pieces.any(piece => piece.is_in_frame())
@@ -25,14 +30,14 @@ pub fn open(take opened: Level) {
   @board.restore(progress.arrangement(opened.id))
   @level = opened
   @steps.clear()
-  @notice = none
+  (@notice, @hinted) = (none, none)
   progress.note_visit(@level.id)
 }
 
 pub fn say(take words: Text) { @notice = words }
 
 fn after_change() {
-  @notice = none
+  (@notice, @hinted) = (none, none)
   progress.note_arrangement(@level.id, @board.places())
 }
 
@@ -59,6 +64,19 @@ pub fn turn(index: Size, quarters: Int) {
   if was_in_frame and place is :tray(_) {
     @notice = "There was no room to turn it there, so it's back in the tray."
   }
+}
+
+pub fn take_hint() {
+  hint = hints.for_board(@level.design, @board) else return
+  put(hint.index, hint.place)
+  @hinted = hint.index
+  if not @is_ready { @notice = explain(hint.kind) }
+}
+
+table explain(kind: hints.Kind) -> Str {
+  :added   => "This one can go here, and everything else in the frame can stay."
+  :moved   => "This one works better here."
+  :removed => "This one was in the way, so it's back in the tray."
 }
 
 pub fn clear() {

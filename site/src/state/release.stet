@@ -17,7 +17,7 @@ pub type Phase = arranging | pouring | won | missed
 pub live phase: Phase = match @elapsed {
   none => :arranging
   some(seconds) if seconds < @duration => :pouring
-  some(_) => if game.puzzle.is_won_by(game.board.beads()) { :won } else { :missed }
+  some(_) => if game.is_ready { :won } else { :missed }
 }
 
 pub live scene = @elapsed.map(seconds => timeline.scene_at(game.puzzle, seconds))

@@ -6,6 +6,13 @@
 
 .cluster:hover :global(.glue) { opacity: 0.95; }
 
+.cluster.hinted :global(.glue) {
+  fill: var(--brass);
+  stroke: var(--brass);
+  stroke-width: 0.12;
+  opacity: 1;
+}
+
 .cluster:focus-visible :global(.glue),
 .in-hand :global(.glue) {
   fill: white;

@@ -48,6 +48,7 @@ view Handle(index: Size, piece: Piece) {
     id="cluster-{index + 1}"
     class="cluster"
     class.lifted={carried is not none}
+    class.hinted={game.hinted == index}
     role="button"
     tabindex="0"
     aria-label={describe(index, piece.cluster, carried?.destination else piece.place)}

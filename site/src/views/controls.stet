@@ -18,6 +18,7 @@ pub view Controls() {
       >
         {advance_label(commands.next_advance)}
       </button>
+      <Tool command={:hint}><Icon name={icons.lightbulb}/></Tool>
       <Tool command={:undo}><Icon name={icons.undo_2}/></Tool>
       <Tool command={:redo}><Icon name={icons.redo_2}/></Tool>
       <Tool command={:clear}><Icon name={icons.eraser}/></Tool>

@@ -1,0 +1,37 @@
+import test_tabs { css, open_tab, role, wait }
+import ./player { message, place, tallies, whereabouts }
+
+with test_tabs
+
+const hint = role(:button, "Hint")
+
+test "hints finish the player's own answer, and then there are no more" {
+  tab = open_tab("/")
+  place(tab, 1, 1, 5, turns: 1)
+  tab.click(hint)
+  expect message(tab) == "This one can go here, and everything else in the frame can stay."
+  expect tab.count(css("#cluster-2.hinted")) == 1
+  tab.press("h")
+  tab.click(hint)
+  expect whereabouts(tab, 1) == "Cluster 1, columns of 1, 2, 2, from column 1 and row 5"
+  expect message(tab) == "Every bin matches. Release the beads!" and tab.is_disabled(hint)
+}
+
+test "a hint moves a cluster that can't stay, and can be undone" {
+  tab = open_tab("/")
+  place(tab, 1, 1, 1)
+  tab.click(hint)
+  expect message(tab) == "This one works better here."
+  expect tab.count(css(".cross")) == 0
+  tab.click("Undo")
+  expect tallies(tab) == "3/1 2/2 0/4 0/5 0/4 0/2 0/1" and tab.count(css(".hinted")) == 0
+}
+
+test "a level with a spare is won with that cluster still in the tray" {
+  tab = open_tab("/?level=bathtub")
+  for _ in 0..4 { tab.click(hint) }
+  expect whereabouts(tab, 3).ends_with("in the tray")
+  tab.click("Release")
+  wait(3s)
+  expect message(tab) == "Exact! All 22 beads landed where they should."
+}

@@ -1,0 +1,61 @@
+import ./cluster { Cell, Pose }
+import ./helpers { expect_hints_win, scattered }
+import ./levels
+
+fn level_named(id: Str) -> Design { (levels.find(id) else panic("no such level")).design }
+
+test "hints win every level, from an empty frame or from a muddle" {
+  set_time_limit(120s)
+  for level in levels.all {
+    expect_hints_win(level.design, level.design.puzzle.empty_board())
+    for seed in 0..3 {
+      expect_hints_win(level.design, scattered(level.design.puzzle, seed))
+    }
+  }
+}
+
+test "the search solves every level from nothing, within its limit" {
+  set_time_limit(120s)
+  for level in levels.all {
+    puzzle = level.design.puzzle
+    expect search.finish(puzzle, puzzle.empty_board()) is some(board)
+      and puzzle.is_won_by(board.beads())
+  }
+}
+
+test "a spare cluster is taken out" {
+  dealt = level_named("bathtub")
+  var board = dealt.puzzle.empty_board()
+  expect board.move(2, :frame(Pose { pivot: Cell { x: 1, y: 2 }, turn: 0 }))
+  expect for_board(dealt, board) == Hint { kind: :removed, index: 2, place: :tray(0) }
+}
+
+// Each board that has one more cluster in the frame.
+fn with_each_pose(board: Board, index: Size) -> List<Board> {
+  var boards = List<Board>()
+  for turn in cluster.all_turns {
+    for y in 0..board.frame.height {
+      for x in 0..board.frame.width {
+        var next = board
+        if next.move(index, :frame(Pose { pivot: Cell { x, y }, turn })) { boards.push(next) }
+      }
+    }
+  }
+
+  boards
+}
+
+test "a hint leaves a cluster alone just when trying every arrangement can win with it" {
+  set_time_limit(120s)
+  dealt = level_named("tipping")
+  var winnable = 0
+  for start in with_each_pose(dealt.puzzle.empty_board(), 0) {
+    can_win = with_each_pose(start, 1)
+      .any(board => with_each_pose(board, 2).any(full => dealt.puzzle.is_won_by(full.beads())))
+    expect (for_board(dealt, start)?.kind == :added) == can_win
+    if can_win { winnable += 1 }
+  }
+
+  // The first cluster is in two answers, and looks the same upside down.
+  expect winnable == 4
+}
