@@ -10,6 +10,7 @@ pub table Chapter | title: Str {
   curves          | "Curves"
   layers          | "Layers"
   sideways        | "Sideways"
+  workshop        | "Workshop"
 }
 
 // A level's id is its address, and the key of its saved progress, so it mustn't change.

@@ -12,7 +12,7 @@ pub view Gallery(on.close) {
     subtitle="{progress.solved_count} of {levels.all.size} solved"
     on.close={on.close()}
   >
-    for chapter in Chapter.all {
+    for chapter in Chapter.all if chapter != :workshop {
       <h3>{chapter.title}</h3>
       <ul>
         for level in levels.all if level.chapter == chapter {

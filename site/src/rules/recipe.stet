@@ -1,0 +1,98 @@
+// A puzzle from the workshop. Its recipe is short enough to be its address, and gives the same
+// clusters to everyone who opens that.
+import random
+import ./board { Frame }
+import ./cluster { Cell, Color }
+import ./cutter
+import ./design
+import ./levels { Level }
+import ./pour { Bin }
+import ./sketch
+
+pub const bin_count = 7
+pub const max_height = 5
+pub const seed_count = 100_000
+
+const frame = Frame { width: bin_count, height: max_height + 1 }
+
+// From the top of each bin downward.
+const layer_colors: List<Color> = [:coral, :amber, :jade, :sky, :violet]
+
+pub type Height = Int where 1 <= it <= max_height
+pub type Seed = Int where 0 <= it < seed_count
+
+pub data Recipe {
+  heights: [Height; bin_count],
+  has_layers: Bool = false,
+  tips: Bool = false,
+  seed: Seed = 0,
+}
+
+// An id is like "curve-1245421-layers-tips-7".
+pub fn Recipe.id(self) -> Text {
+  digits = @heights.map(height => "{height}").join("")
+  layers = if @has_layers { "-layers" } else { "" }
+  tips = if @tips { "-tips" } else { "" }
+  "curve-{digits}{layers}{tips}-{@seed}"
+}
+
+pub fn from_id(id: Str) -> Recipe? {
+  parts = id.split('-').list()
+  digits = try parts.get(1)
+  if digits.size != bin_count { return none }
+  var recipe = Recipe {
+    heights: [1; bin_count],
+    has_layers: parts.has("layers"),
+    tips: parts.has("tips"),
+    seed: try Seed.of(try parts[parts.size - 1].to_int()),
+  }
+
+  for column, digit in digits.bytes { recipe.heights[column] = try Height.of(Int(digit) - '0') }
+
+  // Each recipe has just one id, since that's what its progress is saved under.
+  if recipe.id() == id { recipe } else { none }
+}
+
+pub fn Recipe.bins(self) -> List<Bin> {
+  @heights.map(height => Bin {
+    slots: List.filled_by(height, level => if @has_layers {
+      some(layer_colors[height - 1 - level])
+    } else {
+      none
+    }),
+  })
+}
+
+// Returns none for a curve that couldn't be cut, such as one that's too thin to hold a crooked
+// shape.
+pub fn Recipe.level(self) -> Level? {
+  groups = try cutter.cut(frame, @heights.map(height => Int(height)), @seed)
+  side_bins = if @tips { some(sketch.plain_bins(row_counts(groups))) } else { none }
+  Level {
+    id: @id(),
+    chapter: :workshop,
+    title: "Curve {@heights.map(height => "{height}").join("")}",
+    note: "Cut to order. Whoever opens this page's link gets the very same clusters.",
+    design: design.from_answer(frame, groups, @bins(), side_bins),
+  }
+}
+
+// From the bottom row upward.
+fn row_counts(groups: [List<Cell>]) -> List<Size> {
+  cells = groups.flat_map(group => group)
+  List.filled_by(frame.height, up => cells.count(cell => cell.y == frame.height - 1 - up))
+}
+
+// A recipe with the same kinds of target, and a new rolling curve that can be cut.
+pub fn Recipe.surprise(self, seed: Seed) -> Recipe {
+  var rng = random.new(seed), next = Recipe { ..self, seed }
+  loop {
+    var height = rng.between(1, max_height)
+    for column in 0..bin_count {
+      next.heights[column] = height
+      height = (height + rng.between(-2, 2)).clamp(1, max_height)
+    }
+
+    if 18 <= next.heights.sum(each => Int(each)) <= 26 and next.level() is not none { return next }
+  }
+}

@@ -1,0 +1,50 @@
+import ./helpers { expect_fair, expect_hints_win, scattered }
+
+const bell = Recipe { heights: [1, 2, 4, 5, 4, 2, 1] }
+
+test "a recipe reads back from its id" (recipe: Recipe) { expect from_id(recipe.id()) == recipe }
+
+test "an id that's been damaged is refused" {
+  expect from_id("curve-1245421-layers-7") == Recipe { ..bell, has_layers: true, seed: 7 }
+  for id in [
+    "", "curve", "curve-1245421", "curve-124542-7", "curve-1246421-7", "curve-0245421-7",
+    "curve-1245421-07", "curve-1245421-100000", "curve-1245421-tips-layers-7", "curve-12454é-7",
+    "heap-1245421-7",
+  ] {
+    expect from_id(id) is none
+  }
+}
+
+test "a puzzle that's cut asks for the curve that was drawn, and can be won" (recipe: Recipe) {
+  set_time_limit(120s)
+  level = recipe.level() else return
+  puzzle = level.design.puzzle
+  expect_fair(level.design)
+  expect puzzle.bins.map(bin => Int(bin.slots.size)) == recipe.heights.map(height => Int(height))
+  expect puzzle.has_layers() == recipe.has_layers and (puzzle.side_bins is not none) == recipe.tips
+  expect puzzle.clusters.size <= cutter.max_clusters
+}
+
+test "the bell and the fullest curve can be cut, and a flat line can't" {
+  for seed in 0..10 {
+    expect Recipe { ..bell, seed }.level() is not none
+    expect Recipe { heights: [5; 7], seed }.level() is not none
+  }
+
+  expect Recipe { heights: [1; 7] }.level() is none
+}
+
+test "hints win a surprise of each kind, and the fullest curve" {
+  set_time_limit(120s)
+  kind = Recipe { ..bell, has_layers: each(false, true), tips: each(false, true) }
+  for recipe in [kind.surprise(1), kind.surprise(2), Recipe { ..kind, heights: [5; 7] }] {
+    dealt = (recipe.level() else panic("it wasn't cut")).design
+    expect_hints_win(dealt, scattered(dealt.puzzle, 0))
+  }
+}
+
+// The counts are what this link gave when it was first made. If they change, shared links do too.
+test "a link goes on giving the same clusters" {
+  clusters = from_id("curve-1245421-7")?.level()?.design.puzzle.clusters else []
+  expect clusters.map(glued => glued.column_counts(0)) == [[1, 3, 1], [1, 2, 1], [3, 2], [1, 3, 1]]
+}
