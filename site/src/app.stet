@@ -1,9 +1,10 @@
 // Build the Bell Curve: a puzzle of glued beads that have to pour into an exact shape.
 import widgets/shortcuts
+import widgets/toasts
 import widgets/tooltips
-import ./rules/levels
 import ./state/commands
 import ./state/game
+import ./views/brief { Brief }
 import ./views/controls { Controls }
 import ./views/masthead { Masthead }
 import ./views/stage { Stage }
@@ -20,14 +21,11 @@ view Page() {
     <title>"{game.level.title} · Build the Bell Curve"</title>
     <Masthead/>
     <main>
-      <section class="brief">
-        <p class="chapter">{levels.heading(game.level)}</p>
-        <h2>{game.level.title}</h2>
-        <p class="note">{game.level.note}</p>
-      </section>
+      <Brief/>
       <div class="stage"><Stage key={game.level.id}/></div>
       <Controls/>
     </main>
     <tooltips.Tooltips/>
+    <toasts.ToastList/>
   </div>
 }

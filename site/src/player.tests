@@ -80,3 +80,10 @@ fn is_inside(inner: BoundingBox, outer: BoundingBox) -> Bool {
   (x, y) = (inner.x + inner.width / 2.0, inner.y + inner.height / 2.0)
   outer.x < x < outer.x + outer.width and outer.y < y < outer.y + outer.height
 }
+
+pub fn win_by_hints(tab: BrowserTab) {
+  for _ in 0..8 { tab.press("h") }
+  tab.click("Release")
+  wait(500ms)
+  tab.click("Skip")
+}

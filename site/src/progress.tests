@@ -100,3 +100,17 @@ test "the game goes on when nothing can be saved" {
   tab.click("Next level")
   expect title(tab) == "Two Dice"
 }
+
+test "the whole game can be played through, and ends with a curve from the workshop" {
+  set_time_limit(120s)
+  tab = open_tab("/")
+  tab.set_frame_rate(10)
+  for count, level in levels.all {
+    expect title(tab) == level.title
+    player.win_by_hints(tab)
+    expect tab.texts(css(".plaque text")) == ["Exact!", "{count + 1} of 15 levels solved"]
+    tab.click(if count < 14 { "Next level" } else { "Try a new curve" })
+  }
+
+  expect tab.texts(css(".chapter")) == ["Workshop"]
+}

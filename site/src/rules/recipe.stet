@@ -28,6 +28,8 @@ pub data Recipe {
   seed: Seed = 0,
 }
 
+pub const bell = Recipe { heights: [1, 2, 4, 5, 4, 2, 1] }
+
 // An id is like "curve-1245421-layers-tips-7".
 pub fn Recipe.id(self) -> Text {
   digits = @heights.map(height => "{height}").join("")

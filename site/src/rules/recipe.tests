@@ -1,7 +1,5 @@
 import ./helpers { expect_fair, expect_hints_win, scattered }
 
-const bell = Recipe { heights: [1, 2, 4, 5, 4, 2, 1] }
-
 test "a recipe reads back from its id" (recipe: Recipe) { expect from_id(recipe.id()) == recipe }
 
 test "an id that's been damaged is refused" {

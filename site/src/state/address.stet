@@ -1,6 +1,7 @@
 // The page's address says which level is open, so a level can be linked to, and Back works.
 import router
 import ../rules/levels
+import ../rules/recipe
 import ./game
 import ./hand
 import ./progress
@@ -14,7 +15,8 @@ task follow_address {
   restart on router.url
 
   asked = router.query("level")
-  found = levels.find(asked else progress.last_level)
+  id = asked else progress.last_level
+  found = levels.find(id) else recipe.from_id(id)?.level()
   level = found else levels.all[0]
   hand.cancel()
   release.glue_again()

@@ -1,5 +1,6 @@
 // What the buttons and the keyboard's shortcuts do. Both go through `run`, so they can't disagree.
 import widgets/shortcuts
+import ../rules/recipe
 import ./address
 import ./game
 import ./hand
@@ -39,13 +40,15 @@ pub fn run(command: Command) {
 }
 
 // The main button has whichever of these jobs comes next.
-pub type Advance = release | skip | glue_again | next_level(id: Text)
+pub type Advance = release | skip | glue_again | next_level(id: Text) | new_curve
 
 pub live next_advance: Advance = match release.phase {
   :arranging => :release
   :pouring => :skip
+  :won if game.level.chapter == :workshop => :new_curve
   :won if progress.next_unsolved(game.level.id) is some(next) => :next_level(next.id)
-  :won | :missed => :glue_again
+  :won => :new_curve
+  :missed => :glue_again
 }
 
 fn advance() {
@@ -54,6 +57,10 @@ fn advance() {
     :skip => release.skip()
     :glue_again => release.glue_again()
     :next_level(id) => address.go_to(id)
+    :new_curve => {
+      kind = recipe.from_id(game.level.id) else recipe.bell
+      address.go_to(kind.surprise(Random.below(recipe.seed_count)).id())
+    }
   }
 }
 

@@ -43,6 +43,7 @@ table advance_label(advance: Advance) -> Str {
   :skip          => "Skip"
   :glue_again    => "Glue again"
   :next_level(_) => "Next level"
+  :new_curve     => "Try a new curve"
 }
 
 fn message() -> Text {

@@ -1,8 +1,9 @@
 // The bar along the top, and the dialogs that it opens.
 import icons { Icon }
 import ./gallery { Gallery }
+import ./workshop { Workshop }
 
-type Dialog = levels
+type Dialog = levels | workshop
 
 pub view Masthead() {
   var open: Dialog? = none
@@ -13,11 +14,15 @@ pub view Masthead() {
       <NavButton label="Levels" on.press={@open = :levels}>
         <Icon name={icons.layout_grid}/>
       </NavButton>
+      <NavButton label="Workshop" on.press={@open = :workshop}>
+        <Icon name={icons.pencil_ruler}/>
+      </NavButton>
     </nav>
   </header>
   match @open {
     none => {}
     some(:levels) => <Gallery on.close={@open = none}/>
+    some(:workshop) => <Workshop on.close={@open = none}/>
   }
 }
 

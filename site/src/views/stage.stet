@@ -50,7 +50,9 @@ view Plaque(area: Area) {
 
   <g class="plaque" transform="translate({at.x} {at.y}) scale({scale})" aria-hidden="true">
     <text class="cheer" y="6">"Exact!"</text>
-    <text y="36">"{progress.solved_count} of {levels.all.size} levels solved"</text>
+    if game.level.chapter != :workshop {
+      <text y="36">"{progress.solved_count} of {levels.all.size} levels solved"</text>
+    }
   </g>
 }
 

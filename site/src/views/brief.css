@@ -1,0 +1,42 @@
+.brief {
+  grid-area: brief;
+  align-self: end;
+}
+
+.chapter {
+  margin: 0;
+  color: var(--brass);
+  font-size: 0.8rem;
+  font-weight: 600;
+  letter-spacing: 0.12em;
+  text-transform: uppercase;
+}
+
+h2 {
+  margin: 0.35rem 0 0.7rem;
+  font-family: var(--font-heading);
+  font-size: clamp(1.7rem, 3.4vw, 2.9rem);
+  font-weight: 500;
+  line-height: 1.05;
+}
+
+.note {
+  margin: 0;
+  color: var(--haze);
+  font-size: 1.05rem;
+}
+
+.title {
+  display: flex;
+  flex-wrap: wrap;
+  align-items: baseline;
+  justify-content: space-between;
+}
+
+.title button { padding-inline: 0.4rem; color: var(--brass); }
+
+@media (orientation: portrait) {
+  .chapter { font-size: 0.7rem; }
+  h2 { margin: 0 0 0.15rem; font-size: 1.45rem; }
+  .note { font-size: 0.85rem; line-height: 1.3; }
+}

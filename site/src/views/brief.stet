@@ -1,0 +1,29 @@
+// The level's name, and a line about it.
+import browser
+import icons { Icon }
+import widgets/toasts
+import ../rules/levels
+import ../state/game
+
+pub view Brief() {
+  <section class="brief">
+    <p class="chapter">{levels.heading(game.level)}</p>
+    <div class="title">
+      <h2>{game.level.title}</h2>
+      if game.level.chapter == :workshop {
+        <button class="ghost" on.click={copy_link()}><Icon name={icons.link}/>"Copy link"</button>
+      }
+    </div>
+    <p class="note">{game.level.note}</p>
+  </section>
+}
+
+action copy_link() {
+  skip if running
+
+  if await Clipboard.write(window.location.href) {
+    toasts.show("Link copied", kind: :success, duration: 2s)
+  } else {
+    toasts.show("This browser wouldn't copy it. The link is in the address bar.", kind: :error)
+  }
+}

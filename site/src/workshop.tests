@@ -1,0 +1,74 @@
+import test_tabs { BrowserTab, css, open_tab }
+import ./player { message, tallies, whereabouts, win_by_hints }
+
+with test_tabs
+
+fn draw(tab: BrowserTab, heights: [Int]) {
+  for column, height in heights { tab.type("Height of bin {column + 1}", "{height}") }
+}
+
+fn summary(tab: BrowserTab) -> Text { tab.texts(css(".summary")).join("") }
+
+test "a drawn curve becomes a puzzle, and its link gives a friend the same clusters" {
+  tab = open_tab("/")
+  tab.click("Workshop")
+  draw(tab, [5, 4, 3, 2, 2, 3, 1])
+  expect summary(tab).starts_with("20 beads, glued into ")
+  expect tab.count(css(".spot[data-color]")) == 20
+  tab.click("Play this curve")
+  expect tallies(tab) == "0/5 0/4 0/3 0/2 0/2 0/3 0/1"
+  tab.click("Copy link")
+  expect tab.is_visible("Link copied") and (tab.copied() else "").ends_with(tab.address())
+  friend = open_tab(tab.address(), browser: "friend")
+  for number in 1..=4 {
+    expect whereabouts(friend, number) == whereabouts(tab, number)
+  }
+}
+
+test "pressing a spot raises or lowers its bin to there" {
+  tab = open_tab("/")
+  tab.click("Workshop")
+  slider = "Height of bin 1"
+  box = tab.bounding_box(slider)
+  for height in [5, 2, 4, 1, 3] {
+    tab.point_at(slider, box.width / 2.0, box.height * (5.5 - F64(height)) / 5.0)
+    tab.pointer_down()
+    tab.pointer_up()
+    expect tab.value(slider) == "{height}"
+  }
+}
+
+test "a curve that can't be cut can't be played, and the page says what to try" {
+  tab = open_tab("/")
+  tab.click("Workshop")
+  draw(tab, [1, 1, 1, 1, 1, 1, 1])
+  expect summary(tab)
+    == "No crooked clusters were found for this curve. Try raising its lowest bins."
+  expect tab.is_disabled("Play this curve")
+  tab.click("Surprise me")
+  expect tab.is_enabled("Play this curve")
+  tab.click("Close")
+  expect tab.address() == "/?level=bell"
+}
+
+test "a workshop puzzle can have layers and tip, and the next one does too" {
+  tab = open_tab("/")
+  tab.click("Workshop")
+  tab.click("Colored layers")
+  tab.click("Tip it sideways too")
+  tab.click("Play this curve")
+  expect tab.count(css("#upright .slot[data-color=coral]")) == 7
+  expect tab.count(css("#sideways .slot")) == 19
+  win_by_hints(tab)
+  expect message(tab) == "Exact! All 19 beads landed where they should."
+  first = tab.address()
+  tab.click("Try a new curve")
+  expect tab.address() != first and tab.address().contains("-layers-tips-")
+  tab.click("Levels")
+  expect tab.is_visible("0 of 15 solved")
+}
+
+test "a link to a curve that can't be cut opens the first level" {
+  tab = open_tab("/?level=curve-1111111-0")
+  expect message(tab) == "That link doesn't lead to a puzzle, so here is the first one."
+}
