@@ -31,3 +31,8 @@ main {
     gap: 0.4rem;
   }
 }
+
+@media (orientation: landscape) and (height < 32rem) {
+  .page { padding-bottom: 0.5rem; }
+  main { row-gap: 0.5rem; }
+}

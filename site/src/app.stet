@@ -12,12 +12,13 @@ import ./views/stage { Stage }
 view Page() {
   var listener = shortcuts.Listener()
 
-  <div
-    class="page dark"
-    on.keydown={
-      if @listener.press(event, commands.all_shortcuts) is some(command) { commands.run(command) }
-    }
-  >
+  // Only Undo and Redo repeat, so that a key that's held can't race through a level.
+  fn hear(key: KeyEvent) {
+    command = @listener.press(key, commands.all_shortcuts) else return
+    if not key.repeat or command is :undo | :redo { commands.run(command) }
+  }
+
+  <div class="page dark" on.keydown={hear(event)}>
     <title>"{game.level.title} · Build the Bell Curve"</title>
     <Masthead/>
     <main>

@@ -14,7 +14,9 @@ test "hints finish the player's own answer, and then there are no more" {
   tab.press("h")
   tab.click(hint)
   expect whereabouts(tab, 1) == "Cluster 1, columns of 1, 2, 2, from column 1 and row 5"
-  expect message(tab) == "Every bin matches. Release the beads!" and tab.is_disabled(hint)
+  expect message(tab) == "Every bin matches. Release the beads!"
+  tab.click(hint)
+  expect message(tab) == "There's nothing to change. Release the beads!"
 }
 
 test "a hint moves a cluster that can't stay, and can be undone" {
@@ -34,4 +36,12 @@ test "a level with a spare is won with that cluster still in the tray" {
   tab.click("Release")
   wait(3s)
   expect message(tab) == "Exact! All 22 beads landed where they should."
+}
+
+test "holding the key down gives just one hint" {
+  tab = open_tab("/")
+  tab.key_down("h")
+  for _ in 0..3 { tab.key_repeat("h") }
+  tab.key_up("h")
+  expect tab.count(css(".forecast")) <= 5 and tab.is_enabled("Release")
 }

@@ -20,7 +20,7 @@ pub fn is_available(command: Command) -> Bool {
   if release.phase != :arranging { return command is :advance | :undo }
   match command {
     :advance => game.has_beads_in_frame
-    :hint => not game.is_ready
+    :hint => true
     :undo => game.can_undo
     :redo => game.can_redo
     :clear => game.has_beads_in_frame

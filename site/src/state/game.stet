@@ -5,6 +5,7 @@ import ../rules/board { Board, Place }
 import ../rules/hints
 import ../rules/levels { Level }
 import ./progress
+import ./sound
 
 pub var level = levels.all[0]
 pub var board = levels.all[0].design.puzzle.empty_board()
@@ -37,6 +38,7 @@ pub fn open(take opened: Level) {
 pub fn say(take words: Text) { @notice = words }
 
 fn after_change() {
+  sound.click()
   (@notice, @hinted) = (none, none)
   progress.note_arrangement(@level.id, @board.places())
 }
@@ -67,7 +69,11 @@ pub fn turn(index: Size, quarters: Int) {
 }
 
 pub fn take_hint() {
-  hint = hints.for_board(@level.design, @board) else return
+  hint = hints.for_board(@level.design, @board) else {
+    @notice = "There's nothing to change. Release the beads!"
+    return
+  }
+
   put(hint.index, hint.place)
   @hinted = hint.index
   if not @is_ready { @notice = explain(hint.kind) }

@@ -1,8 +1,11 @@
 // The release: the glue melts, the beads pour, and the arrangement is judged. The board itself is
 // left alone, so that gluing again brings back just what was there.
+import ../geometry/falling
 import ../geometry/timeline
+import ../rules/puzzle { Landing, Way }
 import ./game
 import ./progress
+import ./sound
 
 // A press this soon after a release is the second half of a double click, and not a skip.
 const double_click_time = 0.4
@@ -23,7 +26,18 @@ pub live phase: Phase = match @elapsed {
 pub live scene = @elapsed.map(seconds => timeline.scene_at(game.puzzle, seconds))
 pub live tilt = @scene?.tilt else 0.0
 
+// The bins that the beads pour into one way, with those that have landed by this time.
+pub fn landed(way: Way, seconds: F64) -> List<Landing> {
+  frame = if way == :upright { game.puzzle.frame } else { game.puzzle.frame.on_its_side() }
+  falling.landed_by(
+    frame,
+    game.puzzle.pour(game.board.beads(), way),
+    timeline.since_let_go(seconds, way),
+  )
+}
+
 pub fn start() {
+  sound.melt()
   is_in_a_hurry = Window.matches_media("(prefers-reduced-motion: reduce)")
   advance_to(if is_in_a_hurry { @duration } else { 0.0 })
 }
@@ -36,7 +50,19 @@ pub fn glue_again() { @elapsed = none }
 
 fn advance_to(seconds: F64) {
   @elapsed = min(seconds, @duration)
-  if @phase == :won { progress.note_win(game.level.id) }
+  if @phase == :won {
+    progress.note_win(game.level.id)
+    sound.cheer()
+  }
+}
+
+fn ring_landings(from: F64, to: F64) {
+  for way in game.puzzle.ways() {
+    earlier = landed(way, from)
+    for column, landing in landed(way, to) {
+      for level in earlier[column].stack.size..landing.stack.size { sound.land(level) }
+    }
+  }
 }
 
 task play {
@@ -48,7 +74,9 @@ task play {
     seconds = @elapsed else return
 
     // A hidden tab gets no frames, so the pour waits for whoever left it.
-    advance_to(seconds + min(now - last_frame, 100.0) / 1000.0)
+    next = seconds + min(now - last_frame, 100.0) / 1000.0
+    ring_landings(seconds, next)
+    advance_to(next)
     last_frame = now
   }
 }

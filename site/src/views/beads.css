@@ -15,7 +15,6 @@
 
 text {
   fill: currentColor;
-  font-size: 15px;
   font-weight: 600;
   font-variant-numeric: tabular-nums;
   text-anchor: middle;

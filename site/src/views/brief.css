@@ -35,7 +35,7 @@ h2 {
 
 .title button { padding-inline: 0.4rem; color: var(--brass); }
 
-@media (orientation: portrait) {
+@media (orientation: portrait), (height < 32rem) {
   .chapter { font-size: 0.7rem; }
   h2 { margin: 0 0 0.15rem; font-size: 1.45rem; }
   .note { font-size: 0.85rem; line-height: 1.3; }

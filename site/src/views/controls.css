@@ -34,10 +34,16 @@
 .buttons .icon:hover:enabled { background: #a9cfff33; }
 .buttons .primary { flex: 1 0 100%; min-height: 3.25rem; font-size: 1.1rem; font-weight: 600; }
 
-@media (orientation: portrait) {
+@media (orientation: portrait), (height < 32rem) {
   .buttons { flex-wrap: nowrap; gap: 0.35rem; }
   .buttons .icon { flex: none; }
   .buttons .primary { flex: 1; order: 1; min-height: 2.75rem; font-size: 1rem; }
   .controls { gap: 0.5rem; }
   .message { min-height: 3.1rem; padding-block: 0.2rem; font-size: 0.85rem; line-height: 1.25; }
+}
+
+@media (orientation: landscape) and (height < 32rem) {
+  .buttons { flex-wrap: wrap; }
+  .buttons .icon { flex: 1; min-height: 2.25rem; }
+  .buttons .primary { flex: 1 0 100%; order: 0; min-height: 2.5rem; }
 }

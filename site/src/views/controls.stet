@@ -4,6 +4,7 @@ import ../state/commands { Advance, Command }
 import ../state/game
 import ../state/hand
 import ../state/release
+import ../state/settings
 import ./wording
 
 pub view Controls() {
@@ -51,7 +52,7 @@ fn message() -> Text {
   match release.phase {
     :arranging if game.notice is some(notice) => notice
     :arranging if hand.is_steering => "The arrows move it, R turns it, and Enter puts it down."
-    :arranging => wording.progress(game.puzzle, beads)
+    :arranging => wording.progress(game.puzzle, beads, settings.shows_forecast)
     :pouring if release.tilt > 0.0 => "Now the same arrangement, tipped on its side."
     :pouring => "The glue dissolves, and every bead drops straight down."
     :won => "Exact! All {beads.size} beads landed where they should."

@@ -8,7 +8,7 @@
 .dimple { fill: #ffffff2b; }
 .gate { fill: var(--well); }
 
-.tip-sign { color: var(--haze); opacity: 0.8; }
+.tip-sign { color: var(--haze); font-size: 15px; opacity: 0.8; }
 
 .tip-sign path {
   fill: none;

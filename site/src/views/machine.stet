@@ -8,6 +8,7 @@ import ../rules/puzzle { Way }
 import ../state/game
 import ../state/hand
 import ../state/release
+import ../state/settings
 import ./beads { Glue, Label, Marble }
 import ./bins { Bins }
 
@@ -31,8 +32,8 @@ pub view Machine() {
 view Outlet(way: Way, frame: Frame, degrees: F64) {
   live landings = game.puzzle.pour(hand.preview.beads(), way)
   live counted = match release.elapsed {
-    none => @landings
-    some(seconds) => falling.landed_by(frame, @landings, timeline.since_let_go(seconds, way))
+    none => if settings.shows_forecast { @landings } else { game.puzzle.pour([], way) }
+    some(seconds) => release.landed(way, seconds)
   }
 
   <Bins

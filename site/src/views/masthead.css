@@ -20,7 +20,7 @@ nav { display: flex; }
 button { color: var(--chalk); font-size: 0.95rem; }
 button:hover { background: #a9cfff1f; }
 
-@media (width < 46rem) {
+@media (width < 46rem), (height < 32rem) {
   header { height: 3rem; }
   h1 { gap: 0.3rem; font-size: 1rem; }
   h1 img { width: 1.6rem; }

@@ -1,9 +1,10 @@
 // The bar along the top, and the dialogs that it opens.
 import icons { Icon }
 import ./gallery { Gallery }
+import ./help { Help }
 import ./workshop { Workshop }
 
-type Dialog = levels | workshop
+type Dialog = levels | workshop | help
 
 pub view Masthead() {
   var open: Dialog? = none
@@ -17,12 +18,16 @@ pub view Masthead() {
       <NavButton label="Workshop" on.press={@open = :workshop}>
         <Icon name={icons.pencil_ruler}/>
       </NavButton>
+      <NavButton label="How to play" on.press={@open = :help}>
+        <Icon name={icons.circle_question_mark}/>
+      </NavButton>
     </nav>
   </header>
   match @open {
     none => {}
     some(:levels) => <Gallery on.close={@open = none}/>
     some(:workshop) => <Workshop on.close={@open = none}/>
+    some(:help) => <Help on.close={@open = none}/>
   }
 }
 

@@ -14,7 +14,14 @@
   gap: 1rem;
 }
 
+/* Close stays in reach while a long list scrolls. */
 .top {
+  position: sticky;
+  top: -1.5rem;
+  z-index: 1;
+  margin-block: -0.5rem;
+  padding-block: 0.5rem;
+  background: #14233a;
   display: flex;
   align-items: start;
   justify-content: space-between;

@@ -3,9 +3,15 @@
   width: 100%;
   height: 100%;
   overflow: visible;
+  font-size: 15px;
   touch-action: none;
   user-select: none;
   -webkit-user-select: none;
+}
+
+/* The whole drawing is small on a phone, so its figures are set larger. */
+@media (width < 32rem), (height < 32rem) {
+  #stage { font-size: 20px; }
 }
 
 #tray > rect {

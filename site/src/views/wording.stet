@@ -2,9 +2,14 @@
 import ../rules/cluster { Bead }
 import ../rules/puzzle { Landing, Puzzle }
 
-pub fn progress(puzzle: Puzzle, beads: [Bead]) -> Text {
+pub fn progress(puzzle: Puzzle, beads: [Bead], shows_forecast: Bool) -> Text {
   if beads.is_empty() {
     return "Drag a cluster into the frame. Tap or click one to turn it."
+  }
+
+  if not shows_forecast {
+    wanted = puzzle.bins.sum(bin => bin.slots.size)
+    return "The frame has {beads.size} beads, and the bins want {wanted}."
   }
 
   if puzzle.is_won_by(beads) { return "Every bin matches. Release the beads!" }
