@@ -122,6 +122,20 @@ pub fn Board.clear(edit self) {
 // All the beads that are in the frame.
 pub fn Board.beads(self) -> List<Bead> {
   claim every bead in result { @frame.holds(bead.cell) }
+  claim every piece in @pieces {
+    every bead in piece.beads { result.has(bead) }
+  }
 
-  @pieces.flat_map(piece => piece.beads)
+  claim result.size == @pieces.sum(piece => piece.beads.size)
+  claim are_in_separate_cells(result)
+
+  var all = List<Bead>()
+  for done, piece in @pieces {
+    invariant are_in_separate_cells(all)
+    invariant every later in done..@pieces.size { are_apart(all, @pieces[later].beads) }
+
+    all.extend(piece.beads)
+  }
+
+  all
 }

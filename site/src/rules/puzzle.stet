@@ -52,6 +52,22 @@ pub data Landing { bin: Bin, stack: List<Bead>, outcome: pour.Outcome }
 
 // Pours the beads one way, and returns what each bin gets, from left to right.
 pub fn Puzzle.pour(self, beads: [Bead], way: Way) -> List<Landing> {
+  spec loose = if way == :upright { beads } else { tipped(beads, @frame) }
+  spec asked = if way == :upright { @bins } else { @side_bins else [] }
+  claim result.size == asked.size
+  claim every column, landing in result {
+    landing.bin == asked[column]
+      and landing.stack == pour.stack_in(loose, column)
+      and landing.outcome == landing.bin.judge(landing.stack)
+  }
+
+  // No bead in the frame goes missing.
+  claim if way == :upright {
+    every bead in beads {
+      if @frame.holds(bead.cell) { result[bead.cell.x].stack.has(bead) }
+    }
+  }
+
   match way {
     :upright => landings(beads, @bins)
     :sideways => landings(tipped(beads, @frame), @side_bins else [])
