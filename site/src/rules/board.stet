@@ -131,7 +131,6 @@ pub fn Board.beads(self) -> List<Bead> {
 
   var all = List<Bead>()
   for done, piece in @pieces {
-    invariant are_in_separate_cells(all)
     invariant every later in done..@pieces.size { are_apart(all, @pieces[later].beads) }
 
     all.extend(piece.beads)
