@@ -96,3 +96,11 @@ test "Escape or Undo in the middle of a drag drops nothing" {
   expect tallies(tab) == nothing_placed
   expect whereabouts(tab, 1) == "Cluster 1, columns of 3, 2, in the tray"
 }
+
+test "going to another tab in the middle of a drag leaves the cluster where it was" {
+  tab = open_tab("/")
+  carry(tab, 1, 3.0, 2.0)
+  tab.hide()
+  tab.show()
+  expect tallies(tab) == nothing_placed
+}

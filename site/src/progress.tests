@@ -114,3 +114,10 @@ test "the whole game can be played through, and ends with a curve from the works
 
   expect tab.texts(css(".chapter")) == ["Workshop"]
 }
+
+test "saved progress that can't be read is passed over" {
+  tab = open_blank_tab()
+  tab.store(:local, "bell-curve", each("[1, 2", `{"solved": 3}`, `{"last_level": "gone"}`))
+  tab.visit("/")
+  expect title(tab) == "The Bell Curve" and tallies(tab) == "0/1 0/2 0/4 0/5 0/4 0/2 0/1"
+}
