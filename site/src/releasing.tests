@@ -81,3 +81,14 @@ test "someone who has asked for less motion gets the result at once" {
   tab.click("Release")
   expect message(tab) == won
 }
+
+test "a double click on the main button does just one of its jobs" {
+  tab = open_tab("/")
+  place(tab, 1, 1, 1)
+  tab.click("Release")
+  wait(1s)
+  tab.double_click("Skip")
+  wait(1s)
+  tab.double_click("Glue again")
+  expect tab.is_enabled("Release")
+}

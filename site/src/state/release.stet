@@ -7,9 +7,6 @@ import ./game
 import ./progress
 import ./sound
 
-// A press this soon after a release is the second half of a double click, and not a skip.
-const double_click_time = 0.4
-
 // The seconds since the release, or none while the clusters are glued.
 pub var elapsed: F64? = none
 
@@ -42,9 +39,7 @@ pub fn start() {
   advance_to(if is_in_a_hurry { @duration } else { 0.0 })
 }
 
-pub fn skip() {
-  if @elapsed is some(seconds) and seconds > double_click_time { advance_to(@duration) }
-}
+pub fn skip() { advance_to(@duration) }
 
 pub fn glue_again() { @elapsed = none }
 

@@ -11,11 +11,11 @@ pub view Controls() {
   <section class="controls">
     <p class="message" role="status" data-phase={release.phase.name}>{message()}</p>
     <div class="buttons">
+      // This button's job changes at each press, so a double click would do two of them.
       <button
-        id="advance"
         class="primary"
         disabled={not commands.is_available(:advance)}
-        on.click={commands.run(:advance)}
+        on.click={if event.click_count < 2 { commands.run(:advance) }}
       >
         {advance_label(commands.next_advance)}
       </button>
