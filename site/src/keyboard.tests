@@ -28,7 +28,9 @@ test "a cluster can't be put down on another, and can be steered on from there" 
   place(tab, 2, 1, 1)
   expect message(tab) == "There's no room for it there. Clusters can't overlap or stick out."
   expect tab.count(css(".in-hand.blocked")) == 1
-  for key in ["right", "right", "enter"] { tab.press(key) }
+  for key in ["right", "right"] { tab.press(key) }
+  expect message(tab) == "The arrows move it, R turns it, and Enter puts it down."
+  tab.press("enter")
   expect tallies(tab) == "3/1 2/2 1/4 2/5 1/4 0/2 0/1"
 }
 

@@ -12,7 +12,7 @@ pub var board = levels.all[0].design.puzzle.empty_board()
 
 var steps = history.History<Board>.new()
 
-// What there is to say about the latest move, if it didn't go as asked.
+// What there is to say about the latest move, if it was a hint or didn't go as asked.
 pub var notice: Text? = none
 
 // The cluster that a hint has just moved.
@@ -31,15 +31,17 @@ pub fn open(take opened: Level) {
   @board.restore(progress.arrangement(opened.id))
   @level = opened
   @steps.clear()
-  (@notice, @hinted) = (none, none)
+  dismiss_notice()
   progress.note_visit(@level.id)
 }
 
 pub fn say(take words: Text) { @notice = words }
 
+pub fn dismiss_notice() { (@notice, @hinted) = (none, none) }
+
 fn after_change() {
   sound.click()
-  (@notice, @hinted) = (none, none)
+  dismiss_notice()
   progress.note_arrangement(@level.id, @board.places())
 }
 

@@ -124,6 +124,7 @@ pub fn turn(index: Size, quarters: Int) {
 }
 
 fn steer(index: Size, pose: Pose) {
+  game.dismiss_notice()
   @hand = :steering(index, snapping.inside_frame(game.board, index, pose))
 }
 
