@@ -74,14 +74,19 @@ pub fn Board.has_room(self, index: Size, pose: Pose) -> Bool {
     == ((every bead in wanted { @frame.holds(bead.cell) })
       and every other, piece in @pieces { other == index or are_apart(wanted, piece.beads) })
 
-  for bead in @pieces[index].cluster.posed(pose) {
-    if not @frame.holds(bead.cell) { return false }
-    for other, piece in @pieces {
-      if other != index and piece.beads.any(taken => taken.cell == bead.cell) { return false }
-    }
+  beads = @pieces[index].cluster.posed(pose)
+  if not beads.all(bead => @frame.holds(bead.cell)) { return false }
+  for other, piece in @pieces {
+    if other != index and overlap(beads, piece.beads) { return false }
   }
 
   true
+}
+
+fn overlap(these: [Bead], those: [Bead]) -> Bool {
+  claim result == not are_apart(these, those)
+
+  these.any(one => those.any(other => one.cell == other.cell))
 }
 
 // Moves one cluster. Returns false, and changes nothing, if there's no room for it.
