@@ -25,6 +25,25 @@ test "a drawn curve becomes a puzzle, and its link gives a friend the same clust
   }
 }
 
+// rules/links.tests pins this link too, but those tests don't run the page's own JavaScript.
+test "the page cuts the very clusters that a link has always given" {
+  tab = open_tab("/?level=curve-4555555-layers-tips-27")
+  for index, columns in [
+    "sky, sky under violet under jade, amber",
+    "coral under amber, coral under amber, coral",
+    "jade, sky under jade under sky",
+    "coral, jade under amber under coral",
+    "coral, amber under coral, amber",
+    "violet under violet under violet, sky",
+    "jade under sky under violet, violet",
+    "jade under sky, jade under amber",
+  ] {
+    expect whereabouts(tab, index + 1) == "Cluster {index + 1}, columns of {columns}, in the tray"
+  }
+
+  expect tab.texts(css("#sideways .tally")) == ["0/6", "0/5", "0/7", "0/5", "0/5", "0/6"]
+}
+
 test "pressing a spot raises or lowers its bin to there" {
   tab = open_tab("/")
   tab.click("Workshop")
