@@ -61,11 +61,22 @@ pub fn Puzzle.pour(self, beads: [Bead], way: Way) -> List<Landing> {
       and landing.outcome == landing.bin.judge(landing.stack)
   }
 
-  // No bead in the frame goes missing.
+  // No bead in the frame goes missing, whichever way it's poured, and none is counted twice.
   claim if way == :upright {
     every bead in beads {
       if @frame.holds(bead.cell) { result[bead.cell.x].stack.has(bead) }
     }
+  }
+
+  claim if way == :sideways and @side_bins is not none {
+    every i, bead in beads {
+      if @frame.holds(bead.cell) { result[@frame.height - 1 - bead.cell.y].stack.has(loose[i]) }
+    }
+  }
+
+  claim if (way == :upright or @side_bins is not none)
+      and every bead in beads { @frame.holds(bead.cell) } {
+    result.sum(landing => landing.stack.size) == beads.size
   }
 
   match way {
@@ -82,8 +93,17 @@ fn landings(beads: [Bead], bins: [Bin]) -> List<Landing> {
       and landing.outcome == landing.bin.judge(landing.stack)
   }
 
-  List.filled_by(bins.size, column => {
+  claim result.sum(landing => landing.stack.size)
+    == beads.count(bead => 0 <= bead.cell.x < bins.size)
+
+  var landed = List<Landing>()
+  for column, bin in bins {
+    invariant landed.sum(landing => landing.stack.size)
+      == beads.count(bead => 0 <= bead.cell.x < column)
+
     stack = pour.stack_in(beads, column)
-    Landing { bin: bins[column], outcome: bins[column].judge(stack), stack }
-  })
+    landed.push(Landing { bin, outcome: bin.judge(stack), stack })
+  }
+
+  landed
 }

@@ -71,3 +71,24 @@ test "pouring agrees with letting beads fall a row at a time" (start: [[Color?; 
   heaps = columns.map(column => column.reversed().filter_map(content => content))
   expect colors(asking("ooo").pour(beads, :upright)) == heaps
 }
+
+// Tipped clockwise, the frame's right side is its floor, and its bottom row is over the first bin.
+// The frame isn't square, so that a width can't pass for a height.
+test "pouring sideways agrees with sliding each row to the right" (rows: [[Color?; 3]; 4]) {
+  var beads = List<Bead>()
+  for y, row in rows {
+    for x, content in row {
+      if content is some(color) { beads.push(Bead { cell: Cell { x, y }, color }) }
+    }
+  }
+
+  puzzle = Puzzle {
+    frame: Frame { width: 3, height: 4 },
+    clusters: [],
+    bins: plain_bins([1, 1, 1]),
+    side_bins: plain_bins([1, 1, 1, 1]),
+  }
+
+  heaps = rows.reversed().map(row => row.reversed().filter_map(content => content))
+  expect colors(puzzle.pour(beads, :sideways)) == heaps
+}
