@@ -60,9 +60,23 @@ pub type Board { pub readonly frame: Frame, pub readonly pieces: List<Piece> }
   claim every i, one in @pieces {
     every j, other in @pieces { i == j or are_apart(one.beads, other.beads) }
   }
+  // Nothing that's done to a board changes its frame, or adds, loses or reshapes a cluster.
+  claim every method { is_like(self, old self) }
+
+// Whether two boards have the same frame and the same clusters, wherever those are.
+pub spec fn is_like(one: Board, other: Board) -> Bool {
+  one.frame == other.frame
+    and one.pieces.size == other.pieces.size
+    and every index, piece in one.pieces { piece.cluster == other.pieces[index].cluster }
+}
 
 // Every cluster starts in the tray.
 pub fn Board.new(frame: Frame, clusters: [Cluster]) -> Board {
+  claim result.frame == frame and result.pieces.size == clusters.size
+  claim every index, piece in result.pieces {
+    piece.cluster == clusters[index] and piece.place == :tray(0)
+  }
+
   Board { frame, pieces: clusters.map(cluster => Piece(cluster, :tray(0))) }
 }
 
@@ -98,8 +112,6 @@ pub fn Board.move(edit self, index: Size, place: Place) -> ignorable Bool {
   }
 
   claim if result { @pieces[index].place == place } else { identical(self, old self) }
-  claim @frame == old @frame and @pieces.size == old @pieces.size
-  claim @pieces[index].cluster == old @pieces[index].cluster
   claim every other, piece in @pieces { other == index or piece == old @pieces[other] }
 
   if place is :frame(pose) and not @has_room(index, pose) { return false }
@@ -121,11 +133,14 @@ pub fn Board.restore(edit self, places: [Place]) {
 
 // Returns every cluster to the tray, at the turn that it has now.
 pub fn Board.clear(edit self) {
+  claim every index, piece in @pieces { piece.place == :tray(old @pieces[index].place.turn()) }
+
   for index in 0..@pieces.size { @move(index, :tray(@pieces[index].place.turn())) }
 }
 
 // All the beads that are in the frame.
 pub fn Board.beads(self) -> List<Bead> {
+  claim result == @pieces.flat_map(piece => piece.beads)
   claim every bead in result { @frame.holds(bead.cell) }
   claim every piece in @pieces {
     every bead in piece.beads { result.has(bead) }

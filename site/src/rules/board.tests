@@ -53,3 +53,22 @@ test "saved places that overlap or are far outside the frame are left out" {
   board.restore([at(Int.max_value(), 0), at(2, 1)])
   expect board.places() == [at(0, 1), at(2, 1)]
 }
+
+test "any arrangement comes back from its saved places" (attempts: List<Attempt>) {
+  var board = small_board(), reopened = small_board()
+  for attempt in attempts {
+    index = if attempt.is_hook { 0 } else { 1 }
+    is_moved = board.move(index, at(attempt.x, attempt.y, turn: attempt.turn))
+    if not is_moved { board.move(index, :tray(attempt.turn)) }
+  }
+
+  reopened.restore(board.places())
+  expect reopened == board
+}
+
+test "saved places for another number of clusters are passed over" {
+  var board = small_board()
+  board.restore([at(0, 1)])
+  board.restore([at(0, 1), at(2, 1), Place.tray(1)])
+  expect board == small_board()
+}

@@ -56,6 +56,8 @@ pub type Cluster { pub readonly beads: List<Bead> }
 // Glues beads together. The one nearest to their middle becomes the pivot, so that the cluster
 // turns on the spot. Returns the cluster, and the pose that puts its beads back where they were.
 pub fn glue(beads: [Bead]) -> (Cluster, Pose) {
+  claim result.0.posed(result.1) == beads
+
   middle = beads.min_by(bead => beads.sum(other => other.cell.distance_squared(bead.cell)))
     else panic("a cluster needs a bead")
   pivot = middle.cell

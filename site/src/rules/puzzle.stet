@@ -15,7 +15,19 @@ pub data Puzzle {
   // There's a bin below every column, so no bead can fall where it isn't counted.
   where bins.size == frame.width and (side_bins is none or side_bins?.size == frame.height)
 
-pub fn Puzzle.empty_board(self) -> Board { Board(@frame, @clusters) }
+// Whether a board is an arrangement of this puzzle's own clusters, in its own frame.
+pub spec fn Puzzle.owns(self, board: Board) -> Bool {
+  board.frame == @frame
+    and board.pieces.size == @clusters.size
+    and every index, piece in board.pieces { piece.cluster == @clusters[index] }
+}
+
+pub fn Puzzle.empty_board(self) -> Board {
+  claim @owns(result)
+  claim every piece in result.pieces { piece.place == :tray(0) }
+
+  Board(@frame, @clusters)
+}
 
 pub fn Puzzle.is_won_by(self, beads: [Bead]) -> Bool {
   // Any arrangement that gives the profiles wins, and no other does.
