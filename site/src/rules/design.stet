@@ -1,21 +1,28 @@
 // Makes a puzzle backward from one of its answers, so that it's known to have one.
-import ./board { Frame, Place }
+import ./board { Board, Frame, Place }
 import ./cluster { Bead, Cell, Cluster, Color, Pose, Turn, after_turning, all_turns }
 import ./pour { Bin }
 import ./puzzle { Puzzle }
 
-// `answer` has a place for each cluster. It's there for hints, and has no part in judging a win.
-pub data Design { puzzle: Puzzle, answer: List<Place> }
+// `answer` is there for hints, and has no part in judging a win.
+pub type Design { pub readonly puzzle: Puzzle, pub readonly answer: Board }
+  // Every level has a Design, so nobody is given a puzzle that can't be won.
+  claim @puzzle.is_solved_by(@answer)
 
 // Each group of cells becomes a cluster. A group that's outside the frame becomes a spare one.
+// Returns none if the groups overlap, stick out of the frame or don't pour into the bins.
 pub fn from_answer(
   frame: Frame,
   groups: [List<Cell>],
   bins: List<Bin>,
   side_bins: List<Bin>?,
-) -> Design {
+) -> Design? {
+  claim if result is some(made) {
+    made.puzzle.frame == frame and made.puzzle.bins == bins and made.puzzle.side_bins == side_bins
+  }
+
   filled = groups.flat_map(group => group)
-  var clusters = List<Cluster>(), answer = List<Place>()
+  var clusters = List<Cluster>(), places = List<Place>()
   for index, group in groups {
     beads =
       group.map(cell => Bead { cell, color: color_asked_for(cell, filled, bins) else tint(index) })
@@ -23,12 +30,19 @@ pub fn from_answer(
     twist = twists[index % twists.size]
     clusters.push(cluster.glue(upright.turned(twist)).0)
     is_spare = not frame.holds(pose.pivot)
-    answer.push(
+    places.push(
       if is_spare { :tray(0) } else { :frame(Pose { ..pose, turn: after_turning(0, -twist) }) }
     )
   }
 
-  Design { puzzle: Puzzle { frame, clusters, bins, side_bins }, answer }
+  checked(Puzzle { frame, clusters, bins, side_bins }, places)
+}
+
+fn checked(take puzzle: Puzzle, places: [Place]) -> Design? {
+  var answer = puzzle.empty_board()
+  answer.restore(places)
+  if answer.places() != places or not puzzle.is_won_by(answer.beads()) { return none }
+  Design { puzzle, answer }
 }
 
 // Clusters are dealt at these turns from the answer's, so that the tray doesn't give it away.

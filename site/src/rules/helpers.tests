@@ -27,7 +27,7 @@ pub fn is_in_one_piece(cluster: Cluster) -> Bool {
 
 // What has to be true of every puzzle that someone is given.
 pub fn expect_fair(dealt: Design) {
-  expect dealt.puzzle.is_won_by(arranged(dealt.puzzle, dealt.answer).beads())
+  expect dealt.puzzle.is_won_by(arranged(dealt.puzzle, dealt.answer.places()).beads())
   expect dealt.puzzle.clusters.all(
     cluster => design.is_crooked(cluster) and is_in_one_piece(cluster)
   )

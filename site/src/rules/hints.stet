@@ -35,7 +35,7 @@ pub fn for_board(dealt: Design, board: Board) -> Hint? {
 // trying each in turn.
 fn nearest_answer(dealt: Design, board: Board) -> List<Place> {
   if search.finish(dealt.puzzle, board) is some(finished) { return finished.places() }
-  var answer = dealt.answer, kept = dealt.puzzle.empty_board()
+  var answer = dealt.answer.places(), kept = dealt.puzzle.empty_board()
   for index, piece in board.pieces {
     if not piece.is_in_frame() { continue }
     kept.move(index, piece.place)

@@ -33,4 +33,5 @@ pub fn drawn(heap: Str, answer: Str, sideways: List<Size>? = none) -> Design {
   groups = "abcdefgh".bytes.map(letter => sketch.cells_marked(answer, letter))
   side_bins = sideways.map(heights => sketch.plain_bins(heights))
   design.from_answer(frame, groups.filter(group => not group.is_empty()), bins, side_bins)
+    else panic("a level's answer has to win")
 }

@@ -1,4 +1,5 @@
 import ./helpers { expect_fair }
+import ./recipe
 
 test "every level can be won, and its clusters are crooked and in one piece" {
   for level in all { expect_fair(level.design) }
@@ -10,12 +11,18 @@ test "the first level is a bell curve" {
 
 test "a level has a spare cluster just when its note says so" {
   for level in all {
-    spares = level.design.answer.count(place => place is :tray(_))
+    spares = level.design.answer.places().count(place => place is :tray(_))
     expect spares == if level.note.contains("One cluster here is a spare.") { 1 } else { 0 }
   }
 }
 
 test "no two levels have the same id" { expect Set.of(all.map(level => level.id)).size == all.size }
+
+test "each id finds its own level, and none is also a workshop link" {
+  for level in all {
+    expect find(level.id) == level and recipe.from_id(level.id) is none
+  }
+}
 
 test "lines, squares and even corners aren't crooked" {
   for picture in ["oooo", "oo\noo", "o.\noo"] {

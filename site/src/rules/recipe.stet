@@ -39,6 +39,8 @@ pub fn Recipe.id(self) -> Text {
 }
 
 pub fn from_id(id: Str) -> Recipe? {
+  claim if result is some(recipe) { recipe.id() == id }
+
   parts = id.split('-').list()
   digits = try parts.get(1)
   if digits.size != bin_count { return none }
@@ -68,6 +70,14 @@ pub fn Recipe.bins(self) -> List<Bin> {
 // Returns none for a curve that couldn't be cut, such as one that's too thin to hold a crooked
 // shape.
 pub fn Recipe.level(self) -> Level? {
+  // The puzzle asks for the curve that was drawn, and its progress is saved under its own link.
+  claim if result is some(level) {
+    level.id == @id()
+      and (level.design.puzzle.side_bins is not none) == @tips
+      and level.design.puzzle.bins.size == bin_count
+      and every column, bin in level.design.puzzle.bins { bin.slots.size == @heights[column] }
+  }
+
   groups = try cutter.cut(frame, @heights.map(height => Int(height)), @seed)
   side_bins = if @tips { some(sketch.plain_bins(row_counts(groups))) } else { none }
   Level {
@@ -75,7 +85,7 @@ pub fn Recipe.level(self) -> Level? {
     chapter: :workshop,
     title: "Curve {@heights.map(height => "{height}").join("")}",
     note: "Cut to order. Whoever opens this page's link gets the very same clusters.",
-    design: design.from_answer(frame, groups, @bins(), side_bins),
+    design: try design.from_answer(frame, groups, @bins(), side_bins),
   }
 }
 

@@ -23,6 +23,13 @@ test "a puzzle that's cut asks for the curve that was drawn, and can be won" (re
   expect puzzle.clusters.size <= cutter.max_clusters
 }
 
+// A design that didn't win would be refused, and would pass for a curve that's too hard to cut.
+test "no curve that the cutter cuts is then refused" (recipe: Recipe) {
+  set_time_limit(120s)
+  groups = cutter.cut(frame, recipe.heights.map(height => Int(height)), recipe.seed)
+  expect (recipe.level() is none) == (groups is none)
+}
+
 test "the bell and the fullest curve can be cut, and a flat line can't" {
   for seed in 0..10 {
     expect Recipe { ..bell, seed }.level() is not none
