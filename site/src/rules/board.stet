@@ -70,6 +70,13 @@ pub spec fn is_like(one: Board, other: Board) -> Bool {
     and every index, piece in one.pieces { piece.cluster == other.pieces[index].cluster }
 }
 
+// Whether every cluster that's in the frame at `start` is in the same place on this board.
+pub spec fn Board.builds_on(self, start: Board) -> Bool {
+  is_like(self, start) and every index, piece in start.pieces {
+    if piece.is_in_frame() { @pieces[index].place == piece.place }
+  }
+}
+
 // Every cluster starts in the tray.
 pub fn Board.new(frame: Frame, clusters: [Cluster]) -> Board {
   claim result.frame == frame and result.pieces.size == clusters.size

@@ -17,12 +17,22 @@ data Vacancies { bins: List<List<Color?>> }
 
 // Returns a winning board, or none if there's none or it took too long to find.
 pub fn finish(puzzle: Puzzle, board: Board) -> Board? {
+  claim if result is some(finished) {
+    puzzle.is_won_by(finished.beads()) and finished.builds_on(board)
+  }
+
   vacancies = try Vacancies { bins: puzzle.bins.map(bin => bin.slots) }.after(board.beads(), 0)
-  var search = Search { puzzle, shapes: shapes_in_tray(board), board }
+  var search = Search { puzzle, shapes: shapes_in_tray(board), start: proof_only(board), board }
   if search.choose_columns(vacancies) { search.board } else { none }
 }
 
+spec fn is_in_tray(board: Board, index: Size) -> Bool {
+  index < board.pieces.size and not board.pieces[index].is_in_frame()
+}
+
 fn shapes_in_tray(board: Board) -> List<Shape> {
+  claim every shape in result { is_in_tray(board, shape.index) }
+
   var shapes = List<Shape>()
   for index, piece in board.pieces {
     if piece.is_in_frame() { continue }
@@ -56,13 +66,21 @@ fn Vacancies.after(self, beads: [Bead], shift: Int) -> Vacancies? {
 type Search {
   puzzle: Puzzle,
   shapes: List<Shape>,
+  start: ProofOnly<Board>,
   board: Board,
   plan: List<Choice> = [],
   steps: Int = 0,
 }
+  // Only the clusters that started in the tray are ever moved.
+  claim every shape in @shapes { is_in_tray(@start, shape.index) }
+  claim every choice in @plan { is_in_tray(@start, choice.index) }
+  claim @board.builds_on(@start)
+  claim every method { @puzzle == old @puzzle and @start == old @start }
 
 // Some cluster has to begin at the first bin that's still short, since those before it are full.
 fn Search.choose_columns(edit self, vacancies: Vacancies) -> Bool {
+  claim if result { @puzzle.is_won_by(@board.beads()) }
+
   first_short = vacancies.bins.find_where(slots => not slots.is_empty()) else return @choose_rows(0)
   for at in 0..@shapes.size {
     choice = Choice {
@@ -83,6 +101,8 @@ fn Search.choose_columns(edit self, vacancies: Vacancies) -> Bool {
 }
 
 fn Search.choose_rows(edit self, placed: Size) -> Bool {
+  claim if result { @puzzle.is_won_by(@board.beads()) }
+
   if placed == @plan.size { return @puzzle.is_won_by(@board.beads()) }
   choice = @plan[placed]
   for y in reverse 0..@puzzle.frame.height {
