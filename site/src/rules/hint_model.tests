@@ -1,0 +1,169 @@
+// Compares the hints with a plain model, which lists every way to win by trying them all. It shares
+// nothing with the search but the board, the pour and the test of a win, which are proved.
+import random { Rng }
+import ./board { Board, Place }
+import ./cluster { Bead, Cell, Pose }
+import ./design { Design }
+import ./helpers { scattered }
+import ./hints { Hint }
+import ./levels
+import ./pour
+import ./puzzle { Puzzle }
+import ./recipe
+
+// The places of every winning board that leaves the clusters before `index` where they are.
+// `options` has the places that are worth trying for each cluster.
+fn wins_from(
+  puzzle: Puzzle,
+  board: Board,
+  index: Size,
+  options: [List<Place>],
+) -> List<List<Place>> {
+  beads = board.beads()
+  to_come = puzzle.clusters[index..].sum(glued => glued.beads.size)
+  if beads.size + to_come < puzzle.bins.sum(bin => bin.slots.size) { return [] }
+  if index == board.pieces.size {
+    return if puzzle.is_won_by(beads) { [board.places()] } else { [] }
+  }
+
+  var wins = List<List<Place>>(), next = board
+  for place in options[index] {
+    if next.move(index, place) and not is_spoiled(puzzle, next.beads()) {
+      wins.append(wins_from(puzzle, next, index + 1, options))
+    }
+  }
+
+  wins
+}
+
+fn every_win(puzzle: Puzzle) -> List<List<Place>> {
+  options = List.filled_by(puzzle.clusters.size, index => places_alone(puzzle, index))
+  wins_from(puzzle, puzzle.empty_board(), 0, options)
+}
+
+// Where a cluster could be if it were the only one.
+fn places_alone(puzzle: Puzzle, index: Size) -> List<Place> {
+  var places: List<Place> = [:tray(0)], board = puzzle.empty_board()
+  for turn in cluster.all_turns {
+    for y in 0..puzzle.frame.height {
+      for x in 0..puzzle.frame.width {
+        place = Place.frame(Pose { pivot: Cell { x, y }, turn })
+        if board.move(index, place) and not is_spoiled(puzzle, board.beads()) { places.push(place) }
+      }
+    }
+  }
+
+  places
+}
+
+// Whether some bin has beads that it can't take in their order, whatever is put between them.
+fn is_spoiled(puzzle: Puzzle, beads: [Bead]) -> Bool {
+  for column, bin in puzzle.bins {
+    stack = pour.stack_in(beads, column)
+    var taken = 0
+    for slot in bin.slots {
+      if taken < stack.size and (slot is none or slot == stack[taken].color) { taken += 1 }
+    }
+
+    if taken < stack.size { return true }
+  }
+
+  for up, bin in puzzle.side_bins else [] {
+    if beads.count(bead => bead.cell.y == puzzle.frame.height - 1 - up) > bin.slots.size {
+      return true
+    }
+  }
+
+  false
+}
+
+// `wins` are those that keep all the clusters that can stay, and `going` are the other clusters.
+data Outlook { wins: List<List<Place>>, going: List<Size> = [] }
+
+// A cluster in the frame stays if some win has it there, along with those before it that stay.
+fn outlook_of(board: Board, wins: [List<Place>]) -> Outlook {
+  var outlook = Outlook { wins }
+  for index, piece in board.pieces {
+    if not piece.is_in_frame() { continue }
+    keeping = outlook.wins.filter(win => win[index] == piece.place)
+    if keeping.is_empty() { outlook.going.push(index) } else { outlook.wins = keeping }
+  }
+
+  outlook
+}
+
+fn expect_sound(hint: Hint, board: Board, outlook: Outlook) {
+  piece = board.pieces[hint.index]
+  if hint.kind == :added {
+    expect outlook.going.is_empty() and not piece.is_in_frame()
+  } else {
+    expect hint.index == outlook.going.first()
+  }
+
+  if hint.kind == :removed {
+    // It only goes to the tray if it's not needed, or if its place is still taken.
+    expect hint.place == :tray(piece.place.turn())
+    expect outlook.wins.any(
+      win => not (win[hint.index] is :frame(pose) and board.has_room(hint.index, pose))
+    )
+  } else {
+    expect hint.place is :frame(_) and outlook.wins.any(win => win[hint.index] == hint.place)
+  }
+}
+
+// A player who's partly right has some clusters where one win has them, some where another does,
+// some that are astray and some in the tray.
+fn partly_right(puzzle: Puzzle, wins: [List<Place>], edit rng: Rng) -> Board {
+  (one, other) = (wins[rng.below(wins.size)], wins[rng.below(wins.size)])
+  var board = puzzle.empty_board()
+  for index in 0..board.pieces.size {
+    pivot = Cell { x: rng.below(puzzle.frame.width), y: rng.below(puzzle.frame.height) }
+    astray = Place.frame(Pose { pivot, turn: rng.below(4) })
+    choices = [one[index], one[index], other[index], astray, astray, :tray(rng.below(4))]
+    board.move(index, choices[rng.below(choices.size)])
+  }
+
+  board
+}
+
+fn expect_hints_agree(dealt: Design) {
+  wins = every_win(dealt.puzzle)
+  var rng = random.new(1), kinds = Set<hints.Kind>()
+  for trial in 0..60 {
+    start = if trial % 3 == 0 {
+      scattered(dealt.puzzle, trial)
+    } else {
+      partly_right(dealt.puzzle, wins, edit rng)
+    }
+
+    var board = copy start
+    for _ in 0..2 * board.pieces.size {
+      hint = hints.for_board(dealt, board) else break
+      expect_sound(hint, board, outlook_of(board, wins))
+      expect board.move(hint.index, hint.place)
+      kinds.add(hint.kind)
+    }
+
+    // The hints have won, and whatever the player had right is still there.
+    expect dealt.puzzle.is_won_by(board.beads())
+    going = outlook_of(start, wins).going
+    for index, piece in start.pieces {
+      if piece.is_in_frame() and not going.has(index) {
+        expect board.pieces[index].place == piece.place
+      }
+    }
+  }
+
+  expect hints.Kind.all.filter(kind => not kinds.has(kind)) == []
+}
+
+test "on every level, hints move just the clusters that trying every arrangement can't keep" {
+  set_time_limit(120s)
+  expect_hints_agree(levels.all[each(0..levels.all.size)].design)
+}
+
+test "so do the hints for a workshop puzzle of each kind" {
+  set_time_limit(120s)
+  made = recipe.Recipe { ..recipe.bell, has_layers: each(false, true), tips: each(false, true) }
+  expect_hints_agree((made.level() else panic("it wasn't cut")).design)
+}
