@@ -5,7 +5,6 @@ import ../rules/recipe
 import ./game
 import ./hand
 import ./progress
-import ./release
 
 pub fn go_to(id: Str) {
   if id != game.level.id { router.push("?level={id}") }
@@ -19,7 +18,6 @@ task follow_address {
   found = levels.find(id) else recipe.from_id(id)?.level()
   level = found else levels.all[0]
   hand.cancel()
-  release.glue_again()
   game.open(level)
   if asked is not none and found is none {
     game.say("That link doesn't lead to a puzzle, so here is the first one.")

@@ -33,7 +33,7 @@ pub fn run(command: Command) {
   match command {
     :advance => advance()
     :hint => game.take_hint()
-    :undo => if release.phase == :arranging { game.undo() } else { release.glue_again() }
+    :undo => if release.phase == :arranging { game.undo() } else { game.glue_again() }
     :redo => game.redo()
     :clear => game.clear()
   }
@@ -55,7 +55,7 @@ fn advance() {
   match @next_advance {
     :release => release.start()
     :skip => release.skip()
-    :glue_again => release.glue_again()
+    :glue_again => game.glue_again()
     :next_level(id) => address.go_to(id)
     :new_curve => {
       kind = recipe.from_id(game.level.id) else recipe.bell

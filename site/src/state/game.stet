@@ -1,16 +1,13 @@
 // The puzzle that's being played, and how its clusters are arranged.
-import extra/undo as history
 import ../geometry/snapping
-import ../rules/board { Board, Place }
+import ../rules/board { Place }
 import ../rules/hints
 import ../rules/levels { Level }
+import ../rules/round { Round }
 import ./progress
 import ./sound
 
-pub var level = levels.all[0]
-pub var board = levels.all[0].design.puzzle.empty_board()
-
-var steps = history.History<Board>.new()
+pub var round = Round(levels.all[0], [])
 
 // What there is to say about the latest move, if it was a hint or didn't go as asked.
 pub var notice: Text? = none
@@ -18,19 +15,18 @@ pub var notice: Text? = none
 // The cluster that a hint has just moved.
 pub var hinted: Size? = none
 
+pub live level = @round.level
+pub live board = @round.board
 pub live puzzle = @level.design.puzzle
 pub live has_layers = @puzzle.has_layers()
 pub live is_ready = @puzzle.is_won_by(@board.beads())
-pub live can_undo = @steps.can_undo()
-pub live can_redo = @steps.can_redo()
+pub live can_undo = @round.can_undo()
+pub live can_redo = @round.can_redo()
 pub live has_beads_in_frame = @board.pieces.any(piece => piece.is_in_frame())
 
 // Opens a level as it was left.
 pub fn open(take opened: Level) {
-  @board = opened.design.puzzle.empty_board()
-  @board.restore(progress.arrangement(opened.id))
-  @level = opened
-  @steps.clear()
+  @round = Round(opened, progress.arrangement(opened.id))
   dismiss_notice()
   progress.note_visit(@level.id)
 }
@@ -45,17 +41,10 @@ fn after_change() {
   progress.note_arrangement(@level.id, @board.places())
 }
 
-// Every change to the arrangement comes through here, as one step that can be undone.
-fn rearrange(take next: Board) {
-  if next != @board { @steps.record(replace(edit @board, next)) }
-  after_change()
-}
-
 // Moves a cluster, or says why it can't. A place that's none is one that has no room.
 pub fn put(index: Size, place: Place?) {
-  var next = @board
-  if place is some(wanted) and next.move(index, wanted) {
-    rearrange(next)
+  if place is some(wanted) and @round.move(index, wanted) {
+    after_change()
   } else {
     @notice = "There's no room for it there. Clusters can't overlap or stick out."
   }
@@ -88,17 +77,28 @@ table explain(kind: hints.Kind) -> Str {
 }
 
 pub fn clear() {
-  var next = @board
-  next.clear()
-  rearrange(next)
+  @round.clear()
+  after_change()
 }
 
 pub fn undo() {
-  @steps.undo(edit @board)
+  @round.undo()
   after_change()
 }
 
 pub fn redo() {
-  @steps.redo(edit @board)
+  @round.redo()
   after_change()
 }
+
+pub fn release() { @round.release() }
+
+pub fn judge() {
+  @round.judge()
+  if @round.phase == :won {
+    progress.note_win(@level.id)
+    sound.cheer()
+  }
+}
+
+pub fn glue_again() { @round.glue_again() }

@@ -22,6 +22,9 @@ type Hand = empty | pressing(Press) | dragging(Drag) | steering(index: Size, pos
 
 var hand = Hand.empty
 
+// The pour and its verdict are drawn from `preview`, which then has to be the board that's judged.
+tested claim game.round.phase == :arranging or @hand is :empty
+
 // `destination` is where the cluster would go if it were put down now, or none if there's no room.
 pub data Carried { index: Size, stance: Stance, destination: Place? }
 

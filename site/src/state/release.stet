@@ -4,21 +4,17 @@ import ../geometry/falling
 import ../geometry/timeline
 import ../rules/puzzle { Landing, Way }
 import ./game
-import ./progress
 import ./sound
 
-// The seconds since the release, or none while the clusters are glued.
-pub var elapsed: F64? = none
+// How many seconds of the latest pour have been played.
+var played = 0.0
 
 live duration = timeline.duration(game.puzzle)
 
-pub type Phase = arranging | pouring | won | missed
+pub live phase = game.round.phase
 
-pub live phase: Phase = match @elapsed {
-  none => :arranging
-  some(seconds) if seconds < @duration => :pouring
-  some(_) => if game.is_ready { :won } else { :missed }
-}
+// The seconds since the release, or none while the clusters are glued.
+pub live elapsed: F64? = if @phase == :arranging { none } else { @played }
 
 pub live scene = @elapsed.map(seconds => timeline.scene_at(game.puzzle, seconds))
 pub live tilt = @scene?.tilt else 0.0
@@ -34,6 +30,7 @@ pub fn landed(way: Way, seconds: F64) -> List<Landing> {
 }
 
 pub fn start() {
+  game.release()
   sound.melt()
   is_in_a_hurry = Window.matches_media("(prefers-reduced-motion: reduce)")
   advance_to(if is_in_a_hurry { @duration } else { 0.0 })
@@ -41,14 +38,9 @@ pub fn start() {
 
 pub fn skip() { advance_to(@duration) }
 
-pub fn glue_again() { @elapsed = none }
-
 fn advance_to(seconds: F64) {
-  @elapsed = min(seconds, @duration)
-  if @phase == :won {
-    progress.note_win(game.level.id)
-    sound.cheer()
-  }
+  @played = min(seconds, @duration)
+  if seconds >= @duration { game.judge() }
 }
 
 fn ring_landings(from: F64, to: F64) {

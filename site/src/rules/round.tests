@@ -1,0 +1,105 @@
+import ./cluster { Cell, Pose, Turn }
+
+// The smallest level has three clusters, in a frame that's five by four.
+fn small_level() -> Level { levels.find("tipping") else panic("no such level") }
+
+fn answered() -> Round { Round(small_level(), small_level().design.answer.places()) }
+
+test "a winning arrangement is only judged once it has been released" {
+  var round = answered()
+  round.judge()
+  expect round.phase == :arranging
+  round.release()
+  expect round.phase == :pouring
+  round.judge()
+  expect round.phase == :won
+}
+
+test "a miss can't be mended between its release and its verdict" {
+  var round = answered()
+  expect round.move(0, :tray(0))
+  round.release()
+  round.undo()
+  expect not round.move(0, answered().board.pieces[0].place)
+  round.judge()
+  expect round.phase == :missed
+  round.glue_again()
+  round.undo()
+  expect round.board == answered().board
+}
+
+type Index = Size where it < 3
+type Near = Int where 0 <= it <= 4
+
+type Step =
+  | place(Index, Near, Near, Turn)
+  | place_rightly(Index)
+  | to_tray(Index, Turn)
+  | clear
+  | undo
+  | redo
+  | release
+  | judge
+  | glue_again
+
+// The model keeps every board that it has had, and knows which of them is showing.
+data Model { boards: List<Board>, at: Size = 0, phase: Phase = :arranging }
+
+fn Model.change(edit self, make_change: fn(edit Board)) {
+  var next = @boards[@at]
+  make_change(edit next)
+  if @phase != :arranging or next == @boards[@at] { return }
+  @boards.truncate(@at + 1)
+  @boards.push(next)
+  @at += 1
+}
+
+fn move_both(edit round: Round, edit model: Model, index: Index, place: Place) {
+  _ = round.move(index, place)
+  model.change((edit board) => board.move(index, place))
+}
+
+test "a round agrees with a plain list of its boards" (steps: List<Step>) {
+  var round = answered(), model = Model { boards: [answered().board] }
+  dealt = small_level().design
+  for step in steps {
+    match step {
+      :place(index, x, y, turn) =>
+        move_both(edit round, edit model, index, :frame(Pose { pivot: Cell { x, y }, turn }))
+      :place_rightly(index) =>
+        move_both(edit round, edit model, index, dealt.answer.pieces[index].place)
+      :to_tray(index, turn) => move_both(edit round, edit model, index, :tray(turn))
+      :clear => {
+        round.clear()
+        model.change((edit board) => board.clear())
+      }
+      :undo => {
+        round.undo()
+        if model.phase == :arranging and model.at > 0 { model.at -= 1 }
+      }
+      :redo => {
+        round.redo()
+        if model.phase == :arranging and model.at + 1 < model.boards.size { model.at += 1 }
+      }
+      :release => {
+        round.release()
+        if model.phase == :arranging { model.phase = :pouring }
+      }
+      :judge => {
+        round.judge()
+        wins = dealt.puzzle.is_won_by(model.boards[model.at].beads())
+        if model.phase == :pouring {
+          model.phase = if wins { :won } else { :missed }
+        }
+      }
+      :glue_again => {
+        round.glue_again()
+        model.phase = :arranging
+      }
+    }
+
+    expect round.board == model.boards[model.at] and round.phase == model.phase
+    expect round.can_undo() == (model.at > 0)
+    expect round.can_redo() == (model.at + 1 < model.boards.size)
+  }
+}
