@@ -4,10 +4,21 @@ import widgets/toasts
 import widgets/tooltips
 import ./state/commands
 import ./state/game
+import ./state/progress
+import ./state/settings
 import ./views/brief { Brief }
 import ./views/controls { Controls }
 import ./views/masthead { Masthead }
 import ./views/stage { Stage }
+
+// Nothing else writes to the browser's storage, so no handler can get around the claims of `Saved`.
+claim never uses Storage.set except [
+  progress.note_visit,
+  progress.note_arrangement,
+  progress.note_win,
+  settings.set_sound,
+  settings.set_forecast,
+]
 
 view Page() {
   var listener = shortcuts.Listener()

@@ -121,3 +121,64 @@ test "saved progress that can't be read is passed over" {
   tab.visit("/")
   expect title(tab) == "The Bell Curve" and tallies(tab) == "0/1 0/2 0/4 0/5 0/4 0/2 0/1"
 }
+
+// This is the layout that the first version of the page wrote.
+test "progress that was saved by an earlier version is still there" {
+  tab = open_blank_tab()
+  tab.store(
+    :local,
+    "bell-curve",
+    `{"solved":["bell"],"arrangements":{"dice":[{"tray":1},`
+      + `{"frame":{"pivot":{"x":2,"y":2},"turn":1}},{"tray":0},{"tray":0}]},"last_level":"dice"}`,
+  )
+  tab.visit("/")
+  expect title(tab) == "Two Dice"
+  expect whereabouts(tab, 1) == "Cluster 1, columns of 1, 2, 1, in the tray"
+  expect whereabouts(tab, 2) == "Cluster 2, columns of 3, 1, from column 3 and row 2"
+  tab.click("Levels")
+  expect tab.texts(css(".level.solved")) == ["The Bell Curve ✓"]
+}
+
+test "a winning pour that's left before its verdict solves no level, until it's released again" {
+  set_time_limit(120s)
+  tab = open_tab("/?level=dice")
+  tab.set_frame_rate(10)
+  for _ in 0..4 { tab.press("h") }
+  tab.click("Levels")
+  tab.click("The Bell Curve")
+  build_the_bell(tab)
+  tab.click("Release")
+  wait(1s)
+  if each(true, false) { tab.back() } else { tab.reload() }
+  wait(3s)
+  expect message(tab) == "Every bin matches. Release the beads!"
+  tab.click("Levels")
+  expect tab.is_visible("0 of {levels.all.size} solved")
+  tab.click("Close")
+  tab.click("Release")
+  wait(3s)
+  tab.click("Levels")
+  expect tab.texts(css(".level.solved")) == ["{title(tab)} ✓"]
+}
+
+test "a level that tips isn't solved until its second pour is over" {
+  tab = open_tab("/?level=tipping")
+  tab.set_frame_rate(10)
+  for _ in 0..3 { tab.press("h") }
+  tab.click("Release")
+  tab.click("Levels")
+  wait(6s)
+  expect tab.is_visible("0 of {levels.all.size} solved")
+  wait(1s)
+  expect tab.texts(css(".level.solved")) == ["Tipping Point ✓"]
+}
+
+test "an undo and a redo are saved, as any other move is" {
+  tab = open_tab("/")
+  place(tab, 1, 1, 1)
+  place(tab, 2, 5, 1)
+  tab.click("Undo")
+  expect tallies(open_tab("/")) == "3/1 2/2 0/4 0/5 0/4 0/2 0/1"
+  tab.click("Redo")
+  expect tallies(open_tab("/")) == "3/1 2/2 0/4 0/5 1/4 2/2 1/1"
+}

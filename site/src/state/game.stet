@@ -96,7 +96,7 @@ pub fn release() { @round.release() }
 pub fn judge() {
   @round.judge()
   if @round.phase == :won {
-    progress.note_win(@level.id)
+    progress.note_win(@round)
     sound.cheer()
   }
 }

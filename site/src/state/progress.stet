@@ -1,25 +1,18 @@
-// What's kept in the browser: which levels are solved, and how each was left.
-import json { Json }
+// The player's progress, which is kept in the browser.
 import storage
 import ../rules/board { Place }
 import ../rules/levels { Level }
+import ../rules/round { Round }
+import ../rules/saved { Saved }
 
-data Saved {
-  solved: List<Text> = [],
-  arrangements: Map<Text, List<Place>> = Map(),
-  last_level: Text = "",
-}
-
-Saved is Json
-
-live store = storage.slot("bell-curve", Saved {})
+live store = storage.slot("bell-curve", Saved())
 
 pub live last_level = @store.value.last_level
 pub live solved_count = levels.all.count(level => is_solved(level.id))
 
-pub fn is_solved(id: Str) -> Bool { @store.value.solved.has(id) }
+pub fn is_solved(id: Str) -> Bool { @store.value.is_solved(id) }
 
-pub fn arrangement(id: Str) -> List<Place> { @store.value.arrangements.get(id) else [] }
+pub fn arrangement(id: Str) -> List<Place> { @store.value.arrangement(id) }
 
 // The next level that isn't solved, going round to the first if it has to.
 pub fn next_unsolved(after: Str) -> Level? {
@@ -27,12 +20,10 @@ pub fn next_unsolved(after: Str) -> Level? {
   (levels.all[start..] + levels.all[..start]).first_where(level => not is_solved(level.id))
 }
 
-pub fn note_visit(id: Str) { @store.change(saved => saved.last_level = id) }
+pub fn note_visit(id: Str) { @store.change(saved => saved.note_visit(id)) }
 
 pub fn note_arrangement(id: Str, places: [Place]) {
-  @store.change(saved => saved.arrangements[id] = places)
+  @store.change(saved => saved.note_arrangement(id, places))
 }
 
-pub fn note_win(id: Str) {
-  @store.change(saved => if not saved.solved.has(id) { saved.solved.push(id) })
-}
+pub fn note_win(round: Round) { @store.change(saved => saved.note_win(round)) }
