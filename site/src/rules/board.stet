@@ -147,7 +147,7 @@ pub fn Board.clear(edit self) {
 
 // All the beads that are in the frame.
 pub fn Board.beads(self) -> List<Bead> {
-  claim result == @pieces.flat_map(piece => piece.beads)
+  claim identical(result, @pieces.flat_map(piece => piece.beads))
   claim every bead in result { @frame.holds(bead.cell) }
   claim every piece in @pieces {
     every bead in piece.beads { result.has(bead) }

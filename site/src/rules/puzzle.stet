@@ -55,7 +55,7 @@ pub fn Puzzle.is_won_by(self, beads: [Bead]) -> Bool {
 
 // Whether a board wins this puzzle, with the puzzle's own clusters.
 pub spec fn Puzzle.is_solved_by(self, board: Board) -> Bool {
-  @owns(board) and @is_won_by(board.beads())
+  @owns(board) and board.beads() returns _ and @is_won_by(board.beads())
 }
 
 pub fn Puzzle.has_layers(self) -> Bool { @bins.any(bin => bin.slots.any(slot => slot is not none)) }

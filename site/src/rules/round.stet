@@ -2,6 +2,7 @@
 // this file can change a Round, so no handler on the page can get around its claims.
 import extra/undo as history
 import ./board { Board, Place }
+import ./hints { Hint }
 import ./levels { Level }
 
 pub type Phase = arranging | pouring | won | missed
@@ -14,7 +15,7 @@ pub type Round {
 }
   // The board has this level's own frame and clusters, and the verdict is the right one for it.
   claim @level.design.puzzle.owns(@board)
-  claim if @phase == :won { @level.design.puzzle.is_won_by(@board.beads()) }
+  claim if @phase == :won { @level.design.puzzle.is_solved_by(@board) }
   claim if @phase == :missed { not @level.design.puzzle.is_won_by(@board.beads()) }
   claim every method { @level == old @level }
   // The arrangement can't change from its release until it has been glued again.
@@ -67,6 +68,8 @@ pub fn Round.clear(edit self) {
 fn Round.note_step(edit self, take before: List<Place>) {
   if before != @board.places() { @steps.record(before) }
 }
+
+pub fn Round.hint(self) -> Hint? { hints.for_board(@level.design, @board) }
 
 pub fn Round.can_undo(self) -> Bool { @steps.can_undo() }
 

@@ -17,9 +17,8 @@ data Vacancies { bins: List<List<Color?>> }
 
 // Returns a winning board, or none if there's none or it took too long to find.
 pub fn finish(puzzle: Puzzle, board: Board) -> Board? {
-  claim if result is some(finished) {
-    puzzle.is_won_by(finished.beads()) and finished.builds_on(board)
-  }
+  proved require puzzle.owns(board)
+  claim if result is some(finished) { puzzle.is_solved_by(finished) and finished.builds_on(board) }
 
   vacancies = try Vacancies { bins: puzzle.bins.map(bin => bin.slots) }.after(board.beads(), 0)
   var search = Search { puzzle, shapes: shapes_in_tray(board), start: proof_only(board), board }
@@ -74,12 +73,12 @@ type Search {
   // Only the clusters that started in the tray are ever moved.
   claim every shape in @shapes { is_in_tray(@start, shape.index) }
   claim every choice in @plan { is_in_tray(@start, choice.index) }
-  claim @board.builds_on(@start)
+  claim @puzzle.owns(@start) and @board.builds_on(@start)
   claim every method { @puzzle == old @puzzle and @start == old @start }
 
 // Some cluster has to begin at the first bin that's still short, since those before it are full.
 fn Search.choose_columns(edit self, vacancies: Vacancies) -> Bool {
-  claim if result { @puzzle.is_won_by(@board.beads()) }
+  claim if result { @puzzle.is_solved_by(@board) }
 
   first_short = vacancies.bins.find_where(slots => not slots.is_empty()) else return @choose_rows(0)
   for at in 0..@shapes.size {
@@ -101,7 +100,7 @@ fn Search.choose_columns(edit self, vacancies: Vacancies) -> Bool {
 }
 
 fn Search.choose_rows(edit self, placed: Size) -> Bool {
-  claim if result { @puzzle.is_won_by(@board.beads()) }
+  claim if result { @puzzle.is_solved_by(@board) }
 
   if placed == @plan.size { return @puzzle.is_won_by(@board.beads()) }
   choice = @plan[placed]

@@ -60,7 +60,7 @@ pub fn turn(index: Size, quarters: Int) {
 }
 
 pub fn take_hint() {
-  hint = hints.for_board(@level.design, @board) else {
+  hint = @round.hint() else {
     @notice = "There's nothing to change. Release the beads!"
     return
   }
