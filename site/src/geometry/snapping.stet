@@ -9,6 +9,8 @@ const turn_reach = 2.3
 
 // The pose with room whose pivot is nearest to a point of the frame, if there's one within reach.
 fn nearest_room(board: Board, index: Size, turn: Turn, pivot: Point, reach: F64) -> Pose? {
+  claim if result is some(pose) { pose.turn == turn and board.has_room(index, pose) }
+
   var nearest: Pose? = none, shortest = reach
   for y in 0..board.frame.height {
     for x in 0..board.frame.width {
@@ -26,6 +28,9 @@ fn nearest_room(board: Board, index: Size, turn: Turn, pivot: Point, reach: F64)
 // A cluster that's let go away from the frame goes to the tray. Returns none if it's over the frame
 // and there's no room for it there.
 pub fn after_drop(board: Board, index: Size, turn: Turn, pivot: Point) -> Place? {
+  claim if result is some(place) { place.turn() == turn }
+  claim if result is some(:frame(pose)) { board.has_room(index, pose) }
+
   if nearest_room(board, index, turn, pivot, drop_reach) is some(pose) { return :frame(pose) }
   is_over_frame =
     0.0 <= pivot.x <= F64(board.frame.width) and 0.0 <= pivot.y <= F64(board.frame.height)
@@ -34,6 +39,12 @@ pub fn after_drop(board: Board, index: Size, turn: Turn, pivot: Point) -> Place?
 
 // A cluster that has no room to turn goes to the tray, so that every turn can still be reached.
 pub fn after_turn(board: Board, index: Size, quarters: Int) -> Place {
+  // A turn is never refused, and never takes a cluster out of the tray.
+  claim result.turn() == (board.pieces[index].place.turn() + quarters).floor_mod(4)
+  claim if result is :frame(pose) {
+    board.pieces[index].is_in_frame() and board.has_room(index, pose)
+  }
+
   place = board.pieces[index].place
   turn = cluster.after_turning(place.turn(), quarters)
   :frame(pose) = place else return :tray(turn)
