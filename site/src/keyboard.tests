@@ -34,6 +34,14 @@ test "a cluster can't be put down on another, and can be steered on from there" 
   expect tallies(tab) == "3/1 2/2 1/4 2/5 1/4 0/2 0/1"
 }
 
+test "a cluster that has no room to turn goes to the tray, and the page says why" {
+  tab = open_tab("/?level=stairs")
+  for _ in 0..3 { tab.press("h") }
+  tab.press_in(cluster(3), "r")
+  expect whereabouts(tab, 3) == "Cluster 3, columns of 2, 3, in the tray"
+  expect message(tab) == "There was no room to turn it there, so it's back in the tray."
+}
+
 test "Escape or Tab puts a steered cluster back" {
   key = each("escape", "tab")
   tab = open_tab("/")

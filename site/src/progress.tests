@@ -173,7 +173,7 @@ test "a level that tips isn't solved until its second pour is over" {
   expect tab.texts(css(".level.solved")) == ["Tipping Point ✓"]
 }
 
-test "an undo and a redo are saved, as any other move is" {
+test "undoing, redoing and emptying the frame are saved, as any other move is" {
   tab = open_tab("/")
   place(tab, 1, 1, 1)
   place(tab, 2, 5, 1)
@@ -181,4 +181,15 @@ test "an undo and a redo are saved, as any other move is" {
   expect tallies(open_tab("/")) == "3/1 2/2 0/4 0/5 0/4 0/2 0/1"
   tab.click("Redo")
   expect tallies(open_tab("/")) == "3/1 2/2 0/4 0/5 1/4 2/2 1/1"
+  tab.click("Empty the frame")
+  expect tallies(open_tab("/")) == "0/1 0/2 0/4 0/5 0/4 0/2 0/1"
+}
+
+test "after the last level, the next is the first that's still unsolved" {
+  tab = open_blank_tab()
+  tab.store(:local, "bell-curve", `{"solved":["bell"]}`)
+  tab.visit("/?level=finale")
+  player.win_by_hints(tab)
+  tab.click("Next level")
+  expect title(tab) == "Two Dice"
 }

@@ -54,6 +54,21 @@ test "nothing can be moved or undone while the beads pour" {
   expect message(tab) == won
 }
 
+test "after a miss, there's no hint, redo or emptying until the clusters are glued again" {
+  tab = open_tab("/")
+  place(tab, 1, 1, 1)
+  place(tab, 2, 5, 1)
+  tab.click("Undo")
+  tab.click("Release")
+  wait(3s)
+  tools = ["Hint", "Redo", "Empty the frame"]
+  expect tools.all(tool => tab.is_disabled(tool))
+  for key in ["h", "ctrl+shift+z", "e"] { tab.press(key) }
+  tab.click("Glue again")
+  expect tools.all(tool => tab.is_enabled(tool))
+  expect tallies(tab) == "3/1 2/2 0/4 0/5 0/4 0/2 0/1"
+}
+
 test "a pour can be skipped, but not by a double click on Release" {
   tab = open_tab("/")
   build_the_bell(tab)

@@ -1,5 +1,7 @@
 import ../rules/cluster { Bead, Cell }
+import ../rules/levels
 import ../rules/puzzle { Puzzle }
+import ../rules/recipe
 import ../rules/sketch { plain_bins }
 
 const frame = Frame { width: 9, height: 7 }
@@ -34,4 +36,15 @@ test "beads fall straight down, never pass one another, and end at rest" (rows: 
 
   expect landed_by(frame, landings, 0.0)[8].stack.is_empty()
   expect landed_by(frame, landings, duration) == landings
+}
+
+// A pour has a fixed length, which is only known to be enough for the frame that's tried above.
+test "no frame is wider or taller than that one, whichever way it's poured" {
+  for level in levels.all + [recipe.bell.level() else panic("it wasn't cut")] {
+    puzzle = level.design.puzzle
+    for way in puzzle.ways() {
+      poured = if way == :upright { puzzle.frame } else { puzzle.frame.on_its_side() }
+      expect poured.width <= frame.width and poured.height <= frame.height
+    }
+  }
 }

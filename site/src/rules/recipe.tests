@@ -39,6 +39,18 @@ test "the bell and the fullest curve can be cut, and a flat line can't" {
   expect Recipe { heights: [1; 7] }.level() is none
 }
 
+// "Try a new curve" goes straight to a surprise's link, without asking whether it opens.
+test "a surprise can always be cut, and is of the kind that was asked for" {
+  set_time_limit(120s)
+  for seed in 0..200 {
+    kind = Recipe { ..bell, has_layers: seed % 2 == 0, tips: seed % 3 == 0 }
+    next = kind.surprise(seed)
+    expect next.level() is not none
+      and next.has_layers == kind.has_layers
+      and next.tips == kind.tips
+  }
+}
+
 test "hints win a surprise of each kind, and the fullest curve" {
   set_time_limit(120s)
   kind = Recipe { ..bell, has_layers: each(false, true), tips: each(false, true) }

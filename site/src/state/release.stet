@@ -16,6 +16,9 @@ pub live phase = game.round.phase
 // The seconds since the release, or none while the clusters are glued.
 pub live elapsed: F64? = if @phase == :arranging { none } else { @played }
 
+// There's no verdict until the whole pour has been played.
+tested claim if @phase is :won | :missed { @played == @duration }
+
 pub live scene = @elapsed.map(seconds => timeline.scene_at(game.puzzle, seconds))
 pub live tilt = @scene?.tilt else 0.0
 
