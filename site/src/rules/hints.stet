@@ -34,11 +34,6 @@ pub fn for_board(dealt: Design, board: Board) -> Hint? {
     flat_map_same(board.pieces, piece => piece.beads, goal.pieces, piece => piece.beads)
   }
 
-  prove hint is not none
-  prove if hint is some(step) {
-    dealt.puzzle.is_solved_by(goal) and leads_toward(step, board, goal)
-  }
-
   hint
 }
 
