@@ -42,24 +42,68 @@ The brief left these open, and the page decides them:
 
 These hold for every input, in every call that returns.
 
+**Clusters and the frame**
+
 - No position or turn changes the distances within a cluster, or mirrors it.
 - No board has two beads in one cell, or a bead outside the frame. A move is refused just when it
-  would break that, and a move changes only its own cluster.
-- Every bead in the frame is poured. Each bin gets exactly the beads of its column, lowest first.
+  would break that, and a move changes only its own cluster. Nothing adds, loses or reshapes one.
+- A turn or a drop only proposes a place that has room, at the turn that was asked for. That it's
+  the nearest place is only tested.
+
+**The pour and the verdict**
+
+- Every bead in the frame is poured, once, both upright and sideways. Each bin gets exactly the
+  beads of its column, lowest first.
 - A bin is called short, over, wrongly colored or exact just when it is.
 - An arrangement wins if and only if it gives every profile that's asked for. In particular, no win
   has a column or a counted row that's a bead short or a bead over.
 
+**Playing a level**
+
+- The board always has the open level's own frame and clusters, even after an undo or a reload.
+- The arrangement can't change from its release until it's glued again. A verdict only follows a
+  release, and is the right one for that arrangement and that level. Opening a level drops a pour
+  that's under way, and it gets no verdict.
+- A level is marked solved only by a winning verdict on that level, and noting a move, a visit or
+  another win never takes a mark away. This stops at the browser's storage: what's read from there
+  is believed. The compiler checks that only five one-line functions write to it. That the page
+  notes each win, and shows the right marks, is only tested.
+
+**Hints**
+
+- Every board that doesn't win has a hint. It's a move that has room, toward an arrangement that
+  wins. When it says that everything else in the frame can stay, that's true.
+- A hint only moves one of your clusters if the search found no win that has it along with others
+  that stay. That the search finds a win when there is one is only tested.
+
+**The workshop**
+
+- A link's puzzle asks for the heights in the link, and tips just when the link says so. Reading and
+  writing the link's text, and the colors of its layers, are only tested.
+
+## What's checked on every call
+
+- Every puzzle can be won, whether it's one of the levels or comes from a link. Its answer is tried
+  as it's made, and it's proved that there's no other way to make one. A link whose answer failed
+  would be refused, and such a level wouldn't build. That the cutter's answers always pass is only
+  tested, on generated curves.
+
 ## What's only tested
 
-- That all fifteen levels can be won, with crooked clusters that are each in one piece. The same is
-  tested on a sample of the workshop's puzzles.
-- That hints lead to a win, from empty and from muddled frames. On one small level, they're compared
-  with trying every arrangement. The search has a limit, so on a large puzzle a hint may move a
-  cluster that could have stayed.
+- That a link goes on giving the very same puzzle. About four hundred links of every kind are
+  pinned, with their beads, colors, order and both profiles, and so are the fifteen levels. One link
+  is also pinned on the page itself.
+- That clusters are crooked and in one piece, for every level and every shape that the cutter has.
+- That hints reach a win, and move just the clusters that can't stay. They're compared with trying
+  every arrangement, on all fifteen levels and on a workshop puzzle of each kind. Clusters are kept
+  in the tray's order, which may not keep the most. The search has a limit, so on a large workshop
+  puzzle a hint may move a cluster that could have stayed.
+- That undo and redo bring back the right arrangements, which are compared with a plain list.
 - That the animation drops beads straight down, in order, to the places that the rules gave them.
-- The page itself: dragging, touch, keys, undo, links, saving, and that the counts, heaps and
-  verdicts that it shows are the rules' own.
+- After every event of every page test, that nothing is in hand during a pour, and that there's no
+  verdict before the pour has ended.
+- The page itself: dragging, touch, keys, links, saving, and that the counts, heaps and verdicts
+  that it shows are the rules' own.
 
 The workshop's search for clusters has a limit too. It refuses some curves, mostly those with a tall
 bin beside a very low one, and says so. No test listens to the sound.
@@ -68,9 +112,9 @@ bin beside a very low one, and says so. No test listens to the sound.
 
 | In site/src | What it has |
 |-|-|
-| rules/ | Clusters, the board, the pour and the verdict, with the claims. Also levels, hints and the workshop's cutter |
+| rules/ | Clusters, the board, the pour, a round of play and what's saved, with the claims. Also levels, hints and the workshop's cutter |
 | geometry/ | Where things are on the stage, where a drop snaps to, and the timing of a pour |
-| state/ | The open level, the cluster in hand, the release, and what's saved |
+| state/ | The open round, the cluster in hand, the pour's clock, and the browser's storage |
 | views/ | The HTML and SVG, each with its style sheet |
 | *.tests | The page tests, which play as a person would |
 
