@@ -24,6 +24,11 @@ pub live can_undo = @round.can_undo()
 pub live can_redo = @round.can_redo()
 pub live has_beads_in_frame = @board.pieces.any(piece => piece.is_in_frame())
 
+live saved_places = progress.arrangement(@level.id)
+
+// A move saves the whole arrangement, so a board that fell behind would erase another tab's work.
+tested claim Round(@level, @saved_places).board == @board
+
 // Opens a level as it was left.
 pub fn open(take opened: Level) {
   @round = Round(opened, progress.arrangement(opened.id))
