@@ -37,6 +37,8 @@ The brief left these open, and the page decides them:
   near. One that's dropped where there's no room goes back to where it came from.
 - Every level is open from the start, and hints cost nothing. Wins and arrangements are kept in the
   browser.
+- Tabs that have the same level open play one game. A move in one shows in the others, where it can
+  be undone, and where it ends a pour or a verdict.
 
 ## What's proved
 
@@ -101,7 +103,8 @@ These hold for every input, in every call that returns.
 - That undo and redo bring back the right arrangements, which are compared with a plain list.
 - That the animation drops beads straight down, in order, to the places that the rules gave them.
 - After every event of every page test, that nothing is in hand during a pour, and that there's no
-  verdict before the pour has ended.
+  verdict before the pour has ended. Also that the board on show is the one that's saved, so that no
+  tab saves over another's work. Two tabs that save within a few milliseconds can still lose a move.
 - The page itself: dragging, touch, keys, links, saving, and that the counts, heaps and verdicts
   that it shows are the rules' own.
 

@@ -1,7 +1,7 @@
 // Tabs share the browser's storage, so several that have one level open are all playing one game.
 import random
-import test_tabs { BrowserTab, open_blank_tab, open_tab }
-import ./player { build_the_bell, cluster, tallies, whereabouts }
+import test_tabs { BrowserTab, open_blank_tab, open_tab, wait }
+import ./player { build_the_bell, cluster, message, place, tallies, whereabouts }
 
 with test_tabs
 
@@ -39,4 +39,55 @@ test "moves that are shared between two tabs build what they would in one" {
     alone.press_in(target, key)
     for shared in tabs { expect arrangement(shared) == arrangement(alone) }
   }
+}
+
+test "another tab's move is one step to undo, and to redo" {
+  (one, other) = (open_quiet_tab("shared"), open_quiet_tab("shared"))
+  place(one, 1, 1, 1)
+  place(other, 2, 5, 1)
+  one.click("Undo")
+  expect tallies(other) == "3/1 2/2 0/4 0/5 0/4 0/2 0/1"
+  one.click("Redo")
+  expect tallies(other) == "3/1 2/2 0/4 0/5 1/4 2/2 1/1"
+}
+
+test "a pour is only glued again by a tab that changes its arrangement" {
+  (one, other) = (open_quiet_tab("shared"), open_quiet_tab("shared"))
+  build_the_bell(one)
+  one.click("Release")
+  other.visit("/?level=dice")
+  place(other, 1, 1, 1)
+  other.visit("/?level=bell")
+  expect one.is_visible("Skip")
+  other.press_in(cluster(2), "delete")
+  wait(3s)
+  expect message(one) == "Bins that match: 4 of 7."
+  one.click("Levels")
+  expect one.is_visible("0 of 15 solved")
+}
+
+test "a tab that slept through a change catches up as it wakes" {
+  tab = open_quiet_tab("shared")
+  place(tab, 1, 1, 1)
+  elsewhere = open_quiet_tab("elsewhere")
+  build_the_bell(elsewhere)
+  tab.hide()
+  tab.store(:local, "bell-curve", elsewhere.stored(:local, "bell-curve"), is_heard: false)
+  tab.show()
+  expect arrangement(tab) == arrangement(elsewhere)
+}
+
+test "an arrangement that can't be saved isn't put back to the one that was" {
+  (one, other) = (open_quiet_tab("shared"), open_quiet_tab("shared"))
+  place(one, 1, 1, 1)
+  one.set_storage_full(true)
+  place(one, 2, 5, 1)
+  one.hide()
+  if each(false, true) {
+    other.set_storage_full(false)
+    other.visit("/?level=dice")
+  }
+
+  one.show()
+  expect tallies(one) == "3/1 2/2 0/4 0/5 1/4 2/2 1/1"
 }

@@ -64,6 +64,14 @@ pub fn Round.clear(edit self) {
   @note_step(before)
 }
 
+// Takes up an arrangement that was made somewhere else.
+pub fn Round.rearrange(edit self, places: [Place]) {
+  if @phase != :arranging { return }
+  before = @board.places()
+  @board = arranged(@level, places)
+  @note_step(before)
+}
+
 // Each change to the arrangement is one step that can be undone.
 fn Round.note_step(edit self, take before: List<Place>) {
   if before != @board.places() { @steps.record(before) }

@@ -1,4 +1,5 @@
 import ./cluster { Cell, Pose, Turn }
+import ./helpers { scattered }
 
 // The smallest level has three clusters, in a frame that's five by four.
 fn small_level() -> Level { levels.find("tipping") else panic("no such level") }
@@ -36,6 +37,7 @@ type Step =
   | place_rightly(Index)
   | to_tray(Index, Turn)
   | clear
+  | rearrange(seed: u8)
   | undo
   | redo
   | release
@@ -72,6 +74,11 @@ test "a round agrees with a plain list of its boards" (steps: List<Step>) {
       :clear => {
         round.clear()
         model.change((edit board) => board.clear())
+      }
+      :rearrange(seed) => {
+        elsewhere = scattered(dealt.puzzle, seed)
+        round.rearrange(elsewhere.places())
+        model.change((edit board) => board = elsewhere)
       }
       :undo => {
         round.undo()

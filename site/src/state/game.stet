@@ -36,6 +36,15 @@ pub fn open(take opened: Level) {
   progress.note_visit(@level.id)
 }
 
+task follow_other_tabs {
+  restart on @saved_places
+
+  if Round(@level, @saved_places).board == @board { return }
+  @round.glue_again()
+  @round.rearrange(@saved_places)
+  dismiss_notice()
+}
+
 pub fn say(take words: Text) { @notice = words }
 
 pub fn dismiss_notice() { (@notice, @hinted) = (none, none) }

@@ -27,3 +27,11 @@ pub fn note_arrangement(id: Str, places: [Place]) {
 }
 
 pub fn note_win(round: Round) { @store.change(saved => saved.note_win(round)) }
+
+// A tab that the browser has put to sleep isn't told what the others save meanwhile.
+task catch_up_on_waking {
+  loop {
+    await Window.wait_for(["focus", "pageshow"])
+    @store.read_again()
+  }
+}
