@@ -104,3 +104,11 @@ test "going to another tab in the middle of a drag leaves the cluster where it w
   tab.show()
   expect tallies(tab) == nothing_placed
 }
+
+test "a cluster that the keys are steering can be dragged on from there" {
+  tab = open_tab("/")
+  tab.press_in(cluster(1), "right")
+  wait(300ms)
+  drag(tab, 1, 4.0, 2.0)
+  expect whereabouts(tab, 1) == "Cluster 1, columns of 3, 2, from column 4 and row 2"
+}
