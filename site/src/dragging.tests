@@ -1,3 +1,4 @@
+import random
 import test_tabs { BrowserTab, css, open_blank_tab, open_tab, wait }
 import ./player { carry, cell_on_stage, cluster, drag, first_bead, message, tallies, whereabouts }
 
@@ -111,4 +112,33 @@ test "a cluster that the keys are steering can be dragged on from there" {
   wait(300ms)
   drag(tab, 1, 4.0, 2.0)
   expect whereabouts(tab, 1) == "Cluster 1, columns of 3, 2, from column 4 and row 2"
+}
+
+// Each of a cluster's beads, in pixels from the stage's corner.
+fn beads_of(tab: BrowserTab, number: Int) -> List<(F64, F64)> {
+  stage = tab.bounding_box(css(".stage"))
+  tab.bounding_boxes(css("#cluster-{number} .marble"))
+    .map(box => (box.x + box.width / 2.0 - stage.x, box.y + box.height / 2.0 - stage.y))
+}
+
+test "whatever the keys have done with a cluster, the bead that's pressed stays under the pointer" {
+  set_time_limit(120s)
+  tab = open_tab("/")
+  tab.set_frame_rate(10)
+  var rng = random.new(1)
+  for _ in 0..16 {
+    tab.press("e")
+    tab.focus(cluster(1))
+    for _ in 0..rng.below(6) { tab.press(["enter", "right", "down", "r"][rng.below(4)]) }
+    wait(300ms)
+    bead = rng.below(5)
+    (x, y) = beads_of(tab, 1)[bead]
+    tab.point_at(css(".stage"), x, y)
+    tab.pointer_down()
+    tab.point_at(css(".stage"), x + 40.0, y + 30.0)
+    wait(300ms)
+    (now_x, now_y) = beads_of(tab, 1)[bead]
+    expect (now_x - x - 40.0).hypot(now_y - y - 30.0) < 1.0
+    tab.pointer_up()
+  }
 }
