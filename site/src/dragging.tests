@@ -142,3 +142,16 @@ test "whatever the keys have done with a cluster, the bead that's pressed stays 
     tab.pointer_up()
   }
 }
+
+test "a click on a cluster that the keys are steering puts it down there" {
+  tab = open_tab("/")
+  tab.focus(cluster(1))
+  for key in ["right", "r"] { tab.press(key) }
+  wait(300ms)
+  steered = whereabouts(tab, 1)
+  (x, y) = first_bead(tab, 1)
+  tab.point_at(css(".stage"), x, y)
+  tab.pointer_down()
+  tab.pointer_up()
+  expect whereabouts(tab, 1) == steered and tab.count(css(".in-hand")) == 0
+}

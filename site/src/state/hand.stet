@@ -65,9 +65,11 @@ fn on_stage(pixel: Point) -> Point {
   screen.stage.point_at(pixel.minus(corner), box.width, box.height)
 }
 
+// A cluster that the keys are steering is in hand already, so it's dragged on from there.
 pub fn press(index: Size, event: PointerEvent) {
   if event.button != 0 or @hand is :pressing(_) | :dragging(_) { return }
-  @hand = :pressing(Press { index, pointer: event.id, start: in_window(event) })
+  held = Press { index, pointer: event.id, start: in_window(event) }
+  @hand = if @carried?.index == index { :dragging(picked_up(held)) } else { :pressing(held) }
 }
 
 pub fn slide(event: PointerEvent) {
@@ -85,7 +87,7 @@ pub fn slide(event: PointerEvent) {
 // A cluster grows as it leaves the tray, and the bead that was pressed stays under the pointer.
 fn picked_up(held: Press) -> Drag {
   piece = game.board.pieces[held.index]
-  stance = screen.stage.stance(held.index, piece.cluster, piece.place)
+  stance = @carried?.stance else screen.stage.stance(held.index, piece.cluster, piece.place)
   at = on_stage(held.start)
   grip = at.minus(stance.pivot).times(1.0 / stance.scale)
   Drag { index: held.index, pointer: held.pointer, at, grip, turn: stance.turn }
