@@ -91,3 +91,12 @@ test "a link to a curve that can't be cut opens the first level" {
   tab = open_tab("/?level=curve-1111111-0")
   expect message(tab) == "That link doesn't lead to a puzzle, so here is the first one."
 }
+
+test "a curve that's being drawn is still there after Escape" {
+  tab = open_tab("/")
+  tab.click("Workshop")
+  draw(tab, [5, 4, 3, 2, 2, 3, 1])
+  tab.press("escape")
+  tab.click("Workshop")
+  expect tab.value("Height of bin 1") == "5"
+}
