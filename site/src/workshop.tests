@@ -100,3 +100,41 @@ test "a curve that's being drawn is still there after Escape" {
   tab.click("Workshop")
   expect tab.value("Height of bin 1") == "5"
 }
+
+// The heights and the switches, as in "1245421 false true".
+fn drawing(tab: BrowserTab) -> Text {
+  heights = List.filled_by(7, column => tab.value("Height of bin {column + 1}")).join("")
+  "{heights} {tab.is_checked("Colored layers")} {tab.is_checked("Tip it sideways too")}"
+}
+
+type Stroke = raise_a_bin | flatten | add_layers | add_tipping | surprise
+type Exit = escape | close | reload | other_level | other_curve
+
+test "every change to a drawing is kept, however the workshop is left" {
+  set_time_limit(120s)
+  tab = open_tab("/")
+  tab.click("Workshop")
+  untouched = drawing(tab)
+  match Stroke.all[each(0..Stroke.all.size)] {
+    :raise_a_bin => tab.type("Height of bin 7", "3")
+    :flatten => draw(tab, [1, 1, 1, 1, 1, 1, 1])
+    :add_layers => tab.click("Colored layers")
+    :add_tipping => tab.click("Tip it sideways too")
+    :surprise => tab.click("Surprise me")
+  }
+
+  drawn = drawing(tab)
+  expect drawn != untouched
+  for exit in Exit.all {
+    match exit {
+      :escape => tab.press("escape")
+      :close => tab.click("Close")
+      :reload => tab.reload()
+      :other_level => tab.visit("/?level=dice")
+      :other_curve => tab.visit("/?level=curve-5432231-tips-99999")
+    }
+
+    tab.click("Workshop")
+    expect drawing(tab) == drawn
+  }
+}
