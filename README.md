@@ -39,6 +39,8 @@ The brief left these open, and the page decides them:
   browser.
 - Tabs that have the same level open play one game. A move in one shows in the others, where it can
   be undone, and where it ends a pour or a verdict.
+- The workshop keeps a drawing until it's played. With none waiting, it starts from the open
+  workshop puzzle's curve, or else from the bell.
 
 ## What's proved
 
@@ -68,7 +70,7 @@ These hold for every input, in every call that returns.
   that's under way, and it gets no verdict.
 - A level is marked solved only by a winning verdict on that level, and noting a move, a visit or
   another win never takes a mark away. This stops at the browser's storage: what's read from there
-  is believed. The compiler checks that only five one-line functions write to it. That the page
+  is believed. The compiler checks that only six one-line functions write to it. That the page
   notes each win, and shows the right marks, is only tested.
 
 **Hints**

@@ -3,6 +3,7 @@ import widgets/shortcuts
 import widgets/toasts
 import widgets/tooltips
 import ./state/commands
+import ./state/drawing
 import ./state/game
 import ./state/progress
 import ./state/settings
@@ -13,6 +14,7 @@ import ./views/stage { Stage }
 
 // Nothing else writes to the browser's storage, so no handler can get around the claims of `Saved`.
 claim never uses Storage.set except [
+  drawing.keep,
   progress.note_visit,
   progress.note_arrangement,
   progress.note_win,

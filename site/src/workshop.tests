@@ -138,3 +138,18 @@ test "every change to a drawing is kept, however the workshop is left" {
     expect drawing(tab) == drawn
   }
 }
+
+test "with no drawing left unplayed, the workshop starts from the open puzzle's curve" {
+  tab = open_tab("/")
+  tab.click("Workshop")
+  draw(tab, [5, 4, 3, 2, 2, 3, 3])
+  tab.click("Play this curve")
+  for (link, curve) in [
+    ("curve-5432231-tips-99999", "5432231 false true"),
+    ("dice", "1245421 false false"),
+  ] {
+    tab.visit("/?level={link}")
+    tab.click("Workshop")
+    expect drawing(tab) == curve
+  }
+}

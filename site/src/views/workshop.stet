@@ -4,19 +4,26 @@ import ../rules/levels { Level }
 import ../rules/pour { Bin }
 import ../rules/recipe { Height, Recipe, max_height }
 import ../state/address
+import ../state/drawing
 import ../state/game
 import ./sheet { Sheet }
 
 pub view Workshop(on.close) {
-  var draft = Recipe {
-    ..recipe.from_id(game.level.id) else recipe.bell,
-    seed: Random.below(recipe.seed_count),
-  }
+  var open_curve = recipe.from_id(game.level.id) else recipe.bell
+  var draft = Recipe { ..drawing.unplayed else @open_curve, seed: Random.below(recipe.seed_count) }
 
   live level = @draft.level()
 
+  task keep_drawing {
+    restart on @draft
+
+    is_untouched = @draft == Recipe { ..@open_curve, seed: @draft.seed }
+    drawing.keep(if is_untouched { none } else { @draft })
+  }
+
   fn play() {
     if @level is none { return }
+    drawing.keep(none)
     address.go_to(@draft.id())
     on.close()
   }
