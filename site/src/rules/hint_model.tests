@@ -77,37 +77,36 @@ fn is_spoiled(puzzle: Puzzle, beads: [Bead]) -> Bool {
   false
 }
 
-// `wins` are those that keep all the clusters that can stay, and `going` are the other clusters.
-data Outlook { wins: List<List<Place>>, going: List<Size> = [] }
-
-// A cluster in the frame stays if some win has it there, along with those before it that stay.
-fn outlook_of(board: Board, wins: [List<Place>]) -> Outlook {
-  var outlook = Outlook { wins }
+// How many of the clusters in the frame are at these places too.
+fn count_staying(board: Board, places: [Place]) -> Int {
+  var staying = 0
   for index, piece in board.pieces {
-    if not piece.is_in_frame() { continue }
-    keeping = outlook.wins.filter(win => win[index] == piece.place)
-    if keeping.is_empty() { outlook.going.push(index) } else { outlook.wins = keeping }
+    if piece.is_in_frame() and piece.place == places[index] { staying += 1 }
   }
 
-  outlook
+  staying
 }
 
-fn expect_sound(hint: Hint, board: Board, outlook: Outlook) {
-  piece = board.pieces[hint.index]
-  if hint.kind == :added {
-    expect outlook.going.is_empty() and not piece.is_in_frame()
-  } else {
-    expect hint.index == outlook.going.first()
-  }
+fn most_that_can_stay(board: Board, wins: [List<Place>]) -> Int {
+  wins.map(win => count_staying(board, win)).max() else panic("every puzzle can be won")
+}
 
+// A hint has to head for one of the wins that keep the most of the player's clusters.
+fn expect_sound(hint: Hint, board: Board, wins: [List<Place>]) {
+  piece = board.pieces[hint.index]
+  most = most_that_can_stay(board, wins)
+  nearest = wins.filter(win => count_staying(board, win) == most)
+  expect (hint.kind == :added) == (most == board.pieces.count(each => each.is_in_frame()))
+  expect (hint.kind == :added) == not piece.is_in_frame()
   if hint.kind == :removed {
     // It only goes to the tray if it's not needed, or if its place is still taken.
     expect hint.place == :tray(piece.place.turn())
-    expect outlook.wins.any(
+    expect nearest.any(
       win => not (win[hint.index] is :frame(pose) and board.has_room(hint.index, pose))
     )
   } else {
-    expect hint.place is :frame(_) and outlook.wins.any(win => win[hint.index] == hint.place)
+    expect hint.place is :frame(_) and hint.place != piece.place
+    expect nearest.any(win => win[hint.index] == hint.place)
   }
 }
 
@@ -139,25 +138,20 @@ fn expect_hints_agree(dealt: Design) {
     var board = copy start
     for _ in 0..2 * board.pieces.size {
       hint = hints.for_board(dealt, board) else break
-      expect_sound(hint, board, outlook_of(board, wins))
+      expect_sound(hint, board, wins)
       expect board.move(hint.index, hint.place)
       kinds.add(hint.kind)
     }
 
-    // The hints have won, and whatever the player had right is still there.
+    // The hints have won, and no other win would have left more of the player's work in place.
     expect dealt.puzzle.is_won_by(board.beads())
-    going = outlook_of(start, wins).going
-    for index, piece in start.pieces {
-      if piece.is_in_frame() and not going.has(index) {
-        expect board.pieces[index].place == piece.place
-      }
-    }
+    expect count_staying(start, board.places()) == most_that_can_stay(start, wins)
   }
 
   expect hints.Kind.all.filter(kind => not kinds.has(kind)) == []
 }
 
-test "on every level, hints move just the clusters that trying every arrangement can't keep" {
+test "on every level, hints keep as many clusters in place as trying every arrangement can" {
   set_time_limit(120s)
   expect_hints_agree(levels.all[each(0..levels.all.size)].design)
 }
