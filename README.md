@@ -77,8 +77,9 @@ These hold for every input, in every call that returns.
 
 - Every board that doesn't win has a hint. It's a move that has room, toward an arrangement that
   wins. When it says that everything else in the frame can stay, that's true.
-- A hint only moves one of your clusters if the search found no win that has it along with others
-  that stay. That the search finds a win when there is one is only tested.
+- A hint heads for a win that keeps as many of your clusters in place as the search could manage:
+  for every larger choice of them, it found no win. That the search finds a win when there is one
+  is only tested.
 
 **The workshop**
 
@@ -98,10 +99,9 @@ These hold for every input, in every call that returns.
   pinned, with their beads, colors, order and both profiles, and so are the fifteen levels. One link
   is also pinned on the page itself.
 - That clusters are crooked and in one piece, for every level and every shape that the cutter has.
-- That hints reach a win, and move just the clusters that can't stay. They're compared with trying
-  every arrangement, on all fifteen levels and on a workshop puzzle of each kind. Clusters are kept
-  in the tray's order, which may not keep the most. The search has a limit, so on a large workshop
-  puzzle a hint may move a cluster that could have stayed.
+- That hints reach a win, and move as few of your clusters as can be. They're compared with trying
+  every arrangement, on all fifteen levels and on a workshop puzzle of each kind. The search has a
+  limit, so on a large workshop puzzle a hint may move a cluster that could have stayed.
 - That undo and redo bring back the right arrangements, which are compared with a plain list.
 - That the animation drops beads straight down, in order, to the places that the rules gave them.
 - After every event of every page test, that nothing is in hand during a pour, and that there's no

@@ -1,6 +1,6 @@
 // A hint is one move toward a win. It builds on the player's own arrangement where it can, since
 // any arrangement that gives the profiles is as good as the one that the puzzle was made from.
-import ./board { Board, Place, are_apart, is_like }
+import ./board { Board, Place, is_like }
 import ./design { Design }
 import ./puzzle { Puzzle }
 import ./search
@@ -86,50 +86,130 @@ fn next_to_move(board: Board, goal: Board) -> Size? {
   none
 }
 
-// Whether `tried` has one cluster at this place, and otherwise only clusters that `kept` has too.
-spec fn adds_one(tried: Board, kept: Board, index: Size, place: Place) -> Bool {
-  tried.pieces.get(index)?.place == place and every other, piece in tried.pieces {
-    other == index or not piece.is_in_frame() or kept.pieces.get(other)?.place == piece.place
-  }
-}
-
-// An answer that keeps all of the player's clusters where they are, or else each in turn that can
-// stay along with those before it.
+// An answer that keeps as many of the player's clusters where they are as it can.
 fn nearest_answer(dealt: Design, board: Board) -> Board {
   proved require dealt.puzzle.owns(board)
   claim dealt.puzzle.is_solved_by(result)
   claim if search.finish(dealt.puzzle, board) is not none { result.builds_on(board) }
 
-  // A cluster is only given up if the search found no win that has it along with some that stay.
-  claim every index, piece in board.pieces {
-    if piece.is_in_frame() and result.pieces[index].place != piece.place {
-      any search.finish(_, tried) returned none { adds_one(tried, result, index, piece.place) }
+  // Whichever clusters are chosen, the search found no win that would keep more than this one does.
+  claim every part in parts_of(board) {
+    if count_kept(board, part) > count_kept(board, result) {
+      search.finish(dealt.puzzle, part) is none
     }
   }
 
-  if search.finish(dealt.puzzle, board) is some(finished) { return finished }
-  var answer = dealt.answer, kept = dealt.puzzle.empty_board()
-  for index, piece in board.pieces {
-    invariant dealt.puzzle.is_solved_by(answer) and answer.builds_on(kept) and board.builds_on(kept)
-    invariant every later in index..kept.pieces.size { not kept.pieces[later].is_in_frame() }
-    invariant every earlier in 0..index {
-      if board.pieces[earlier].is_in_frame() and not kept.pieces[earlier].is_in_frame() {
-        any search.finish(_, tried) returned none {
-          adds_one(tried, kept, earlier, board.pieces[earlier].place)
-        }
-      }
+  if search.finish(dealt.puzzle, board) is some(finished) {
+    prove every part in parts_of(board) {
+      count_kept(board, part) <= count_kept(board, finished)
+    } by {
+      building_keeps_more(board, part, finished)
     }
 
-    if not piece.is_in_frame() { continue }
-    prove every other, one in kept.pieces { other == index or are_apart(piece.beads, one.beads) }
-    kept.move(index, piece.place)
-    prove kept.pieces[index].place == piece.place
-    if answer.pieces[index].place == piece.place { continue }
-    match search.finish(dealt.puzzle, kept) {
-      some(finished) => answer = finished
-      none => kept.move(index, :tray(0))
+    return finished
+  }
+
+  var answer = dealt.answer
+  for part in parts_of(board) {
+    if count_kept(board, part) > count_kept(board, answer)
+        and search.finish(dealt.puzzle, part) is some(finished) {
+      proof building_keeps_more(board, part, finished)
+      answer = finished
     }
   }
 
   answer
+}
+
+// How many of the clusters in the frame are at the same place on the `other` board.
+fn count_kept(board: Board, other: Board) -> Int {
+  proved require is_like(other, board)
+  claim never panics
+  claim result == range_list(0, board.pieces.size).count(index => is_kept(board, other, index))
+
+  var kept = 0
+  for index, piece in board.pieces {
+    if piece.is_in_frame() and piece.place == other.pieces[index].place { kept += 1 }
+  }
+
+  kept
+}
+
+spec fn is_kept(board: Board, other: Board, index: Int) -> Bool {
+  board.pieces.get(index)?.place is some(:frame(pose))
+    and other.pieces.get(index)?.place == :frame(pose)
+}
+
+proof fn building_keeps_more(board: Board, part: Board, finished: Board) {
+  require is_like(part, board) and finished.builds_on(part)
+  claim count_kept(board, part) <= count_kept(board, finished)
+
+  count_at_most(
+    range_list(0, board.pieces.size),
+    index => is_kept(board, part, index),
+    index => is_kept(board, finished, index),
+  )
+}
+
+proof fn count_at_most(items: [Int], strict: fn(Int) -> Bool, loose: fn(Int) -> Bool) {
+  require every item in items {
+    if strict(item) { loose(item) }
+  }
+
+  claim items.count(strict) <= items.count(loose)
+
+  if items.size > 0 { count_at_most(items[..items.size - 1], strict, loose) }
+}
+
+// The board with each choice of its clusters left in the frame, and the rest back in the tray.
+// Those before `from` are always left.
+fn parts_of(board: Board, from: Size = 0) -> List<Board> {
+  claim every part in result { board.builds_on(part) }
+  claim every chosen: Set<Int> {
+    any part in result { leaves(part, board, chosen, from) }
+  }
+
+  if from >= board.pieces.size { return [copy board] }
+  staying = parts_of(board, from: from + 1)
+  if not board.pieces[from].is_in_frame() { return staying }
+  going = staying.map(part => without(part, from))
+  prove every chosen: Set<Int> {
+    every i, part in staying {
+      if leaves(part, board, chosen, from + 1) {
+        if chosen.has(from) {
+          leaves(part, board, chosen, from)
+        } else {
+          leaves(going[i], board, chosen, from)
+        }
+      }
+    }
+  }
+
+  prove every chosen: Set<Int> {
+    if chosen.has(from) {
+      any part in staying { leaves(part, board, chosen, from) }
+    } else {
+      any part in going { leaves(part, board, chosen, from) }
+    }
+  }
+
+  staying + going
+}
+
+// Whether just the chosen clusters are left in the frame, along with any before `from`.
+spec fn leaves(part: Board, board: Board, chosen: Set<Int>, from: Int) -> Bool {
+  every index, piece in board.pieces {
+    part.pieces.get(index)?.is_in_frame()
+      == some(piece.is_in_frame() and (index < from or chosen.has(index)))
+  }
+}
+
+fn without(take board: Board, index: Size) -> Board {
+  claim is_like(result, old board)
+  claim every other, piece in result.pieces {
+    piece.place == if other == index { Place.tray(0) } else { (old board).pieces[other].place }
+  }
+
+  board.move(index, :tray(0))
+  board
 }
