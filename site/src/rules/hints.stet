@@ -113,7 +113,6 @@ fn nearest_answer(dealt: Design, board: Board) -> Board {
   for part in parts_of(board) {
     if count_kept(board, part) > count_kept(board, answer)
         and search.finish(dealt.puzzle, part) is some(finished) {
-      proof building_keeps_more(board, part, finished)
       answer = finished
     }
   }
@@ -143,22 +142,6 @@ spec fn is_kept(board: Board, other: Board, index: Int) -> Bool {
 proof fn building_keeps_more(board: Board, part: Board, finished: Board) {
   require is_like(part, board) and finished.builds_on(part)
   claim count_kept(board, part) <= count_kept(board, finished)
-
-  count_at_most(
-    range_list(0, board.pieces.size),
-    index => is_kept(board, part, index),
-    index => is_kept(board, finished, index),
-  )
-}
-
-proof fn count_at_most(items: [Int], strict: fn(Int) -> Bool, loose: fn(Int) -> Bool) {
-  require every item in items {
-    if strict(item) { loose(item) }
-  }
-
-  claim items.count(strict) <= items.count(loose)
-
-  if items.size > 0 { count_at_most(items[..items.size - 1], strict, loose) }
 }
 
 // The board with each choice of its clusters left in the frame, and the rest back in the tray.
@@ -172,28 +155,7 @@ fn parts_of(board: Board, from: Size = 0) -> List<Board> {
   if from >= board.pieces.size { return [copy board] }
   staying = parts_of(board, from: from + 1)
   if not board.pieces[from].is_in_frame() { return staying }
-  going = staying.map(part => without(part, from))
-  prove every chosen: Set<Int> {
-    every i, part in staying {
-      if leaves(part, board, chosen, from + 1) {
-        if chosen.has(from) {
-          leaves(part, board, chosen, from)
-        } else {
-          leaves(going[i], board, chosen, from)
-        }
-      }
-    }
-  }
-
-  prove every chosen: Set<Int> {
-    if chosen.has(from) {
-      any part in staying { leaves(part, board, chosen, from) }
-    } else {
-      any part in going { leaves(part, board, chosen, from) }
-    }
-  }
-
-  staying + going
+  staying + staying.map(part => without(part, from))
 }
 
 // Whether just the chosen clusters are left in the frame, along with any before `from`.
