@@ -72,6 +72,8 @@ These hold for every input, in every call that returns.
   another win never takes a mark away. This stops at the browser's storage: what's read from there
   is believed. The compiler checks that only six one-line functions write to it. That the page
   notes each win, and shows the right marks, is only tested.
+- Noting an arrangement replaces just that level's, and noting a visit or a win changes none. That a
+  level opens again as it was left is only tested.
 
 **Hints**
 

@@ -10,6 +10,7 @@ pub type Saved {
   pub readonly last_level: Text = "",
 }
   claim every method except [note_win] { @solved == old @solved }
+  claim every method except [note_arrangement] { @arrangements == old @arrangements }
 
 pub Saved is Json
 
@@ -25,7 +26,14 @@ pub fn Saved.arrangement(self, id: Str) -> List<Place> { @arrangements.get(id) e
 
 pub fn Saved.note_visit(edit self, id: Str) { @last_level = id }
 
-pub fn Saved.note_arrangement(edit self, id: Str, places: [Place]) { @arrangements[id] = places }
+pub fn Saved.note_arrangement(edit self, id: Str, places: [Place]) {
+  claim @arrangement(id) == places
+  claim every other: Text {
+    other == id or @arrangement(other) == old @arrangement(other)
+  }
+
+  @arrangements[id] = places
+}
 
 // Does nothing unless the round has been won.
 pub fn Saved.note_win(edit self, round: Round) {
