@@ -45,3 +45,11 @@ test "holding the key down gives just one hint" {
   tab.key_up("h")
   expect tab.count(css(".forecast")) <= 5 and tab.is_enabled("Release")
 }
+
+test "a hint takes a spare cluster out, and says so" {
+  tab = open_tab("/?level=bathtub")
+  place(tab, 3, 1, 1)
+  tab.click(hint)
+  expect message(tab) == "This one was in the way, so it's back in the tray."
+  expect whereabouts(tab, 3).ends_with("in the tray")
+}
