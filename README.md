@@ -19,6 +19,23 @@ hint, which builds on your own arrangement where it can. It can all be played by
 It's written in Stet and drawn in HTML and SVG. Stet's pages are experimental, and this one has been
 tried only in Chromium.
 
+## Open questions
+
+The brief has no hints, workshop or keys, so these are for the owner to decide.
+
+- **Should a hint search for longer?** On workshop puzzles of seven or eight clusters, about one
+  frame in a hundred that could be finished has a cluster moved all the same. A higher limit would
+  make that rarer, but the page waits for a hint, and the slowest already take most of a second.
+- **Should the workshop try harder to cut a curve?** Its shapes can't add up to about one curve in
+  ten. About one in two hundred is refused by bad luck alone, and may be cut when the workshop is
+  opened again. It could try more seeds, at the cost of a slower answer to every impossible curve.
+- **Should workshop puzzles be listed?** Their arrangements are kept, but once another level has
+  been opened, only the link or the browser's Back leads to them.
+- **Should Release put down a cluster that's in hand?** It now goes back to where it came from, even
+  though the forecast was counting it.
+- **Should the letter keys go by their position?** They go by their letter, so on a Russian or Greek
+  layout, someone with no pointer has to switch layouts to turn a cluster.
+
 ## The rules
 
 - A cluster is rigid. It moves by whole cells and quarter turns, and is never mirrored.
@@ -78,7 +95,8 @@ These hold for every input, in every call that returns.
 **Hints**
 
 - Every board that doesn't win has a hint. It's a move that has room, toward an arrangement that
-  wins. When it says that everything else in the frame can stay, that's true.
+  wins. When it adds a cluster, everything else in the frame can stay. The words that the page
+  shows for each kind of hint are only tested.
 - A hint heads for a win that keeps as many of your clusters in place as the search could manage:
   for every larger choice of them, it found no win. That the search finds a win when there is one
   is only tested.
@@ -103,17 +121,18 @@ These hold for every input, in every call that returns.
 - That clusters are crooked and in one piece, for every level and every shape that the cutter has.
 - That hints reach a win, and move as few of your clusters as can be. They're compared with trying
   every arrangement, on all fifteen levels and on a workshop puzzle of each kind. The search has a
-  limit, so on a large workshop puzzle a hint may move a cluster that could have stayed.
+  limit, so on a large workshop puzzle a hint may move a cluster that could have stayed, and nothing
+  proves that hints can't go round in a circle there.
 - That undo and redo bring back the right arrangements, which are compared with a plain list.
 - That the animation drops beads straight down, in order, to the places that the rules gave them.
 - After every event of every page test, that nothing is in hand during a pour, and that there's no
   verdict before the pour has ended. Also that the board on show is the one that's saved, so that no
   tab saves over another's work. Two tabs that save within a few milliseconds can still lose a move.
-- The page itself: dragging, touch, keys, links, saving, and that the counts, heaps and verdicts
-  that it shows are the rules' own.
+- The page itself: dragging, touch, keys, links, saving, several tabs, the workshop's drawing, and
+  that the counts, heaps and verdicts that it shows are the rules' own.
 
-The workshop's search for clusters has a limit too. It refuses some curves, mostly those with a tall
-bin beside a very low one, and says so. No test listens to the sound.
+The workshop's search for clusters has a limit too, so it isn't promised to cut every curve that
+could be cut. No test listens to the sound.
 
 ## The code
 
