@@ -43,13 +43,17 @@ pub fn drag(tab: BrowserTab, number: Int, column: F64, row: F64) {
 }
 
 // Turns a cluster clockwise, and steers it from the tray so that its left edge is in `column` and
-// its top edge is in `row`.
-pub fn place(tab: BrowserTab, number: Int, column: Int, row: Int, turns: Int = 0) {
+// its top edge is in `row`. It's still in hand.
+pub fn steer(tab: BrowserTab, number: Int, column: Int, row: Int, turns: Int = 0) {
   tab.focus(cluster(number))
   for _ in 0..turns { tab.press("r") }
   tab.press("enter")
   for _ in 1..column { tab.press("right") }
   for _ in 1..row { tab.press("down") }
+}
+
+pub fn place(tab: BrowserTab, number: Int, column: Int, row: Int, turns: Int = 0) {
+  steer(tab, number, column, row, turns: turns)
   tab.press("enter")
 }
 
