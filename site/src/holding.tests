@@ -1,6 +1,8 @@
 // A release with a cluster still in hand.
-import test_tabs { BrowserTab, css, open_tab, wait }
+import random
+import test_tabs { BrowserTab, css, open_blank_tab, open_tab, wait }
 import ./player { carry, cluster, message, place, steer, tallies, whereabouts }
+import ./rules/cluster as rules { Color }
 
 with test_tabs
 
@@ -70,4 +72,51 @@ test "the frame's only cluster, held over the tray, goes there and leaves nothin
   tab.pointer_up()
   expect tab.count(css(".loose")) == 0 and tab.is_disabled("Release")
   expect whereabouts(tab, 1) == "Cluster 1, columns of 3, 2, in the tray"
+}
+
+// The bins' tallies, and where they have a dot of each color.
+fn counted(tab: BrowserTab) -> Text {
+  dots = List.filled_by(Color.all.size, i => {
+    target = css(".forecast[data-color={Color.all[i].name}]")
+    if tab.count(target) == 0 { return "" }
+    tab.bounding_boxes(target).map(box => "{box.x.round()},{box.y.round()}").join(" ")
+  })
+
+  "{tallies(tab)} | {dots.join(" | ")}"
+}
+
+test "whatever is in hand, a release pours just what the bins were counting, or nothing" {
+  set_time_limit(120s)
+  finish = Finish.all[each(0..Finish.all.size)]
+  tab = open_blank_tab()
+  tab.set_reduced_motion(true)
+  tab.visit("/")
+  var rng = random.new(Int(finish)), pours = 0, refusals = 0
+  for _ in 0..16 {
+    if rng.below(4) == 0 { tab.press("e") }
+    number = rng.between(1, 4)
+    if finish == :key_in_a_drag {
+      carry(tab, number, F64(rng.between(-2, 7)), F64(rng.between(1, 6)))
+    } else {
+      tab.press_in(cluster(number), "enter")
+      for _ in 0..rng.below(8) {
+        tab.press(["right", "right", "down", "left", "r"][rng.below(5)])
+      }
+    }
+
+    forecast = counted(tab)
+    can_pour = tab.count(css(".forecast")) > 0 and tab.count(css(".blocked")) == 0
+    if finish == :button { tab.click("Release") } else { tab.press("g") }
+    if finish == :key_in_a_drag { tab.pointer_up() }
+    expect (tab.count(css(".loose")) > 0) == can_pour and tab.count(css(".in-hand")) == 0
+    if can_pour {
+      expect counted(tab) == forecast
+      tab.click("Glue again")
+      expect counted(tab) == forecast
+    }
+
+    if can_pour { pours += 1 } else { refusals += 1 }
+  }
+
+  expect pours > 0 and refusals > 0
 }

@@ -17,6 +17,8 @@ pub type Round {
   claim @level.design.puzzle.owns(@board)
   claim if @phase == :won { @level.design.puzzle.is_solved_by(@board) }
   claim if @phase == :missed { not @level.design.puzzle.is_won_by(@board.beads()) }
+  // An empty frame is never poured.
+  claim @phase == :arranging or any piece in @board.pieces { piece.is_in_frame() }
   claim every method { @level == old @level }
   // The arrangement can't change from its release until it has been glued again.
   claim every method {
