@@ -31,8 +31,6 @@ The brief has no hints, workshop or keys, so these are for the owner to decide.
   opened again. It could try more seeds, at the cost of a slower answer to every impossible curve.
 - **Should workshop puzzles be listed?** Their arrangements are kept, but once another level has
   been opened, only the link or the browser's Back leads to them.
-- **Should Release put down a cluster that's in hand?** It now goes back to where it came from, even
-  though the forecast was counting it.
 - **Should the letter keys go by their position?** They go by their letter, so on a Russian or Greek
   layout, someone with no pointer has to switch layouts to turn a cluster.
 
@@ -52,6 +50,9 @@ The brief left these open, and the page decides them:
 - "Crooked" means that every quarter turn changes how many beads are over each bin.
 - A cluster that's turned in the frame slides to the nearest room, or goes to the tray if none is
   near. One that's dropped where there's no room goes back to where it came from.
+- A release pours exactly the arrangement that the bins were counting. So it first puts down a
+  cluster that's in hand, as one move. If that has no room it goes back, and nothing is poured. An
+  empty frame is never poured. Escape, Tab and the other commands put a held cluster back.
 - Every level is open from the start, and hints cost nothing. Wins and arrangements are kept in the
   browser.
 - Tabs that have the same level open play one game. A move in one shows in the others, where it can
@@ -85,6 +86,7 @@ These hold for every input, in every call that returns.
 - The arrangement can't change from its release until it's glued again. A verdict only follows a
   release, and is the right one for that arrangement and that level. Opening a level drops a pour
   that's under way, and it gets no verdict.
+- An arrangement can be released just when it has a cluster in the frame.
 - A level is marked solved only by a winning verdict on that level, and noting a move, a visit or
   another win never takes a mark away. This stops at the browser's storage: what's read from there
   is believed. The compiler checks that only six one-line functions write to it. That the page
@@ -124,6 +126,7 @@ These hold for every input, in every call that returns.
   limit, so on a large workshop puzzle a hint may move a cluster that could have stayed, and nothing
   proves that hints can't go round in a circle there.
 - That undo and redo bring back the right arrangements, which are compared with a plain list.
+- That a release pours what the bins were counting, with clusters steered and dragged at random.
 - That the animation drops beads straight down, in order, to the places that the rules gave them.
 - After every event of every page test, that nothing is in hand during a pour, and that there's no
   verdict before the pour has ended. Also that the board on show is the one that's saved, so that no

@@ -120,3 +120,30 @@ test "whatever is in hand, a release pours just what the bins were counting, or 
 
   expect pours > 0 and refusals > 0
 }
+
+test "a tap on Release pours a cluster that the keys are steering" {
+  tab = open_blank_tab()
+  tab.add_touch_screen()
+  tab.visit("/")
+  tab.press_in(cluster(1), "enter")
+  tab.tap("Release")
+  expect tab.count(css(".loose")) == 5
+}
+
+test "Tab, even on to Release, and the other commands still put a held cluster back" {
+  tab = open_tab("/")
+  place(tab, 1, 1, 1)
+  place(tab, 2, 5, 1)
+  tab.press("ctrl+z")
+  steer(tab, 4, 3, 4)
+  match each("tab", "ctrl+z", "ctrl+shift+z", "e", "h", "Undo") {
+    "tab" => {
+      tab.press("tab")
+      expect tab.is_focused("Release")
+    }
+    "Undo" => tab.click("Undo")
+    key => tab.press(key)
+  }
+
+  expect tab.count(css(".in-hand")) == 0 and whereabouts(tab, 4).ends_with("in the tray")
+}

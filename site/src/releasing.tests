@@ -78,14 +78,14 @@ test "a pour can be skipped, but not by a double click on Release" {
   expect message(tab) == won
 }
 
-test "a release in the middle of a drag pours what was already in the frame" {
+test "a release in the middle of a drag pours that cluster too, from where it's held" {
   tab = open_tab("/")
   place(tab, 2, 5, 1)
   carry(tab, 1, 1.0, 1.0)
   tab.press("g")
   tab.pointer_up()
   wait(3s)
-  expect heaps(tab) == ["", "", "", "", "sky", "sky sky", "sky"]
+  expect heaps(tab) == ["coral coral coral", "coral coral", "", "", "sky", "sky sky", "sky"]
 }
 
 test "someone who has asked for less motion gets the result at once" {

@@ -126,6 +126,8 @@ pub fn Board.move(edit self, index: Size, place: Place) -> ignorable Bool {
   true
 }
 
+pub fn Board.is_empty(self) -> Bool { not @pieces.any(piece => piece.is_in_frame()) }
+
 pub fn Board.places(self) -> List<Place> { @pieces.map(piece => piece.place) }
 
 // Puts the clusters at places that were saved, which may have come from anywhere. One that has no

@@ -95,10 +95,14 @@ pub fn Round.redo(edit self) {
   if @phase == :arranging and @steps.redo(edit places) { @board = arranged(@level, places) }
 }
 
-pub fn Round.release(edit self) {
-  claim @phase == if old @phase == :arranging { :pouring } else { old @phase }
+// Returns false, and changes nothing, if the frame is empty or has been released already.
+pub fn Round.release(edit self) -> ignorable Bool {
+  claim result == (old @phase == :arranging and not @board.is_empty())
+  claim @phase == if result { :pouring } else { old @phase }
 
-  if @phase == :arranging { @phase = :pouring }
+  if @phase != :arranging or @board.is_empty() { return false }
+  @phase = :pouring
+  true
 }
 
 // Ends the pour with its verdict.

@@ -90,7 +90,8 @@ test "a round agrees with a plain list of its boards" (steps: List<Step>) {
       }
       :release => {
         round.release()
-        if model.phase == :arranging { model.phase = :pouring }
+        has_beads = not model.boards[model.at].beads().is_empty()
+        if model.phase == :arranging and has_beads { model.phase = :pouring }
       }
       :judge => {
         round.judge()

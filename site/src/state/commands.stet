@@ -19,7 +19,7 @@ pub fn is_available(command: Command) -> Bool {
   if release.phase == :pouring { return command == :advance }
   if release.phase != :arranging { return command is :advance | :undo }
   match command {
-    :advance => game.has_beads_in_frame
+    :advance => game.has_beads_in_frame or hand.carried is not none
     :hint => true
     :undo => game.can_undo
     :redo => game.can_redo
@@ -29,7 +29,7 @@ pub fn is_available(command: Command) -> Bool {
 
 pub fn run(command: Command) {
   if not is_available(command) { return }
-  hand.cancel()
+  if command != :advance { hand.cancel() }
   match command {
     :advance => advance()
     :hint => game.take_hint()
@@ -53,7 +53,8 @@ pub live next_advance: Advance = match release.phase {
 
 fn advance() {
   match @next_advance {
-    :release => release.start()
+    // The bins are counting the cluster in hand, so it has to be poured with the rest.
+    :release => if hand.put_down() { release.start() }
     :skip => release.skip()
     :glue_again => game.glue_again()
     :next_level(id) => address.go_to(id)

@@ -22,7 +22,7 @@ pub live has_layers = @puzzle.has_layers()
 pub live is_ready = @puzzle.is_won_by(@board.beads())
 pub live can_undo = @round.can_undo()
 pub live can_redo = @round.can_redo()
-pub live has_beads_in_frame = @board.pieces.any(piece => piece.is_in_frame())
+pub live has_beads_in_frame = not @board.is_empty()
 
 live saved_places = progress.arrangement(@level.id)
 
@@ -105,7 +105,7 @@ pub fn redo() {
   after_change()
 }
 
-pub fn release() { @round.release() }
+pub fn release() -> Bool { @round.release() }
 
 pub fn judge() {
   @round.judge()

@@ -104,10 +104,16 @@ pub fn lift(event: PointerEvent) {
   }
 }
 
-fn put_down() {
-  held = @carried else return
+// Empties the hand. Returns false if it had a cluster with no room, which goes back where it was.
+pub fn put_down() -> ignorable Bool {
+  held = @carried else {
+    cancel()
+    return true
+  }
+
   @hand = :empty
   game.put(held.index, held.destination)
+  held.destination is not none
 }
 
 // A second finger, anywhere on the stage, turns the cluster that the first is carrying.

@@ -33,7 +33,7 @@ pub fn landed(way: Way, seconds: F64) -> List<Landing> {
 }
 
 pub fn start() {
-  game.release()
+  if not game.release() { return }
   sound.melt()
   is_in_a_hurry = Window.matches_media("(prefers-reduced-motion: reduce)")
   advance_to(if is_in_a_hurry { @duration } else { 0.0 })

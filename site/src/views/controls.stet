@@ -12,9 +12,11 @@ pub view Controls() {
     <p class="message" role="status" data-phase={release.phase.name}>{message()}</p>
     <div class="buttons">
       // This button's job changes at each press, so a double click would do two of them.
+      // It leaves the focus on a cluster that's being steered, which would go back if it lost that.
       <button
         class="primary"
         disabled={not commands.is_available(:advance)}
+        on.mousedown={if hand.is_steering { event.prevent_default() }}
         on.click={if event.click_count < 2 { commands.run(:advance) }}
       >
         {advance_label(commands.next_advance)}
