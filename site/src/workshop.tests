@@ -153,3 +153,24 @@ test "with no drawing left unplayed, the workshop starts from the open puzzle's 
     expect drawing(tab) == curve
   }
 }
+
+test "a curve gets the same answer, whatever seed the workshop opens with" {
+  set_time_limit(120s)
+  tab = open_tab("/")
+  for _ in 0..8 {
+    tab.click("Workshop")
+    draw(tab, [1, 1, 2, 3, 2, 1, 1])
+    expect tab.is_disabled("Play this curve")
+    draw(tab, [3, 3, 5, 3, 1, 2, 4])
+    expect tab.is_enabled("Play this curve")
+    tab.click("Play this curve")
+    expect tallies(tab) == "0/3 0/3 0/5 0/3 0/1 0/2 0/4"
+    friend = open_tab(tab.address(), browser: "friend")
+    expect friend.count(css(".cluster")) == tab.count(css(".cluster"))
+    for number in 1..=tab.count(css(".cluster")) {
+      expect whereabouts(friend, number) == whereabouts(tab, number)
+    }
+
+    friend.close()
+  }
+}

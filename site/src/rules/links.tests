@@ -90,6 +90,15 @@ test "links that are at the cutter's limits go on opening" {
     == "sja/.V./.s. aa./cCc js/.J/.s cc/.A/.j .ca/cA. v./V./vs vv/S./j. s./Ja/.j"
 }
 
+test "a link to a curve that only some seeds cut gives the same puzzle" {
+  expect opened_by("curve-3353124-2") == [
+    "7 by 6",
+    "cCc/.c. ss/S./s./s. .a/aA/.a jJj/j.. .v/.V/vv",
+    "ooo,ooo,ooooo,ooo,o,oo,oooo",
+    "doesn't tip",
+  ]
+}
+
 test "four hundred links of every kind give the same puzzles" {
   set_time_limit(120s)
   opened = many_links().map(link => opened_by(link))
