@@ -89,6 +89,14 @@ pub fn Recipe.level(self) -> Level? {
   }
 }
 
+// The puzzle that the workshop offers for a drawing, or none if it refuses the curve.
+pub fn Recipe.offer(self) -> Level? { @level() }
+
+// The seed has no say in whether the workshop accepts a curve.
+pub proof fn no_curve_is_refused_by_luck(drawn: Recipe, seed: Seed) {
+  claim (drawn.offer() is none) == (Recipe { ..drawn, seed }.offer() is none)
+}
+
 // From the bottom row upward.
 fn row_counts(groups: [List<Cell>]) -> List<Size> {
   cells = groups.flat_map(group => group)

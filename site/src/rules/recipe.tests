@@ -30,6 +30,28 @@ test "no curve that the cutter cuts is then refused" (recipe: Recipe) {
   expect (recipe.level() is none) == (groups is none)
 }
 
+test "the workshop accepts any curve that a link opens, with any seed and switches" (
+  linked: Recipe,
+  other: Recipe,
+) {
+  set_time_limit(120s)
+  drawn = Recipe { ..other, heights: linked.heights }
+  expect (drawn.offer() is none) == (linked.offer() is none)
+  if linked.level() is not none { expect drawn.offer() is not none }
+}
+
+// Of all the curves that can be cut, these are the ones that the fewest seeds cut.
+test "the hardest curves are always offered, under a link that opens the same puzzle" {
+  set_time_limit(120s)
+  for curve in ["4351513", "3314514", "2414514", "5512314", "3141425", "3353124"] {
+    for kind in ["-0", "-layers-1", "-tips-2", "-layers-tips-99999"] {
+      offered = from_id("curve-{curve}{kind}")?.offer() else panic("{curve}{kind} was refused")
+      expect offered.id.cut_last('-').0 == "curve-{curve}{kind}".cut_last('-').0
+      expect from_id(offered.id)?.level() == offered
+    }
+  }
+}
+
 test "the bell and the fullest curve can be cut, and a flat line can't" {
   for seed in 0..10 {
     expect Recipe { ..bell, seed }.level() is not none

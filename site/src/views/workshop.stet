@@ -12,7 +12,7 @@ pub view Workshop(on.close) {
   var open_curve = recipe.from_id(game.level.id) else recipe.bell
   var draft = Recipe { ..drawing.unplayed else @open_curve, seed: Random.below(recipe.seed_count) }
 
-  live level = @draft.level()
+  live level = @draft.offer()
 
   task keep_drawing {
     restart on @draft
