@@ -12,7 +12,7 @@ hint, which builds on your own arrangement where it can. It can all be played by
 **How to play** lists the keys, and has switches for the sound and for the forecast in the bins.
 
     stet run --watch    # serves it at http://127.0.0.1:8080
-    stet test           # needs Node 22.15 or later, and Chromium
+    stet test           # needs Node 22.15 or later, and Chromium. --scripts adds those in test/
     stet prove
     stet release        # writes the site to site/dist
 
@@ -26,9 +26,6 @@ The brief has no hints, workshop or keys, so these are for the owner to decide.
 - **Should a hint search for longer?** On workshop puzzles of seven or eight clusters, about one
   frame in a hundred that could be finished has a cluster moved all the same. A higher limit would
   make that rarer, but the page waits for a hint, and the slowest already take most of a second.
-- **Should the workshop try harder to cut a curve?** Its shapes can't add up to about one curve in
-  ten. About one in two hundred is refused by bad luck alone, and may be cut when the workshop is
-  opened again. It could try more seeds, at the cost of a slower answer to every impossible curve.
 - **Should workshop puzzles be listed?** Their arrangements are kept, but once another level has
   been opened, only the link or the browser's Back leads to them.
 - **Should the letter keys go by their position?** They go by their letter, so on a Russian or Greek
@@ -59,6 +56,10 @@ The brief left these open, and the page decides them:
   be undone, and where it ends a pour or a verdict.
 - The workshop keeps a drawing until it's played. With none waiting, it starts from the open
   workshop puzzle's curve, or else from the bell.
+- Whether the workshop accepts a curve depends only on the curve, though its clusters vary from one
+  play to the next. Its search is limited to seven fixed seeds, with 1,500 tries each. That cuts all
+  of the 78,125 curves but the 8,141 that its shapes can't add up to.
+- A link that opens a puzzle goes on giving the very same one.
 
 ## What's proved
 
@@ -107,6 +108,9 @@ These hold for every input, in every call that returns.
 
 - A link's puzzle asks for the heights in the link, and tips just when the link says so. Reading and
   writing the link's text, and the colors of its layers, are only tested.
+- The seed has no say in whether the workshop accepts a curve, and what it offers is the puzzle of a
+  link with the same curve and switches. That the switches have no say, and which curves it accepts,
+  are only tested.
 
 ## What's checked on every call
 
@@ -120,6 +124,8 @@ These hold for every input, in every call that returns.
 - That a link goes on giving the very same puzzle. About four hundred links of every kind are
   pinned, with their beads, colors, order and both profiles, and so are the fifteen levels. One link
   is also pinned on the page itself.
+- That the workshop accepts every curve that its shapes can add up to. A script tries them all. Its
+  speed was measured by hand, and the slowest answer found took about 0.12 s in Chromium.
 - That clusters are crooked and in one piece, for every level and every shape that the cutter has.
 - That hints reach a win, and move as few of your clusters as can be. They're compared with trying
   every arrangement, on all fifteen levels and on a workshop puzzle of each kind. The search has a
@@ -134,8 +140,7 @@ These hold for every input, in every call that returns.
 - The page itself: dragging, touch, keys, links, saving, several tabs, the workshop's drawing, and
   that the counts, heaps and verdicts that it shows are the rules' own.
 
-The workshop's search for clusters has a limit too, so it isn't promised to cut every curve that
-could be cut. No test listens to the sound.
+No test listens to the sound.
 
 ## The code
 

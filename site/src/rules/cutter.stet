@@ -23,6 +23,10 @@ const pictures: List<Text> = [
 
 const shapes: List<Shape> = pictures.flat_map(picture => turns_of(picture))
 
+// Many shapes have the same counts, and this has just the first of each.
+const unlike_shapes: List<Shape> =
+  shapes.filter(shape => shapes.first_where(other => other.counts == shape.counts) == shape)
+
 fn turns_of(picture: Str) -> List<Shape> {
   glued = sketch.cluster_from(picture)
   cluster.all_turns.map(turn => {
@@ -37,6 +41,20 @@ fn turns_of(picture: Str) -> List<Shape> {
 
 fn shifted(cells: [Cell], right: Int, down: Int) -> List<Cell> {
   cells.map(cell => Cell { x: cell.x + right, y: cell.y + down })
+}
+
+// Whether some shapes' columns add up to these heights, leaving their rows aside. If not, no seed
+// can cut the curve, and this finds that out far sooner than `cut` does.
+pub fn can_add_up(heights: [Int]) -> Bool {
+  first = heights.find_where(height => height > 0) else return true
+  for shape in unlike_shapes {
+    if not is_wanted(shape, heights[first..]) { continue }
+    var rest: List<Int> = heights[first..]
+    for column, count in shape.counts { rest[column] -= count }
+    if can_add_up(rest) { return true }
+  }
+
+  false
 }
 
 // Returns each cluster's cells in the frame, or none if no way was found.

@@ -22,9 +22,9 @@ pub view Workshop(on.close) {
   }
 
   fn play() {
-    if @level is none { return }
+    id = @level?.id else return
     drawing.keep(none)
-    address.go_to(@draft.id())
+    address.go_to(id)
     on.close()
   }
 
