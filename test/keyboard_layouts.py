@@ -68,7 +68,7 @@ class Page:
             )
 
     def first_cluster(self):
-        return self.read("document.querySelector('#cluster-1').ariaLabel")
+        return self.read("document.querySelector('#cluster-1')?.ariaLabel")
 
     def message(self):
         return self.read("document.querySelector('.message').textContent")
@@ -120,6 +120,50 @@ def russian_goes_by_position_and_dvorak_by_letter(page):
     expect(page.message(), HINTED, "Dvorak's h")
 
 
+# What the keys in the positions of R, Shift+R, H, E and G type. Some type vowel signs or tone marks.
+POSITIONS = [("R", False), ("R", True), ("H", False), ("E", False), ("G", False)]
+NOT_LATIN = {
+    "Russian": "кКруп",
+    "Russian with Caps Lock": "КкРУП",
+    "Greek": "ρΡηεγ",
+    "Hebrew": "רRיקע",
+    "Arabic": "ق\u064cاثل",
+    "Hindi": "\u0940ईप\u093e\u0941",
+    "Thai": "พฑ\u0e49\u0e33เ",
+    "Korean": "ㄱㄲㅗㄷㅎ",
+}
+LATIN = {
+    "Dvorak": "pPd.i",
+    "Turkish F": "ıIkğü",
+    "Bépo": "oOcp,",
+    "AltGr": "¶®ħ€ŋ",
+    "dead keys": ["Dead"] * 5,
+}
+
+
+def play(page, typed, positions):
+    """What's on show after each of some keys."""
+    page.start_afresh()
+    shown = []
+    for letter, (position, shift) in zip(typed, positions):
+        page.press("h", "H")  # E and G need something in the frame.
+        page.press(letter, position, shift)
+        shown.append((page.first_cluster(), page.message()))
+    return shown
+
+
+def every_layout_plays_as_a_us_one_does(page):
+    played = play(page, "rRheg", POSITIONS)
+    ignored = play(page, "qQqqq", [("Q", shift) for _, shift in POSITIONS])
+    for layout, typed in NOT_LATIN.items():
+        expect(play(page, typed, POSITIONS), played, f"the keys on {layout}")
+    for layout, typed in LATIN.items():
+        expect(play(page, typed, POSITIONS), ignored, f"the keys in those positions on {layout}")
+    moved = [("O", False), ("O", True), ("J", False), ("D", False), ("U", False)]
+    expect(play(page, "rRheg", moved), played, "the same letters on Dvorak")
+
+
 names = [os.environ.get("CHROME_PATH", "chromium"), "chromium-browser", "google-chrome"]
 with open_page(next(filter(shutil.which, names), None) or sys.exit("Chromium is needed.")) as page:
+    every_layout_plays_as_a_us_one_does(page)
     russian_goes_by_position_and_dvorak_by_letter(page)
