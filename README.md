@@ -28,8 +28,6 @@ The brief has no hints, workshop or keys, so these are for the owner to decide.
   make that rarer, but the page waits for a hint, and the slowest already take most of a second.
 - **Should workshop puzzles be listed?** Their arrangements are kept, but once another level has
   been opened, only the link or the browser's Back leads to them.
-- **Should the letter keys go by their position?** They go by their letter, so on a Russian or Greek
-  layout, someone with no pointer has to switch layouts to turn a cluster.
 
 ## The rules
 
@@ -50,6 +48,7 @@ The brief left these open, and the page decides them:
 - A release pours exactly the arrangement that the bins were counting. So it first puts down a
   cluster that's in hand, as one move. If that has no room it goes back, and nothing is poured. An
   empty frame is never poured. Escape, Tab and the other commands put a held cluster back.
+- R, G, H and E go by the letter that a key types, or by the key's position if that letter isn't Latin.
 - Every level is open from the start, and hints cost nothing. Wins and arrangements are kept in the
   browser.
 - Tabs that have the same level open play one game. A move in one shows in the others, where it can
@@ -138,7 +137,8 @@ These hold for every input, in every call that returns.
   verdict before the pour has ended. Also that the board on show is the one that's saved, so that no
   tab saves over another's work. Two tabs that save within a few milliseconds can still lose a move.
 - The page itself: dragging, touch, keys, links, saving, several tabs, the workshop's drawing, and
-  that the counts, heaps and verdicts that it shows are the rules' own.
+  that the counts, heaps and verdicts that it shows are the rules' own. A script tries the letter
+  keys with what a dozen layouts type.
 
 No test listens to the sound.
 

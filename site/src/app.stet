@@ -27,7 +27,7 @@ view Page() {
 
   // Only Undo and Redo repeat, so that a key that's held can't race through a level.
   fn hear(key: KeyEvent) {
-    command = @listener.press(key, commands.all_shortcuts) else return
+    command = @listener.press(commands.in_latin(key), commands.all_shortcuts) else return
     if not key.repeat or command is :undo | :redo { commands.run(command) }
   }
 

@@ -1,4 +1,5 @@
 // What the buttons and the keyboard's shortcuts do. Both go through `run`, so they can't disagree.
+import browser
 import widgets/shortcuts
 import ../rules/recipe
 import ./address
@@ -69,10 +70,19 @@ pub const all_shortcuts: List<shortcuts.Command<Command>> = Command.all.map(
   command => shortcuts.Command { id: command, label: command.label, keys: command.keys }
 )
 
+// A key that types a letter that isn't Latin stands for the one in its position on a US keyboard.
+pub fn in_latin(key: KeyEvent) -> KeyEvent {
+  position = key.code.strip_prefix("Key") else return key
+
+  // Marks count as letters, since Hindi and Thai have vowel signs and tone marks on these keys.
+  other_letter = RegExp(`(?!\p{Script=Latin})[\p{Letter}\p{Mark}]`, "u")
+  if other_letter.test(key.key) { KeyEvent { ..key, key: position.lower_ascii() } } else { key }
+}
+
 // Handles a key that's pressed on a cluster. Returns false if it's not one that a cluster takes.
 pub fn press_on_cluster(index: Size, key: KeyEvent) -> Bool {
   if key.ctrl or key.meta or key.alt { return false }
-  match key.key {
+  match in_latin(key).key {
     "Enter" | " " => if not key.repeat { hand.pick_up_or_put_down(index) }
     "ArrowLeft" => hand.step(index, -1, 0)
     "ArrowRight" => hand.step(index, 1, 0)
