@@ -49,6 +49,7 @@ The brief left these open, and the page decides them:
   cluster that's in hand, as one move. If that has no room it goes back, and nothing is poured. An
   empty frame is never poured. Escape, Tab and the other commands put a held cluster back.
 - R, G, H and E go by the letter that a key types, or by the key's position if that letter isn't Latin.
+- With Sound switched off, the page makes no sound.
 - Every level is open from the start, and hints cost nothing. Wins and arrangements are kept in the
   browser.
 - Tabs that have the same level open play one game. A move in one shows in the others, where it can
@@ -136,11 +137,11 @@ These hold for every input, in every call that returns.
 - After every event of every page test, that nothing is in hand during a pour, and that there's no
   verdict before the pour has ended. Also that the board on show is the one that's saved, so that no
   tab saves over another's work. Two tabs that save within a few milliseconds can still lose a move.
+- That a whole game sounds its notes with Sound on, and none with it off. The compiler checks that
+  only state/sound.stet can reach the browser's audio. No test hears what the notes sound like.
 - The page itself: dragging, touch, keys, links, saving, several tabs, the workshop's drawing, and
   that the counts, heaps and verdicts that it shows are the rules' own. A script tries the letter
   keys with what a dozen layouts type.
-
-No test listens to the sound.
 
 ## The code
 

@@ -7,6 +7,7 @@ import ./state/drawing
 import ./state/game
 import ./state/progress
 import ./state/settings
+import ./state/sound { Speaker, WebAudio }
 import ./views/brief { Brief }
 import ./views/controls { Controls }
 import ./views/masthead { Masthead }
@@ -21,6 +22,11 @@ claim never uses Storage.set except [
   settings.set_sound,
   settings.set_forecast,
 ]
+
+// Every sound goes by way of `ring`, which obeys the Sound switch.
+claim never uses Speaker except [sound.ring]
+
+with Speaker = WebAudio {}
 
 view Page() {
   var listener = shortcuts.Listener()

@@ -23,7 +23,23 @@ pub fn cheer() {
 }
 
 fn ring(frequency: F64, loudness: F64, length: F64, delay: F64 = 0.0) {
-  if not settings.has_sound { return }
+  if settings.has_sound { Speaker.play(frequency, loudness, length, delay) }
+}
+
+// This is a port so that a test can listen.
+pub port Speaker {
+  play(frequency: F64, loudness: F64, length: F64, delay: F64)
+}
+
+pub data WebAudio {}
+
+pub WebAudio is Speaker {
+  fn play(self, frequency: F64, loudness: F64, length: F64, delay: F64) {
+    synthesize(frequency, loudness, length, delay)
+  }
+}
+
+fn synthesize(frequency: F64, loudness: F64, length: F64, delay: F64) {
   if @audio is none and window.supports("AudioContext") { @audio = AudioContext() }
   context = @audio else return
   start = context.current_time + delay
