@@ -1,4 +1,4 @@
-import test_tabs { BrowserTab, css, open_tab, role, wait }
+import test_tabs { BoundingBox, BrowserTab, css, open_tab, role, wait }
 import ./player { heaps, message, place, tallies, whereabouts }
 
 with test_tabs
@@ -42,4 +42,49 @@ test "the same counts with the snow underneath don't win" {
   wait(3s)
   expect heaps(tab)[3] == "pearl pearl jade jade jade"
   expect message(tab) == "Not yet: 3 bins have the wrong colors."
+}
+
+const wave = "M-0.17 0.02 Q-0.085 -0.13 0 0 T0.17 -0.02"
+const ring = "M0.12 0 a0.12 0.12 0 1 0 -0.24 0 a0.12 0.12 0 1 0 0.24 0"
+
+test "a slot shows the mark of the bead that it wants, and of the one that would land in it" {
+  tab = open_tab("/?level=rainbow")
+  for _ in 0..2 { tab.press("h") }
+  bin = ".bin[aria-label^='Bin 4 ']"
+  (slot, dot) = ("{bin} > :nth-child(1 of .slot)", "{bin} > :nth-child(1 of .forecast)")
+  expect tab.attribute(css("{slot}[data-color=sky] .mark"), "d") == wave
+  expect tab.attribute(css("{dot}[data-color=amber] .mark"), "d") == ring
+  (wanted, coming) = (tab.bounding_box(css("{slot} .mark")), tab.bounding_box(css("{dot} .mark")))
+  lowest = tab.bounding_box(css(slot))
+  expect lowest.overlaps(wanted) and lowest.overlaps(coming) and not wanted.overlaps(coming)
+}
+
+// Whether the circle that fills one box reaches into another.
+fn covers(circle: BoundingBox, box: BoundingBox) -> Bool {
+  (x, y) = (circle.x + circle.width / 2.0, circle.y + circle.height / 2.0)
+  (x - x.clamp(box.x, box.x + box.width)).hypot(y - y.clamp(box.y, box.y + box.height))
+    < circle.width / 2.0
+}
+
+test "every dot has a mark, and no dot or cross covers one" {
+  tab = open_tab("/?level={each("snowcap", "rainbow", "finale")}")
+  place(tab, 1, 1, 1)
+  place(tab, 2, 1, 4, turns: 1)
+  place(tab, 3, 4, 1)
+  (dots, crosses) =
+    (tab.bounding_boxes(css(".forecast circle")), tab.bounding_boxes(css(".cross circle")))
+  expect tab.count(css(".forecast .mark")) == dots.size
+  for mark in tab.bounding_boxes(css(".slot .mark")) {
+    expect not (dots + crosses).any(circle => covers(circle, mark))
+  }
+
+  for mark in tab.bounding_boxes(css(".forecast .mark")) {
+    expect not crosses.any(circle => covers(circle, mark))
+  }
+}
+
+test "where color doesn't count, the dots have no marks" {
+  tab = open_tab("/")
+  place(tab, 1, 1, 1)
+  expect tab.count(css(".forecast")) == 5 and tab.count(css(".mark")) == 0
 }

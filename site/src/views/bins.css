@@ -1,6 +1,7 @@
 .plinth { fill: url(#brass); }
 .under-curve { fill: #e8b6591c; }
-.forecast { fill: currentColor; }
+.forecast circle { fill: currentColor; }
+.forecast :global(.mark) { stroke: var(--well); }
 .tally { color: var(--haze); }
 
 .curve {

@@ -8,7 +8,14 @@ import ../rules/puzzle { Landing }
 import ./beads { Label, Mark }
 
 // `children` are the loose beads, which go in front of the slots and behind the crosses.
-pub view Bins(frame: Frame, landings: [Landing], degrees: F64, is_judged: Bool, children: view()) {
+pub view Bins(
+  frame: Frame,
+  landings: [Landing],
+  degrees: F64,
+  is_marked: Bool,
+  is_judged: Bool,
+  children: view(),
+) {
   floor = bin_floor(frame)
   curve =
     outline.through(landings.map(landing => floor - 0.4 - F64(landing.bin.slots.size) * bead_pitch))
@@ -20,7 +27,13 @@ pub view Bins(frame: Frame, landings: [Landing], degrees: F64, is_judged: Bool, 
   >
     <path class="under-curve" d="{curve} V{floor} H0 Z"/>
     for column, landing in landings key column {
-      <Tube frame={frame} column={column} landing={landing} degrees={degrees}/>
+      <Tube
+        frame={frame}
+        column={column}
+        landing={landing}
+        degrees={degrees}
+        is_marked={is_marked}
+      />
     }
     <path class="curve" d={curve}/>
     <rect
@@ -43,7 +56,7 @@ pub view Bins(frame: Frame, landings: [Landing], degrees: F64, is_judged: Bool, 
   </g>
 }
 
-view Tube(frame: Frame, column: Size, landing: Landing, degrees: F64) {
+view Tube(frame: Frame, column: Size, landing: Landing, degrees: F64, is_marked: Bool) {
   (mouth, floor) = (bin_mouth(frame), bin_floor(frame))
   left = F64(column) + 0.03
 
@@ -58,12 +71,23 @@ view Tube(frame: Frame, column: Size, landing: Landing, degrees: F64) {
       d="M{left} {mouth - 0.1} V{floor - 0.47} a0.47 0.47 0 0 0 0.94 0 V{mouth - 0.1}"
     />
     for level, color in landing.bin.slots key level {
-      <Slot at={resting_point(frame, column, level)} color={color}/>
+      <Slot
+        at={resting_point(frame, column, level)}
+        color={color}
+        has_dot={level < landing.stack.size}
+      />
     }
-    // A dot shows where each bead would land.
     for level, bead in landing.stack key level {
       at = resting_point(frame, column, level)
-      <circle class="forecast" data-color={bead.color.name} cx={at.x} cy={at.y} r="0.2"/>
+
+      // Only a slot that takes any color has neither a mark nor a cross to keep clear of.
+      is_aside = is_marked and landing.bin.slots.get(level) is not some(none)
+      <Dot
+        at={if is_aside { at.plus(Point { x: 0.135, y: 0.165 }) } else { at }}
+        color={bead.color}
+        degrees={degrees}
+        is_marked={is_marked}
+      />
     }
     // The tally stays upright as the bin tips, and moves out to make room for its width.
     <g class="tally">
@@ -77,10 +101,26 @@ view Tube(frame: Frame, column: Size, landing: Landing, degrees: F64) {
   </g>
 }
 
-view Slot(at: Point, color: Color?) {
+// A slot that has both a mark and a dot shows the mark at its top left and the dot at its bottom
+// right, which leaves the top right for a cross.
+view Slot(at: Point, color: Color?, has_dot: Bool) {
   <g class="slot" data-color={color?.name} transform="translate({at.x} {at.y})">
     <circle r="0.36"/>
-    if color is some(wanted) { <Mark color={wanted}/> }
+    if color is some(wanted) {
+      <g transform={if has_dot { "translate(-0.115 -0.135) scale(0.88)" }}>
+        <Mark color={wanted}/>
+      </g>
+    }
+  </g>
+}
+
+// Shows where a bead would land. Its mark stays upright, as the bead's does.
+view Dot(at: Point, color: Color, degrees: F64, is_marked: Bool) {
+  <g class="forecast" data-color={color.name} transform="translate({at.x} {at.y})">
+    <circle r="0.2"/>
+    if is_marked {
+      <g transform="rotate({-degrees}) scale(0.88)"><Mark color={color}/></g>
+    }
   </g>
 }
 

@@ -40,6 +40,7 @@ view Outlet(way: Way, frame: Frame, degrees: F64) {
     frame={frame}
     landings={@counted}
     degrees={degrees}
+    is_marked={game.has_layers}
     is_judged={release.phase is :won | :missed}
   >
     if release.scene is some(scene) and scene.way == way {
