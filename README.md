@@ -51,7 +51,7 @@ The brief left these open, and the page decides them:
 - R, G, H and E go by the letter that a key types, or by the key's position if that letter isn't Latin.
 - With Sound switched off, the page makes no sound.
 - On layered levels each color has a mark too. A slot shows the mark that it wants, beside the mark
-  of the bead that would land in it.
+  of the bead that would land in it, and each cluster's glue has a tint of its own.
 - Every level is open from the start, and hints cost nothing. Wins and arrangements are kept in the
   browser.
 - Tabs that have the same level open play one game. A move in one shows in the others, where it can

@@ -1,5 +1,5 @@
 import test_tabs { BoundingBox, BrowserTab, css, open_tab, role, wait }
-import ./player { heaps, message, place, tallies, whereabouts }
+import ./player { cluster, heaps, message, place, tallies, whereabouts }
 
 with test_tabs
 
@@ -87,4 +87,21 @@ test "where color doesn't count, the dots have no marks" {
   tab = open_tab("/")
   place(tab, 1, 1, 1)
   expect tab.count(css(".forecast")) == 5 and tab.count(css(".mark")) == 0
+}
+
+// The tint of the glue that each of these has, or "" for plain glue.
+fn tints(tab: BrowserTab, targets: [Text]) -> List<Text> {
+  targets.map(target => tab.attribute(css("{target} .glue"), "data-tint") else "")
+}
+
+test "on a layered level each cluster has glue of its own tint, in the tray and in the frame" {
+  tab = open_tab("/?level=curve-4555555-layers-27")
+  clusters = List.filled_by(8, index => "#cluster-{index + 1}")
+  in_tray = tints(tab, clusters)
+  expect Set.of(in_tray).size == 8 and not in_tray.has("")
+  place(tab, 1, 1, 1)
+  tab.press_in(cluster(5), "enter")
+  expect tints(tab, clusters) == in_tray and tints(tab, [".in-hand"]) == [in_tray[4]]
+  tab.visit("/?level=bell")
+  expect tints(tab, clusters[..4]) == ["", "", "", ""]
 }

@@ -3,6 +3,22 @@
   opacity: 0.72;
 }
 
+/* None of these is like the glue of a cluster that's hinted, in hand or blocked. */
+[data-tint="0"] { fill: #1fb6bd; }
+[data-tint="1"] { fill: #c9742a; }
+[data-tint="2"] { fill: #4f70ff; }
+[data-tint="3"] { fill: #b4bccb; }
+[data-tint="4"] { fill: #dd3fbb; }
+[data-tint="5"] { fill: #7fb524; }
+[data-tint="6"] { fill: #b82a42; }
+[data-tint="7"] { fill: #8a45e0; }
+
+/* A dark rim keeps a bead clear of glue that's near its own color. */
+[data-tint] ~ .turned .marble circle {
+  stroke: var(--well);
+  stroke-width: 0.025;
+}
+
 .mark {
   fill: none;
   stroke: currentColor;

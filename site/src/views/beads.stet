@@ -44,20 +44,32 @@ table mark_of(color: Color) -> Literal {
   :pearl  => "M0 -0.14 V0.14 M-0.12 -0.07 L0.12 0.07 M-0.12 0.07 L0.12 -0.07"
 }
 
-// A coat of glue on each bead, and a bridge to each of its neighbors.
-pub view Glue(beads: [Bead]) {
-  <g class="glue">
-    for i, bead in beads key i { <circle cx={bead.cell.x} cy={bead.cell.y} r="0.475"/> }
+const thin_bridge: Literal = "M-0.3 -0.36 Q0 -0.14 0.3 -0.36 V0.36 Q0 0.14 -0.3 0.36 Z"
+const thick_bridge: Literal = "M-0.5 -0.465 H0.5 V0.465 H-0.5 Z"
+
+// A coat of glue on each bead, and a bridge to each of its neighbors. Where the beads' colors can't
+// tell the clusters apart, each one's glue has its own tint, and is poured thick enough to show it.
+pub view Glue(beads: [Bead], index: Size, is_tinted: Bool) {
+  (coat, bridge) = if is_tinted { (0.465, thick_bridge) } else { (0.475, thin_bridge) }
+
+  <g class="glue" data-tint={if is_tinted { index }}>
+    for i, bead in beads key i { <circle cx={bead.cell.x} cy={bead.cell.y} r={coat}/> }
     for i, (from, to) in cluster.joints(beads) key i {
       <path
-        d="M-0.3 -0.36 Q0 -0.14 0.3 -0.36 V0.36 Q0 0.14 -0.3 0.36 Z"
+        d={bridge}
         transform="translate({F64(from.x + to.x) / 2.0} {F64(from.y + to.y) / 2.0}) rotate({if from.x == to.x { 90 } else { 0 }})"
       />
     }
   </g>
 }
 
-pub view Glued(cluster: Cluster, stance: Stance, is_marked: Bool, is_carried: Bool = false) {
+pub view Glued(
+  index: Size,
+  cluster: Cluster,
+  stance: Stance,
+  is_marked: Bool,
+  is_carried: Bool = false,
+) {
   // This goes on past 360, so that the fourth turn doesn't spin back through the other three.
   var degrees = stance.turn * 90
 
@@ -73,7 +85,7 @@ pub view Glued(cluster: Cluster, stance: Stance, is_marked: Bool, is_carried: Bo
     style.transform="translate({stance.pivot.x}px, {stance.pivot.y}px)"
   >
     <g class="turned" style.transform="scale({stance.scale}) rotate({@degrees}deg)">
-      <Glue beads={cluster.beads}/>
+      <Glue beads={cluster.beads} index={index} is_tinted={is_marked}/>
       // Each bead is turned back, so that the light falls on all of them from the same side.
       for i, bead in cluster.beads key i {
         <g

@@ -18,6 +18,7 @@ pub view Clusters() {
     } else if release.phase != :won and not piece.is_in_frame() {
       <g class="left-over">
         <Glued
+          index={index}
           is_marked={game.has_layers}
           cluster={piece.cluster}
           stance={screen.stage.stance(index, piece.cluster, piece.place)}
@@ -31,6 +32,7 @@ pub view Clusters() {
   if hand.carried is some(carried) {
     <g class="in-hand" class.blocked={carried.destination is none} key={carried.index}>
       <Glued
+        index={carried.index}
         is_marked={game.has_layers}
         cluster={game.board.pieces[carried.index].cluster}
         stance={carried.stance}
@@ -61,6 +63,7 @@ view Handle(index: Size, piece: Piece) {
     on.contextmenu={event.prevent_default()}
   >
     <Glued
+      index={index}
       is_marked={game.has_layers}
       cluster={piece.cluster}
       stance={stance}

@@ -92,7 +92,9 @@ view Gate(frame: Frame, opening: F64) {
 // The glue leaves a faint stain, which shows where the clusters were.
 view MeltingGlue(scene: Scene) {
   <g opacity={0.09 + 0.91 * scene.glue} transform="translate(0.5 0.5)">
-    for index, piece in game.board.pieces key index { <Glue beads={piece.beads}/> }
+    for index, piece in game.board.pieces key index {
+      <Glue beads={piece.beads} index={index} is_tinted={game.has_layers}/>
+    }
   </g>
 }
 
