@@ -52,6 +52,7 @@ The brief left these open, and the page decides them:
 - With Sound switched off, the page makes no sound.
 - On layered levels each color has a mark too. A slot shows the mark that it wants, beside the mark
   of the bead that would land in it, and each cluster's glue has a tint of its own.
+- The tray counts each cluster's beads by column, and on levels that tip, by row too.
 - Every level is open from the start, and hints cost nothing. Wins and arrangements are kept in the
   browser.
 - Tabs that have the same level open play one game. A move in one shows in the others, where it can

@@ -1,5 +1,5 @@
 // These read the pictures back, by where their parts are on the screen.
-import test_tabs { BoundingBox, css, open_tab, wait }
+import test_tabs { BoundingBox, css, open_blank_tab, open_tab, wait }
 import ./player { cluster, place }
 
 with test_tabs
@@ -46,4 +46,57 @@ test "each level's card has its own heap" {
   tab.click("Levels")
   expect tab.count(css("[aria-label='Two Dice'] circle")) == 16
   expect tab.count(css("[aria-label='Snowcap'] circle[data-color=pearl]")) == 4
+}
+
+fn middle_y(box: BoundingBox) -> F64 { box.y + box.height / 2.0 }
+
+test "each row's count is beside the row that has that many beads" {
+  tab = open_tab("/?level=finale")
+  tab.click(cluster(1))
+  wait(300ms)
+  beads = tab.bounding_boxes(css(".cluster .marble"))
+  numbers = tab.texts(css(".row-counts text"))
+  for i, label in tab.bounding_boxes(css(".row-counts text")) {
+    beside = beads.count(
+      bead => (middle_y(bead) - middle_y(label)).abs() < 2.0
+        and 0.0 < label.x - bead.x < 5.5 * bead.width
+    )
+    expect "{beside}" == numbers[i]
+  }
+
+  expect numbers.sum(number => number.to_int() else 0) == beads.size
+}
+
+// The workshop's puzzles have five, seven and eight clusters. Two turns are enough, since the other
+// two take up the same room.
+test "where the frame tips, nothing in the tray overlaps or sticks out, at any turn or size" {
+  set_time_limit(120s)
+  level = each(
+    "tipping",
+    "stairs",
+    "valley",
+    "both",
+    "finale",
+    "curve-3353124-tips-2",
+    "curve-5551555-tips-0",
+    "curve-4555555-tips-27",
+  )
+  tab = open_blank_tab()
+  tab.set_reduced_motion(true)
+  tab.visit("/?level={level}")
+  expect tab.count(css(".row-counts")) == tab.count(css(".cluster"))
+  for _ in 0..2 {
+    for (width, height) in [(320, 568), (390, 800), (800, 380), (1280, 680)] {
+      tab.resize(width, height)
+      tray = tab.bounding_box(css("#tray > rect"))
+      boxes = tab.bounding_boxes(css("#tray text, .cluster .marble"))
+      for i, box in boxes {
+        expect not boxes[..i].any(other => other.overlaps(box))
+        expect tray.x < box.x and box.x + box.width < tray.x + tray.width
+        expect tray.y < box.y and box.y + box.height < tray.y + tray.height
+      }
+    }
+
+    for number in 1..=tab.count(css(".cluster")) { tab.press_in(cluster(number), "r") }
+  }
 }

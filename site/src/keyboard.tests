@@ -38,7 +38,7 @@ test "a cluster that has no room to turn goes to the tray, and the page says why
   tab = open_tab("/?level=stairs")
   for _ in 0..3 { tab.press("h") }
   tab.press_in(cluster(3), "r")
-  expect whereabouts(tab, 3) == "Cluster 3, columns of 2, 3, in the tray"
+  expect whereabouts(tab, 3) == "Cluster 3, columns of 2, 3, rows of 2, 1, 2, in the tray"
   expect message(tab) == "There was no room to turn it there, so it's back in the tray."
 }
 

@@ -1,5 +1,5 @@
 import test_tabs { BrowserTab, css, open_tab, wait }
-import ./player { heaps, message, place }
+import ./player { cluster, heaps, message, place, whereabouts }
 
 with test_tabs
 
@@ -70,4 +70,23 @@ test "the upright profile alone doesn't win" {
   wait(8s)
   expect message(tab)
     == "Not yet. Upright, every bin matches. Sideways, 1 bin is short and 2 bins have too many."
+}
+
+fn counts_of_the_second(tab: BrowserTab, kind: Str) -> List<Text> {
+  tab.texts(css("#tray > :nth-child(2 of .{kind}) text"))
+}
+
+test "where the frame tips, the tray counts a cluster's rows too, and nowhere else" {
+  tab = open_tab("/?level=tipping")
+  expect counts_of_the_second(tab, "counts") == ["1", "1", "2"]
+  expect counts_of_the_second(tab, "row-counts") == ["3", "1"]
+  expect whereabouts(tab, 2) == "Cluster 2, columns of 1, 1, 2, rows of 3, 1, in the tray"
+  tab.press_in(cluster(2), "r")
+  expect counts_of_the_second(tab, "counts") == ["1", "3"]
+  expect counts_of_the_second(tab, "row-counts") == ["1", "1", "2"]
+  expect whereabouts(tab, 2) == "Cluster 2, columns of 1, 3, rows of 1, 1, 2, in the tray"
+  for level in ["bell", "rainbow"] {
+    tab.visit("/?level={level}")
+    expect tab.count(css(".row-counts")) == 0 and not whereabouts(tab, 2).contains("rows")
+  }
 }

@@ -28,17 +28,17 @@ test "a drawn curve becomes a puzzle, and its link gives a friend the same clust
 // rules/links.tests pins this link too, but those tests don't run the page's own JavaScript.
 test "the page cuts the very clusters that a link has always given" {
   tab = open_tab("/?level=curve-4555555-layers-tips-27")
-  for index, columns in [
-    "sky, sky under violet under jade, amber",
-    "coral under amber, coral under amber, coral",
-    "jade, sky under jade under sky",
-    "coral, jade under amber under coral",
-    "coral, amber under coral, amber",
-    "violet under violet under violet, sky",
-    "jade under sky under violet, violet",
-    "jade under sky, jade under amber",
+  for index, shape in [
+    "sky, sky under violet under jade, amber, rows of 3, 1, 1",
+    "coral under amber, coral under amber, coral, rows of 2, 3",
+    "jade, sky under jade under sky, rows of 2, 1, 1",
+    "coral, jade under amber under coral, rows of 2, 1, 1",
+    "coral, amber under coral, amber, rows of 2, 2",
+    "violet under violet under violet, sky, rows of 1, 1, 2",
+    "jade under sky under violet, violet, rows of 2, 1, 1",
+    "jade under sky, jade under amber, rows of 1, 2, 1",
   ] {
-    expect whereabouts(tab, index + 1) == "Cluster {index + 1}, columns of {columns}, in the tray"
+    expect whereabouts(tab, index + 1) == "Cluster {index + 1}, columns of {shape}, in the tray"
   }
 
   expect tab.texts(css("#sideways .tally")) == ["0/6", "0/5", "0/7", "0/5", "0/5", "0/6"]

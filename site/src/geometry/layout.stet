@@ -55,11 +55,11 @@ pub data Layout {
 // The tray is beside the machine on a wide screen, and above it on a tall one.
 pub fn arrange(puzzle: Puzzle, is_tall: Bool) -> Layout {
   (width, height) = machine_size(puzzle)
-  count = puzzle.clusters.size
+  (count, has_row_counts) = (puzzle.clusters.size, puzzle.side_bins is not none)
   if is_tall {
-    with_tray_above(width, height, count)
+    with_tray_above(width, height, count, has_row_counts)
   } else {
-    with_tray_beside(width, height, count)
+    with_tray_beside(width, height, count, has_row_counts)
   }
 }
 
@@ -70,13 +70,13 @@ fn machine_size(puzzle: Puzzle) -> (F64, F64) {
   (margin + bin_floor(puzzle.frame.on_its_side()) + label_room + 0.4, height + 0.4)
 }
 
-fn with_tray_beside(width: F64, height: F64, count: Size) -> Layout {
+fn with_tray_beside(width: F64, height: F64, count: Size, has_row_counts: Bool) -> Layout {
   across = if count <= 3 { 1 } else { 2 }
   down = F64(count.ceil_div(across))
   slot_height = min(4.1, (height - 0.6) / down)
   tray = Area {
     corner: Point { x: 0.1, y: 0.3 },
-    width: 3.4 * F64(across),
+    width: (if has_row_counts { 3.8 } else { 3.4 }) * F64(across),
     height: slot_height * down,
   }
 
@@ -86,13 +86,14 @@ fn with_tray_beside(width: F64, height: F64, count: Size) -> Layout {
     height,
     machine,
     tray,
-    slots: slots_in(tray, count, across),
+    slots: slots_in(tray, count, across, has_row_counts),
     tray_scale: min(0.7, (slot_height - 0.9) / 4.0),
   }
 }
 
-fn with_tray_above(width: F64, height: F64, count: Size) -> Layout {
-  across = if count <= 5 { count } else { count.ceil_div(2) }
+fn with_tray_above(width: F64, height: F64, count: Size, has_row_counts: Bool) -> Layout {
+  most_across = if has_row_counts { 4 } else { 5 }
+  across = if count <= most_across { count } else { count.ceil_div(2) }
   whole_width = max(width, 11.8)
 
   // A wide machine is drawn small on a phone, so its tray is enlarged to stay easy to press.
@@ -109,17 +110,18 @@ fn with_tray_above(width: F64, height: F64, count: Size) -> Layout {
     height: corner.y + height,
     machine: Area { corner, width, height },
     tray,
-    slots: slots_in(tray, count, across),
+    slots: slots_in(tray, count, across, has_row_counts),
     tray_scale,
   }
 }
 
-// The middle of each cluster's place in the tray. It's a little high, to leave room for its counts.
-fn slots_in(tray: Area, count: Size, across: Size) -> List<Point> {
+// The middle of each cluster's place in the tray. It's a little high, to leave room for its counts,
+// and a little to the left if its rows have counts too.
+fn slots_in(tray: Area, count: Size, across: Size, has_row_counts: Bool) -> List<Point> {
   width = tray.width / F64(across)
   height = tray.height / F64(count.ceil_div(across))
   List.filled_by(count, index => {
-    x = (F64(index % across) + 0.5) * width
+    x = (F64(index % across) + 0.5) * width - (if has_row_counts { 0.2 } else { 0.0 })
     y = (F64(index / across) + 0.5) * height - 0.22
     tray.corner.plus(Point { x, y })
   })

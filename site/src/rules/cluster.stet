@@ -111,6 +111,9 @@ pub fn Cluster.column_counts(self, turn: Turn) -> List<Int> {
   counts
 }
 
+// How many it has in each of its rows, from the top down. Turning back makes those its columns.
+pub fn Cluster.row_counts(self, turn: Turn) -> List<Int> { @column_counts(after_turning(turn, -1)) }
+
 // Each pair of beads that are side by side, and so have glue between them.
 pub fn joints(beads: [Bead]) -> List<(Cell, Cell)> {
   var found = List<(Cell, Cell)>()

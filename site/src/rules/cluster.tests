@@ -10,6 +10,11 @@ test "each quarter turn clockwise puts different numbers of beads in the columns
   expect cluster.column_counts(3) == [1, 1, 2]
 }
 
+test "the rows are counted from the top down" {
+  cluster = cluster_from(hook)
+  expect all_turns.map(turn => cluster.row_counts(turn)) == [[1, 1, 2], [3, 1], [2, 1, 1], [1, 3]]
+}
+
 test "the turns wrap around in both directions" {
   expect after_turning(3, 1) == 0
   expect after_turning(0, -1) == 3

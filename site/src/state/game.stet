@@ -19,6 +19,7 @@ pub live level = @round.level
 pub live board = @round.board
 pub live puzzle = @level.design.puzzle
 pub live has_layers = @puzzle.has_layers()
+pub live tips = @puzzle.side_bins is not none
 pub live is_ready = @puzzle.is_won_by(@board.beads())
 pub live can_undo = @round.can_undo()
 pub live can_redo = @round.can_redo()

@@ -87,9 +87,10 @@ fn describe(index: Size, cluster: Cluster, place: Place) -> Text {
   columns = if game.has_layers {
     colors_by_column(cluster, turn)
   } else {
-    cluster.column_counts(turn).map(count => "{count}").join(", ")
+    listed(cluster.column_counts(turn))
   }
 
+  rows = if game.tips { ", rows of {listed(cluster.row_counts(turn))}" } else { "" }
   whereabouts = match place {
     :tray(_) => "in the tray"
     :frame(pose) => {
@@ -98,8 +99,10 @@ fn describe(index: Size, cluster: Cluster, place: Place) -> Text {
     }
   }
 
-  "Cluster {index + 1}, columns of {columns}, {whereabouts}"
+  "Cluster {index + 1}, columns of {columns}{rows}, {whereabouts}"
 }
+
+fn listed(counts: [Int]) -> Text { counts.map(count => "{count}").join(", ") }
 
 fn colors_by_column(cluster: Cluster, turn: Turn) -> Text {
   bounds = cluster.bounds(turn)

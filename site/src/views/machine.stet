@@ -18,7 +18,7 @@ pub view Machine() {
   <Casing frame={frame}/>
   if release.scene is some(scene) { <MeltingGlue scene={scene}/> }
   <g id="upright"><Outlet way={:upright} frame={frame} degrees={release.tilt}/></g>
-  if game.puzzle.side_bins is not none {
+  if game.tips {
     // These bins are drawn as they'll be once the frame is tipped, and then turned back.
     <g id="sideways" transform="translate(0 {frame.height}) rotate(-90)">
       <Outlet way={:sideways} frame={frame.on_its_side()} degrees={release.tilt - 90.0}/>

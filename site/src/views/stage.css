@@ -12,6 +12,9 @@
 /* The whole drawing is small on a phone, so its figures are set larger. */
 @media (width < 32rem), (height < 32rem) {
   #stage { font-size: 20px; }
+
+  /* Any larger, and these would be taller than a row in the tray. */
+  .row-counts { font-size: 17px; }
 }
 
 #tray > rect {
@@ -20,7 +23,8 @@
   stroke-width: 0.025;
 }
 
-.counts { color: var(--haze); }
+.counts,
+.row-counts { color: var(--haze); }
 
 .plaque {
   fill: var(--haze);

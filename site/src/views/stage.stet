@@ -39,6 +39,7 @@ view Tray() {
       for index, piece in game.board.pieces key index {
         if piece.is_in_frame() or hand.carried?.index == index { continue }
         <ColumnCounts index={index} piece={piece}/>
+        if game.tips { <RowCounts index={index} piece={piece}/> }
       }
     }
   </g>
@@ -64,6 +65,19 @@ view ColumnCounts(index: Size, piece: Piece) {
   <g class="counts" aria-hidden="true">
     for column, count in piece.cluster.column_counts(stance.turn) key column {
       offset = Point { x: F64(bounds.left + column), y: F64(bounds.bottom) + 1.0 }
+      <Label at={stance.pivot.plus(offset.times(stance.scale))}>"{count}"</Label>
+    }
+  </g>
+}
+
+// To the right of each of its rows, where the side bins are, the number that it would drop sideways.
+view RowCounts(index: Size, piece: Piece) {
+  stance = screen.stage.stance(index, piece.cluster, piece.place)
+  bounds = piece.cluster.bounds(stance.turn)
+
+  <g class="row-counts" aria-hidden="true">
+    for row, count in piece.cluster.row_counts(stance.turn) key row {
+      offset = Point { x: F64(bounds.right) + 0.9, y: F64(bounds.top + row) }
       <Label at={stance.pivot.plus(offset.times(stance.scale))}>"{count}"</Label>
     }
   </g>
