@@ -19,16 +19,6 @@ hint, which builds on your own arrangement where it can. It can all be played by
 It's written in Stet and drawn in HTML and SVG. Stet's pages are experimental, and this one has been
 tried only in Chromium.
 
-## Open questions
-
-The brief has no hints, workshop or keys, so these are for the owner to decide.
-
-- **Should a hint search for longer?** On workshop puzzles of seven or eight clusters, about one
-  frame in a hundred that could be finished has a cluster moved all the same. A higher limit would
-  make that rarer, but the page waits for a hint, and the slowest already take most of a second.
-- **Should workshop puzzles be listed?** Their arrangements are kept, but once another level has
-  been opened, only the link or the browser's Back leads to them.
-
 ## The rules
 
 - A cluster is rigid. It moves by whole cells and quarter turns, and is never mirrored.
@@ -48,13 +38,15 @@ The brief left these open, and the page decides them:
 - A release pours exactly the arrangement that the bins were counting. So it first puts down a
   cluster that's in hand, as one move. If that has no room it goes back, and nothing is poured. An
   empty frame is never poured. Escape, Tab and the other commands put a held cluster back.
-- R, G, H and E go by the letter that a key types, or by the key's position if that letter isn't Latin.
+- R, G, H and E go by the letter that a key types, or by its position if that letter isn't Latin.
 - With Sound switched off, the page makes no sound.
 - On layered levels each color has a mark too. A slot shows the mark that it wants, beside the mark
   of the bead that would land in it, and each cluster's glue has a tint of its own.
 - The tray counts each cluster's beads by column, and on levels that tip, by row too.
 - Every level is open from the start, and hints cost nothing. Wins and arrangements are kept in the
   browser.
+- The hints' search has a limit, since a longer wait would be worse than a rare needless move. On
+  workshop puzzles of seven or eight clusters, that's about one frame in a hundred.
 - Tabs that have the same level open play one game. A move in one shows in the others, where it can
   be undone, and where it ends a pour or a verdict.
 - The workshop keeps a drawing until it's played. With none waiting, it starts from the open
@@ -62,7 +54,8 @@ The brief left these open, and the page decides them:
 - Whether the workshop accepts a curve depends only on the curve, though its clusters vary from one
   play to the next. Its search is limited to seven fixed seeds, with 1,500 tries each. That cuts all
   of the 78,125 curves but the 8,141 that its shapes can't add up to.
-- A link that opens a puzzle goes on giving the very same one.
+- Workshop puzzles aren't listed, and their link is the way back. A link that opens a puzzle goes on
+  giving the very same one.
 
 ## What's proved
 
@@ -155,6 +148,8 @@ These hold for every input, in every call that returns.
 | state/ | The open round, the cluster in hand, the pour's clock, and the browser's storage |
 | views/ | The HTML and SVG, each with its style sheet |
 | *.tests | The page tests, which play as a person would |
+
+The two scripts in test/ try every curve and other keyboard layouts. The second needs Python 3.10.
 
 The page uses Stet's look, icons, dialog, tooltips, toasts, shortcuts and extra/undo. It leaves
 extra/gestures, which pans and zooms a whole picture, where this page carries one piece and turns it
