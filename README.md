@@ -83,7 +83,8 @@ These hold for every input, in every call that returns.
 - The arrangement can't change from its release until it's glued again. A verdict only follows a
   release, and is the right one for that arrangement and that level. Opening a level drops a pour
   that's under way, and it gets no verdict.
-- An arrangement can be released just when it has a cluster in the frame.
+- A glued arrangement can be released just when it has a cluster in the frame. Putting down the one
+  in hand first is only tested.
 - A level is marked solved only by a winning verdict on that level, and noting a move, a visit or
   another win never takes a mark away. This stops at the browser's storage: what's read from there
   is believed. The compiler checks that only six one-line functions write to it. That the page

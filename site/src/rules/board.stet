@@ -126,7 +126,11 @@ pub fn Board.move(edit self, index: Size, place: Place) -> ignorable Bool {
   true
 }
 
-pub fn Board.is_empty(self) -> Bool { not @pieces.any(piece => piece.is_in_frame()) }
+pub fn Board.is_empty(self) -> Bool {
+  claim result == every piece in @pieces { piece.place is :tray(_) }
+
+  not @pieces.any(piece => piece.is_in_frame())
+}
 
 pub fn Board.places(self) -> List<Place> { @pieces.map(piece => piece.place) }
 

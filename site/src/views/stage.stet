@@ -70,7 +70,8 @@ view ColumnCounts(index: Size, piece: Piece) {
   </g>
 }
 
-// To the right of each of its rows, where the side bins are, the number that it would drop sideways.
+// To the right of each of its rows, where the side bins are, the number that it would drop
+// sideways.
 view RowCounts(index: Size, piece: Piece) {
   stance = screen.stage.stance(index, piece.cluster, piece.place)
   bounds = piece.cluster.bounds(stance.turn)
