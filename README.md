@@ -38,13 +38,13 @@ The brief left these open, and the page decides them:
 - A release pours exactly the arrangement that the bins were counting. So it first puts down a
   cluster that's in hand, as one move. If that has no room it goes back, and nothing is poured. An
   empty frame is never poured. Escape, Tab and the other commands put a held cluster back.
-- R, G, H and E go by the letter that a key types, or by its position if that letter isn't Latin.
+- R, G, H, E and F go by the letter that a key types, or by its position if that letter isn't Latin.
 - With Sound switched off, the page makes no sound.
 - On layered levels each color has a mark too. A slot shows the mark that it wants, beside the mark
   of the bead that would land in it, and each cluster's glue has a tint of its own.
 - The tray counts each cluster's beads by column, and on levels that tip, by row too.
-- Every level is open from the start, and hints cost nothing. Wins and arrangements are kept in the
-  browser.
+- Every level is open from the start, and a win with hints still solves it. Wins, arrangements, ways
+  and stars are kept in the browser.
 - The hints' search has a limit, since a longer wait would be worse than a rare needless move. On
   workshop puzzles of seven or eight clusters, that's about one frame in a hundred.
 - Tabs that have the same level open play one game. A move in one shows in the others, where it can
@@ -56,6 +56,29 @@ The brief left these open, and the page decides them:
   of the 78,125 curves but the 8,141 that its shapes can't add up to.
 - Workshop puzzles aren't listed, and their link is the way back. A link that opens a puzzle goes on
   giving the very same one.
+- Levels shows both profiles of a level that tips. Between its two pours, the page says that the
+  beads are going back up.
+- On an upright screen, the tray is beside the frame if nothing has to be drawn smaller for that.
+  Otherwise it's above.
+
+### Ways and stars
+
+- Two wins are the same way if each cluster drops the same number of beads into each upright bin.
+  The levels have 34 ways between them. Workshop puzzles have no ways, no stars and no word of help.
+- A way is found when a release that wins by it gets its verdict. It gets its one star when it's won
+  without help, then or later. Nothing on the page takes either away.
+- The verdict says whether the way is new, and whether it earned a star. When the forecast says that
+  every bin matches, it also says whether that way has been found.
+- Help is a hint that moves a cluster, or choosing a found way, even the one that's in the frame
+  already. It lasts until the frame is next empty, through reloads, other levels and other tabs.
+- An Undo or Redo that goes back to a step that was left while helped brings the help back.
+- Help that begins or ends in another tab ends a pour or a verdict, as a move there does.
+- While a level has unfound ways, hints head only for those, and a win offers **Find another way**.
+  That glues the beads and empties the frame, as one move.
+- A level's ways are listed in the order found, each with the arrangement that first won by it.
+  Choosing one puts that in the frame, glued, as one move. None can be chosen during a pour.
+- A level that was solved before there were ways stays solved, with none found. An arrangement that
+  was left in a frame then counts as helped.
 
 ## What's proved
 
