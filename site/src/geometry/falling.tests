@@ -42,8 +42,8 @@ test "beads fall straight down, never pass one another, and end at rest" (rows: 
 test "no frame is wider or taller than that one, whichever way it's poured" {
   for level in levels.all + [recipe.bell.level() else panic("it wasn't cut")] {
     puzzle = level.design.puzzle
-    for way in puzzle.ways() {
-      poured = if way == :upright { puzzle.frame } else { puzzle.frame.on_its_side() }
+    for direction in puzzle.directions() {
+      poured = if direction == :upright { puzzle.frame } else { puzzle.frame.on_its_side() }
       expect poured.width <= frame.width and poured.height <= frame.height
     }
   }

@@ -1,10 +1,10 @@
 // The order and length of what happens after a release.
-import ../rules/puzzle { Puzzle, Way }
+import ../rules/puzzle { Puzzle, Direction }
 import ./falling
 
-// What's on show at one moment. `way` is the pour that the beads are in, and `fall` is how many
+// What's on show at one moment. `direction` is the pour that the beads are in, and `fall` is how many
 // seconds they are into it. `glue` runs from 1 down to 0, and `tilt` from 0 up to 90 degrees.
-pub data Scene { way: Way = :upright, glue: F64 = 0.0, fall: F64 = 0.0, tilt: F64 = 0.0 }
+pub data Scene { direction: Direction = :upright, glue: F64 = 0.0, fall: F64 = 0.0, tilt: F64 = 0.0 }
 
 // Both pours have to start from the same arrangement. So before the frame is tipped, the first pour
 // is run backward, and the glue sets again.
@@ -44,14 +44,14 @@ fn scene_in(act: Act, done: F64) -> Scene {
     :rewind => Scene { fall: (1.0 - done) * falling.duration }
     :harden => Scene { glue: done }
     :tip => Scene { glue: 1.0, tilt: 90.0 * done * done * (3.0 - 2.0 * done) }
-    :melt_again => Scene { way: :sideways, glue: 1.0 - done, tilt: 90.0 }
-    :fall_again => Scene { way: :sideways, fall: done * falling.duration, tilt: 90.0 }
+    :melt_again => Scene { direction: :sideways, glue: 1.0 - done, tilt: 90.0 }
+    :fall_again => Scene { direction: :sideways, fall: done * falling.duration, tilt: 90.0 }
   }
 }
 
 // How long it is since the beads were let go this way, which is negative if they haven't been yet.
 // It doesn't run backward, so the upright bins keep their count through the second pour.
-pub fn since_let_go(seconds: F64, way: Way) -> F64 {
-  act = if way == :upright { Act.fall } else { Act.fall_again }
+pub fn since_let_go(seconds: F64, direction: Direction) -> F64 {
+  act = if direction == :upright { Act.fall } else { Act.fall_again }
   seconds - Act.all[..Int(act)].sum(earlier => earlier.seconds)
 }

@@ -4,7 +4,7 @@ import ./cluster { Bead, Cluster }
 import ./pour { Bin, fills, gives, tipped }
 
 // The frame is poured upright. In some puzzles the same arrangement is also poured sideways.
-pub type Way = upright | sideways
+pub type Direction = upright | sideways
 
 pub data Puzzle {
   frame: Frame,
@@ -60,7 +60,7 @@ pub spec fn Puzzle.is_solved_by(self, board: Board) -> Bool {
 
 pub fn Puzzle.has_layers(self) -> Bool { @bins.any(bin => bin.slots.any(slot => slot is not none)) }
 
-pub fn Puzzle.ways(self) -> List<Way> {
+pub fn Puzzle.directions(self) -> List<Direction> {
   if @side_bins is none { [:upright] } else { [:upright, :sideways] }
 }
 
@@ -68,9 +68,9 @@ pub fn Puzzle.ways(self) -> List<Way> {
 pub data Landing { bin: Bin, stack: List<Bead>, outcome: pour.Outcome }
 
 // Pours the beads one way, and returns what each bin gets, from left to right.
-pub fn Puzzle.pour(self, beads: [Bead], way: Way) -> List<Landing> {
-  spec loose = if way == :upright { beads } else { tipped(beads, @frame) }
-  spec asked = if way == :upright { @bins } else { @side_bins else [] }
+pub fn Puzzle.pour(self, beads: [Bead], direction: Direction) -> List<Landing> {
+  spec loose = if direction == :upright { beads } else { tipped(beads, @frame) }
+  spec asked = if direction == :upright { @bins } else { @side_bins else [] }
   claim result.size == asked.size
   claim every column, landing in result {
     landing.bin == asked[column]
@@ -79,24 +79,24 @@ pub fn Puzzle.pour(self, beads: [Bead], way: Way) -> List<Landing> {
   }
 
   // No bead in the frame goes missing, whichever way it's poured, and none is counted twice.
-  claim if way == :upright {
+  claim if direction == :upright {
     every bead in beads {
       if @frame.holds(bead.cell) { result[bead.cell.x].stack.has(bead) }
     }
   }
 
-  claim if way == :sideways and @side_bins is not none {
+  claim if direction == :sideways and @side_bins is not none {
     every i, bead in beads {
       if @frame.holds(bead.cell) { result[@frame.height - 1 - bead.cell.y].stack.has(loose[i]) }
     }
   }
 
-  claim if (way == :upright or @side_bins is not none)
+  claim if (direction == :upright or @side_bins is not none)
       and every bead in beads { @frame.holds(bead.cell) } {
     result.sum(landing => landing.stack.size) == beads.size
   }
 
-  match way {
+  match direction {
     :upright => landings(beads, @bins)
     :sideways => landings(tipped(beads, @frame), @side_bins else [])
   }

@@ -2,7 +2,7 @@
 // left alone, so that gluing again brings back just what was there.
 import ../geometry/falling
 import ../geometry/timeline
-import ../rules/puzzle { Landing, Way }
+import ../rules/puzzle { Landing, Direction }
 import ./game
 import ./sound
 
@@ -23,12 +23,12 @@ pub live scene = @elapsed.map(seconds => timeline.scene_at(game.puzzle, seconds)
 pub live tilt = @scene?.tilt else 0.0
 
 // The bins that the beads pour into one way, with those that have landed by this time.
-pub fn landed(way: Way, seconds: F64) -> List<Landing> {
-  frame = if way == :upright { game.puzzle.frame } else { game.puzzle.frame.on_its_side() }
+pub fn landed(direction: Direction, seconds: F64) -> List<Landing> {
+  frame = if direction == :upright { game.puzzle.frame } else { game.puzzle.frame.on_its_side() }
   falling.landed_by(
     frame,
-    game.puzzle.pour(game.board.beads(), way),
-    timeline.since_let_go(seconds, way),
+    game.puzzle.pour(game.board.beads(), direction),
+    timeline.since_let_go(seconds, direction),
   )
 }
 
@@ -47,9 +47,9 @@ fn advance_to(seconds: F64) {
 }
 
 fn ring_landings(from: F64, to: F64) {
-  for way in game.puzzle.ways() {
-    earlier = landed(way, from)
-    for column, landing in landed(way, to) {
+  for direction in game.puzzle.directions() {
+    earlier = landed(direction, from)
+    for column, landing in landed(direction, to) {
       for level in earlier[column].stack.size..landing.stack.size { sound.land(level) }
     }
   }

@@ -4,7 +4,7 @@ import ../geometry/falling { Faller }
 import ../geometry/layout { Point }
 import ../geometry/timeline { Scene }
 import ../rules/board { Frame }
-import ../rules/puzzle { Way }
+import ../rules/puzzle { Direction }
 import ../state/game
 import ../state/hand
 import ../state/release
@@ -17,11 +17,11 @@ pub view Machine() {
 
   <Casing frame={frame}/>
   if release.scene is some(scene) { <MeltingGlue scene={scene}/> }
-  <g id="upright"><Outlet way={:upright} frame={frame} degrees={release.tilt}/></g>
+  <g id="upright"><Outlet direction={:upright} frame={frame} degrees={release.tilt}/></g>
   if game.tips {
     // These bins are drawn as they'll be once the frame is tipped, and then turned back.
     <g id="sideways" transform="translate(0 {frame.height}) rotate(-90)">
-      <Outlet way={:sideways} frame={frame.on_its_side()} degrees={release.tilt - 90.0}/>
+      <Outlet direction={:sideways} frame={frame.on_its_side()} degrees={release.tilt - 90.0}/>
     </g>
     if release.phase == :arranging { <TipSign frame={frame}/> }
   }
@@ -29,11 +29,11 @@ pub view Machine() {
 
 // The bins on one side of the frame, and the beads while they pour that way. `degrees` is how far
 // those bins are from upright.
-view Outlet(way: Way, frame: Frame, degrees: F64) {
-  live landings = game.puzzle.pour(hand.preview.beads(), way)
+view Outlet(direction: Direction, frame: Frame, degrees: F64) {
+  live landings = game.puzzle.pour(hand.preview.beads(), direction)
   live counted = match release.elapsed {
-    none => if settings.shows_forecast { @landings } else { game.puzzle.pour([], way) }
-    some(seconds) => release.landed(way, seconds)
+    none => if settings.shows_forecast { @landings } else { game.puzzle.pour([], direction) }
+    some(seconds) => release.landed(direction, seconds)
   }
 
   <Bins
@@ -43,7 +43,7 @@ view Outlet(way: Way, frame: Frame, degrees: F64) {
     is_marked={game.has_layers}
     is_judged={release.phase is :won | :missed}
   >
-    if release.scene is some(scene) and scene.way == way {
+    if release.scene is some(scene) and scene.direction == direction {
       <Gate frame={frame} opening={1.0 - scene.glue}/>
       <LooseBeads fallers={falling.beads_at(frame, @landings, scene.fall)} degrees={degrees}/>
     }

@@ -13,7 +13,7 @@ pub fn progress(puzzle: Puzzle, beads: [Bead], shows_forecast: Bool) -> Text {
   }
 
   if puzzle.is_won_by(beads) { return "Every bin matches. Release the beads!" }
-  landings = puzzle.ways().flat_map(way => puzzle.pour(beads, way))
+  landings = puzzle.directions().flat_map(direction => puzzle.pour(beads, direction))
   "Bins that match: {landings.count(landing => landing.outcome is :exact)} of {landings.size}."
 }
 
