@@ -2,9 +2,14 @@
 import ../rules/puzzle { Puzzle, Direction }
 import ./falling
 
-// What's on show at one moment. `direction` is the pour that the beads are in, and `fall` is how many
-// seconds they are into it. `glue` runs from 1 down to 0, and `tilt` from 0 up to 90 degrees.
-pub data Scene { direction: Direction = :upright, glue: F64 = 0.0, fall: F64 = 0.0, tilt: F64 = 0.0 }
+// What's on show at one moment. `direction` is the pour that the beads are in, and `fall` is how
+// many seconds they are into it. `glue` runs from 1 down to 0, and `tilt` from 0 up to 90 degrees.
+pub data Scene {
+  direction: Direction = :upright,
+  glue: F64 = 0.0,
+  fall: F64 = 0.0,
+  tilt: F64 = 0.0,
+}
 
 // Both pours have to start from the same arrangement. So before the frame is tipped, the first pour
 // is run backward, and the glue sets again.

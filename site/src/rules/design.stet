@@ -3,11 +3,33 @@ import ./board { Board, Frame, Place }
 import ./cluster { Bead, Cell, Cluster, Color, Pose, Turn, after_turning, all_turns }
 import ./pour { Bin }
 import ./puzzle { Puzzle }
+import ./search
+import ./way { way_of }
 
-// `answer` is there for hints, and has no part in judging a win.
-pub type Design { pub readonly puzzle: Puzzle, pub readonly answer: Board }
+// `answer` is there for hints, and has no part in judging a win. `wins` has a board for each way
+// that there is to collect, so a workshop puzzle has none.
+pub type Design {
+  pub readonly puzzle: Puzzle,
+  pub readonly answer: Board,
+  pub readonly wins: List<Board> = [],
+}
   // Every level has a Design, so nobody is given a puzzle that can't be won.
   claim @puzzle.is_solved_by(@answer)
+  // Every way that's counted can be won, and none is counted twice.
+  claim every win in @wins { @puzzle.is_solved_by(win) }
+  claim every later in 0..@wins.size {
+    every earlier in 0..later { way_of(@wins[earlier]) != way_of(@wins[later]) }
+  }
+
+pub fn Design.has_ways(self) -> Bool { not @wins.is_empty() }
+
+// This is too slow for a page, so it's for the levels, which are made as the site is built.
+pub fn Design.list_ways(edit self) {
+  while search.finish(@puzzle, @puzzle.empty_board(), avoided: @wins.map(win => way_of(win)))
+      is some(win) {
+    @wins.push(win)
+  }
+}
 
 // Each group of cells becomes a cluster. A group that's outside the frame becomes a spare one.
 // Returns none if the groups overlap, stick out of the frame or don't pour into the bins.
@@ -20,6 +42,8 @@ pub fn from_answer(
   claim if result is some(made) {
     made.puzzle.frame == frame and made.puzzle.bins == bins and made.puzzle.side_bins == side_bins
   }
+
+  claim if result is some(made) { made.wins.is_empty() }
 
   filled = groups.flat_map(group => group)
   var clusters = List<Cluster>(), places = List<Place>()

@@ -4,12 +4,13 @@ import random { Rng }
 import ./board { Board, Place }
 import ./cluster { Bead, Cell, Pose }
 import ./design { Design }
-import ./helpers { scattered }
+import ./helpers { arranged, scattered }
 import ./hints { Hint }
 import ./levels
 import ./pour
 import ./puzzle { Puzzle }
 import ./recipe
+import ./way { way_of }
 
 // The places of every winning board that leaves the clusters before `index` where they are.
 // `options` has the places that are worth trying for each cluster.
@@ -75,6 +76,27 @@ fn is_spoiled(puzzle: Puzzle, beads: [Bead]) -> Bool {
   }
 
   false
+}
+
+// Names a win's way by the bins that each cluster's beads drop into.
+fn bins_hit(puzzle: Puzzle, win: [Place]) -> List<List<Int>> {
+  arranged(puzzle, win).pieces.map(piece => piece.beads.map(bead => bead.cell.x).sorted())
+}
+
+test "every level lists just the ways that trying every arrangement finds, once each" {
+  set_time_limit(120s)
+  dealt = levels.all[each(0..levels.all.size)].design
+  listed = dealt.wins.map(win => bins_hit(dealt.puzzle, win.places()))
+  var unseen = Set.of(listed)
+  expect unseen.size == listed.size
+  for win in every_win(dealt.puzzle) {
+    hit = bins_hit(dealt.puzzle, win)
+    at = listed.find(hit) else panic("a way isn't listed")
+    expect way_of(arranged(dealt.puzzle, win)) == way_of(dealt.wins[at])
+    unseen.swap_remove(hit)
+  }
+
+  expect unseen.size == 0
 }
 
 // How many of the clusters in the frame are at these places too.

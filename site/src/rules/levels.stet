@@ -16,7 +16,14 @@ pub table Chapter | title: Str {
 // A level's id is its address, and the key of its saved progress, so it mustn't change.
 pub data Level { key id: Text, chapter: Chapter, title: Text, note: Text, design: Design }
 
-pub const all: List<Level> = curves.in_order() + layers.in_order() + tipping.in_order()
+// Listing the ways of all three chapters is too much work for the build to do in one constant.
+const curve_levels = curves.in_order()
+const layer_levels = layers.in_order()
+const tipping_levels = tipping.in_order()
+
+pub const all: List<Level> = curve_levels + layer_levels + tipping_levels
+
+pub const way_count = all.sum(level => level.design.wins.size)
 
 pub fn find(id: Str) -> Level? { all.first_where(level => level.id == id) }
 
@@ -30,8 +37,11 @@ pub fn heading(level: Level) -> Text {
 pub fn drawn(heap: Str, answer: Str, sideways: List<Size>? = none) -> Design {
   bins = sketch.bins_from(heap)
   frame = Frame { width: bins.size, height: answer.lines().size }
-  groups = "abcdefgh".bytes.map(letter => sketch.cells_marked(answer, letter))
+  marked = "abcdefgh".bytes.map(letter => sketch.cells_marked(answer, letter))
+  groups = marked.filter(group => not group.is_empty())
   side_bins = sideways.map(heights => sketch.plain_bins(heights))
-  design.from_answer(frame, groups.filter(group => not group.is_empty()), bins, side_bins)
-    else panic("a level's answer has to win")
+  var made =
+    design.from_answer(frame, groups, bins, side_bins) else panic("a level's answer has to win")
+  made.list_ways()
+  made
 }

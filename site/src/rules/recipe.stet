@@ -78,6 +78,9 @@ pub fn Recipe.level(self) -> Level? {
       and every column, bin in level.design.puzzle.bins { bin.slots.size == @heights[column] }
   }
 
+  // It has no ways to collect.
+  claim if result is some(level) { level.design.wins.is_empty() }
+
   groups = try cutter.cut(frame, @heights.map(height => Int(height)), @seed)
   side_bins = if @tips { some(sketch.plain_bins(row_counts(groups))) } else { none }
   Level {

@@ -3,6 +3,7 @@
 import ./board { Board }
 import ./cluster { Bead, Cell, Color, Pose, Turn }
 import ./puzzle { Puzzle }
+import ./way { Way, way_of }
 
 // The search gives up after this many steps, so that the page never hangs.
 const step_limit = 40_000
@@ -15,13 +16,22 @@ data Choice { index: Size, turn: Turn, column: Int }
 // For each bin, the slots that no bead has been found for yet.
 data Vacancies { bins: List<List<Color?>> }
 
-// Returns a winning board, or none if there's none or it took too long to find.
-pub fn finish(puzzle: Puzzle, board: Board) -> Board? {
+// Returns a board that wins by a way that isn't avoided, or none if there's none or it took too
+// long to find.
+pub fn finish(puzzle: Puzzle, board: Board, avoided: [Way] = []) -> Board? {
   proved require puzzle.owns(board)
   claim if result is some(finished) { puzzle.is_solved_by(finished) and finished.builds_on(board) }
+  claim if result is some(finished) { not avoided.has(way_of(finished)) }
 
   vacancies = try Vacancies { bins: puzzle.bins.map(bin => bin.slots) }.after(board.beads(), 0)
-  var search = Search { puzzle, shapes: shapes_in_tray(board), start: proof_only(board), board }
+  var search = Search {
+    puzzle,
+    avoided,
+    shapes: shapes_in_tray(board),
+    start: proof_only(board),
+    board,
+  }
+
   if search.choose_columns(vacancies) { search.board } else { none }
 }
 
@@ -64,6 +74,7 @@ fn Vacancies.after(self, beads: [Bead], shift: Int) -> Vacancies? {
 
 type Search {
   puzzle: Puzzle,
+  avoided: List<Way> = [],
   shapes: List<Shape>,
   start: ProofOnly<Board>,
   board: Board,
@@ -74,13 +85,17 @@ type Search {
   claim every shape in @shapes { is_in_tray(@start, shape.index) }
   claim every choice in @plan { is_in_tray(@start, choice.index) }
   claim @puzzle.owns(@start) and @board.builds_on(@start)
-  claim every method { @puzzle == old @puzzle and @start == old @start }
+  claim every method {
+    @puzzle == old @puzzle and @avoided == old @avoided and @start == old @start
+  }
 
 // Some cluster has to begin at the first bin that's still short, since those before it are full.
 fn Search.choose_columns(edit self, vacancies: Vacancies) -> Bool {
-  claim if result { @puzzle.is_solved_by(@board) }
+  claim if result {
+    @puzzle.is_solved_by(@board) and not @avoided.has(way_of(@board))
+  }
 
-  first_short = vacancies.bins.find_where(slots => not slots.is_empty()) else return @choose_rows(0)
+  first_short = vacancies.bins.find_where(slots => not slots.is_empty()) else return @try_plan()
   for at in 0..@shapes.size {
     choice = Choice {
       index: @shapes[at].index,
@@ -96,6 +111,18 @@ fn Search.choose_columns(edit self, vacancies: Vacancies) -> Bool {
     @plan.pop()
   }
 
+  false
+}
+
+// Rows don't change a way, so if the first that win give an avoided one, no others are tried.
+fn Search.try_plan(edit self) -> Bool {
+  claim if result {
+    @puzzle.is_solved_by(@board) and not @avoided.has(way_of(@board))
+  }
+
+  if not @choose_rows(0) { return false }
+  if not @avoided.has(way_of(@board)) { return true }
+  for choice in @plan { @board.move(choice.index, :tray(0)) }
   false
 }
 
