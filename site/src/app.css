@@ -24,7 +24,7 @@ main {
 }
 
 @media (orientation: portrait) {
-  .page { padding-bottom: 0.6rem; }
+  .page { padding-bottom: 0.5rem; }
 
   main {
     grid-template: "brief" auto "stage" minmax(20rem, 1fr) "controls" auto / minmax(0, 1fr);

@@ -1,6 +1,14 @@
 // What a player does and sees, for the page tests to share.
-import test_tabs { BoundingBox, BrowserTab, css, wait }
+import test_tabs { BoundingBox, BrowserTab, css, open_blank_tab, wait }
 import ./rules/cluster as rules { Color }
+
+// A page that makes no sound doesn't need Chromium, and so is quicker to test.
+pub fn open_quiet_tab(browser: Str) -> BrowserTab {
+  tab = open_blank_tab(browser: browser)
+  tab.store(:local, "bell-curve-settings", `{"has_sound":false}`)
+  tab.visit("/")
+  tab
+}
 
 // Clusters are numbered from 1, as they are on the page.
 pub fn cluster(number: Int) -> Text { css("#cluster-{number}") }
@@ -10,6 +18,10 @@ pub fn whereabouts(tab: BrowserTab, number: Int) -> Text { tab.name_of(cluster(n
 pub fn tallies(tab: BrowserTab) -> Text { tab.texts(css(".tally")).join(" ") }
 
 pub fn message(tab: BrowserTab) -> Text { tab.texts(css(".message")).join(" ") }
+
+pub fn word_of_help(tab: BrowserTab) -> Text { tab.texts(css(".helped")).join("") }
+
+pub fn is_helped(tab: BrowserTab) -> Bool { word_of_help(tab) != "" }
 
 // The middle of a cell of the first level's frame, in pixels from the stage's corner.
 pub fn cell_on_stage(tab: BrowserTab, column: F64, row: F64) -> (F64, F64) {

@@ -1,7 +1,7 @@
 // Tabs share the browser's storage, so several that have one level open are all playing one game.
 import random
-import test_tabs { BrowserTab, open_blank_tab, open_tab, wait }
-import ./player { build_the_bell, cluster, message, place, tallies, whereabouts }
+import test_tabs { BrowserTab, open_tab, wait }
+import ./player { build_the_bell, cluster, message, open_quiet_tab, place, tallies, whereabouts }
 
 with test_tabs
 
@@ -15,14 +15,6 @@ test "a move in a tab that was left open doesn't erase what has been built in an
 
 fn arrangement(tab: BrowserTab) -> List<Text> {
   [1, 2, 3, 4].map(number => whereabouts(tab, number))
-}
-
-// A page that makes no sound doesn't need Chromium, and so is quicker to test.
-fn open_quiet_tab(browser: Str) -> BrowserTab {
-  tab = open_blank_tab(browser: browser)
-  tab.store(:local, "bell-curve-settings", `{"has_sound":false}`)
-  tab.visit("/")
-  tab
 }
 
 test "moves that are shared between two tabs build what they would in one" {

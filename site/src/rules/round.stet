@@ -1,5 +1,6 @@
-// One level as it's being played: its arrangement, the steps that led there, and the release. Only
-// this file can change a Round, so no handler on the page can get around its claims.
+// One level as it's being played: its arrangement, the steps that led there, the help that it has
+// had, and the release. Only this file can change a Round, so no handler on the page can get around
+// its claims.
 import extra/undo as history
 import ./board { Board, Place }
 import ./hints { Hint }
@@ -7,11 +8,15 @@ import ./levels { Level }
 
 pub type Phase = arranging | pouring | won | missed
 
+// An arrangement that Undo or Redo can bring back, and whether it was left while helped.
+data Snapshot { places: List<Place>, is_helped: Bool }
+
 pub type Round {
   pub readonly level: Level,
   pub readonly board: Board,
   pub readonly phase: Phase = :arranging,
-  steps: history.History<List<Place>> = history.History<List<Place>>.new(),
+  pub readonly is_helped: Bool,
+  steps: history.History<Snapshot> = history.History<Snapshot>.new(),
 }
   // The board has this level's own frame and clusters, and the verdict is the right one for it.
   claim @level.design.puzzle.owns(@board)
@@ -20,9 +25,21 @@ pub type Round {
   // An empty frame is never poured.
   claim @phase == :arranging or any piece in @board.pieces { piece.is_in_frame() }
   claim every method { @level == old @level }
-  // The arrangement can't change from its release until it has been glued again.
+  // Neither the arrangement nor its help can change from its release until it has been glued again.
   claim every method {
-    @board == old @board or (old @phase == :arranging and @phase == :arranging)
+    (@board == old @board and @is_helped == old @is_helped)
+      or (old @phase == :arranging and @phase == :arranging)
+  }
+  // Help lasts until the frame is next empty, and no longer. Another tab may have emptied it.
+  claim every method except [rearrange] {
+    if old @is_helped and not @board.is_empty() { @is_helped }
+  }
+  claim if @is_helped {
+    any piece in @board.pieces { piece.is_in_frame() }
+  }
+  // Nothing else counts as help.
+  claim every method except [take_hint, rearrange, undo, redo] {
+    if @is_helped { old @is_helped }
   }
   // The only way to a verdict is by a release, and then a pour.
   claim every method except [release] {
@@ -30,10 +47,12 @@ pub type Round {
   }
 
 // Opens a level with its clusters at places that were saved.
-pub fn Round.new(take level: Level, places: [Place]) -> Round {
+pub fn Round.new(take level: Level, places: [Place], is_helped: Bool) -> Round {
   claim result.level == old level and result.phase == :arranging
+  claim result.is_helped == (is_helped and not result.board.is_empty())
 
-  Round { board: arranged(level, places), level }
+  board = arranged(level, places)
+  Round { is_helped: is_helped and not board.is_empty(), board, level }
 }
 
 fn arranged(level: Level, places: [Place]) -> Board {
@@ -53,46 +72,80 @@ pub fn Round.move(edit self, index: Size, place: Place) -> Bool {
   claim if result { @board.pieces[index].place == place } else { @board == old @board }
   claim every other, piece in @board.pieces { other == index or piece == old @board.pieces[other] }
 
-  before = @board.places()
+  before = @snapshot()
   if @phase != :arranging or not @board.move(index, place) { return false }
+  if @board.is_empty() { @is_helped = false }
   @note_step(before)
   true
 }
 
 pub fn Round.clear(edit self) {
   if @phase != :arranging { return }
-  before = @board.places()
+  before = @snapshot()
   @board.clear()
+  @is_helped = false
   @note_step(before)
 }
 
 // Takes up an arrangement that was made somewhere else.
-pub fn Round.rearrange(edit self, places: [Place]) {
+pub fn Round.rearrange(edit self, places: [Place], is_helped: Bool) {
+  claim if @phase == :arranging { @is_helped == (is_helped and not @board.is_empty()) }
+
   if @phase != :arranging { return }
-  before = @board.places()
+  before = @snapshot()
   @board = arranged(@level, places)
+  @is_helped = is_helped and not @board.is_empty()
   @note_step(before)
 }
 
+fn Round.snapshot(self) -> Snapshot { Snapshot { places: @board.places(), is_helped: @is_helped } }
+
 // Each change to the arrangement is one step that can be undone.
-fn Round.note_step(edit self, take before: List<Place>) {
-  if before != @board.places() { @steps.record(before) }
+fn Round.note_step(edit self, take before: Snapshot) {
+  if before.places != @board.places() { @steps.record(before) }
 }
 
-pub fn Round.hint(self) -> Hint? { hints.for_board(@level.design, @board) }
+// Makes the move that a hint suggests, and returns it. That's help, unless there's nothing to
+// change.
+pub fn Round.take_hint(edit self) -> Hint? {
+  claim if result is some(hint) {
+    @board.pieces[hint.index].place == hint.place and @is_helped == not @board.is_empty()
+  } else {
+    identical(self, old self)
+  }
+
+  if @phase != :arranging { return none }
+  hint = try hints.for_board(@level.design, @board)
+  if not @move(hint.index, hint.place) { panic("a hint always has room") }
+  @is_helped = not @board.is_empty()
+  hint
+}
 
 pub fn Round.can_undo(self) -> Bool { @steps.can_undo() }
 
 pub fn Round.can_redo(self) -> Bool { @steps.can_redo() }
 
 pub fn Round.undo(edit self) {
-  var places = @board.places()
-  if @phase == :arranging and @steps.undo(edit places) { @board = arranged(@level, places) }
+  var wanted = @snapshot()
+  if @phase == :arranging and @steps.undo(edit wanted) {
+    (@board, @is_helped) = brought_back(@level, wanted, @is_helped)
+  }
 }
 
 pub fn Round.redo(edit self) {
-  var places = @board.places()
-  if @phase == :arranging and @steps.redo(edit places) { @board = arranged(@level, places) }
+  var wanted = @snapshot()
+  if @phase == :arranging and @steps.redo(edit wanted) {
+    (@board, @is_helped) = brought_back(@level, wanted, @is_helped)
+  }
+}
+
+// Returns the board of a snapshot, and whether it's helped once it's back.
+fn brought_back(level: Level, snapshot: Snapshot, is_helped_now: Bool) -> (Board, Bool) {
+  claim result.1 == ((is_helped_now or snapshot.is_helped) and not result.0.is_empty())
+
+  board = arranged(level, snapshot.places)
+  is_helped = (is_helped_now or snapshot.is_helped) and not board.is_empty()
+  (board, is_helped)
 }
 
 // Returns false, and changes nothing, if the frame is empty or has been released already.

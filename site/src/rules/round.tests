@@ -4,7 +4,9 @@ import ./helpers { scattered }
 // The smallest level has three clusters, in a frame that's five by four.
 fn small_level() -> Level { levels.find("tipping") else panic("no such level") }
 
-fn answered() -> Round { Round(small_level(), small_level().design.answer.places()) }
+fn answered() -> Round {
+  Round(small_level(), small_level().design.answer.places(), is_helped: false)
+}
 
 test "a winning arrangement is only judged once it has been released" {
   var round = answered()
@@ -37,15 +39,35 @@ type Step =
   | place_rightly(Index)
   | to_tray(Index, Turn)
   | clear
-  | rearrange(seed: u8)
+  | rearrange(seed: u8, is_helped: Bool)
+  | hint
   | undo
   | redo
   | release
   | judge
   | glue_again
 
-// The model keeps every board that it has had, and knows which of them is showing.
-data Model { boards: List<Board>, at: Size = 0, phase: Phase = :arranging }
+// The model keeps every board that it has had, and knows which of them is showing. For each, it
+// knows whether there was help when it was last on show.
+data Model {
+  boards: List<Board>,
+  helped: List<Bool> = [false],
+  at: Size = 0,
+  phase: Phase = :arranging,
+}
+
+fn Model.set_help(edit self, is_helped: Bool) {
+  if @phase == :arranging {
+    @helped[@at] = is_helped and not @boards[@at].beads().is_empty()
+  }
+}
+
+fn Model.go_to(edit self, at: Int) {
+  if @phase != :arranging or not 0 <= at < @boards.size { return }
+  is_helped = @helped[@at] or @helped[at]
+  @at = at
+  @set_help(is_helped)
+}
 
 fn Model.change(edit self, make_change: fn(edit Board)) {
   var next = @boards[@at]
@@ -53,7 +75,9 @@ fn Model.change(edit self, make_change: fn(edit Board)) {
   if @phase != :arranging or next == @boards[@at] { return }
   @boards.truncate(@at + 1)
   @boards.push(next)
-  @at += 1
+  @helped.truncate(@at + 1)
+  @helped.push(false)
+  @go_to(@at + 1)
 }
 
 fn move_both(edit round: Round, edit model: Model, index: Index, place: Place) {
@@ -61,7 +85,7 @@ fn move_both(edit round: Round, edit model: Model, index: Index, place: Place) {
   model.change((edit board) => board.move(index, place))
 }
 
-test "a round agrees with a plain list of its boards" (steps: List<Step>) {
+test "a round agrees with a plain list of its boards and their help" (steps: List<Step>) {
   var round = answered(), model = Model { boards: [answered().board] }
   dealt = small_level().design
   for step in steps {
@@ -75,18 +99,26 @@ test "a round agrees with a plain list of its boards" (steps: List<Step>) {
         round.clear()
         model.change((edit board) => board.clear())
       }
-      :rearrange(seed) => {
+      :rearrange(seed, is_helped) => {
         elsewhere = scattered(dealt.puzzle, seed)
-        round.rearrange(elsewhere.places())
+        round.rearrange(elsewhere.places(), is_helped)
         model.change((edit board) => board = elsewhere)
+        model.set_help(is_helped)
+      }
+      :hint => {
+        _ = round.take_hint()
+        if hints.for_board(dealt, model.boards[model.at]) is some(hint) {
+          model.change((edit board) => board.move(hint.index, hint.place))
+          model.set_help(true)
+        }
       }
       :undo => {
         round.undo()
-        if model.phase == :arranging and model.at > 0 { model.at -= 1 }
+        model.go_to(model.at - 1)
       }
       :redo => {
         round.redo()
-        if model.phase == :arranging and model.at + 1 < model.boards.size { model.at += 1 }
+        model.go_to(model.at + 1)
       }
       :release => {
         round.release()
@@ -107,6 +139,7 @@ test "a round agrees with a plain list of its boards" (steps: List<Step>) {
     }
 
     expect round.board == model.boards[model.at] and round.phase == model.phase
+    expect round.is_helped == model.helped[model.at]
     expect round.can_undo() == (model.at > 0)
     expect round.can_redo() == (model.at + 1 < model.boards.size)
   }

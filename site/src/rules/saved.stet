@@ -7,10 +7,14 @@ import ./round { Round }
 pub type Saved {
   solved: List<Text> = [],
   arrangements: Map<Text, List<Place>> = Map(),
+  // An earlier version of the page leaves this out, so whatever it saves counts as helped.
+  unhelped: Set<Text> = Set(),
   pub readonly last_level: Text = "",
 }
   claim every method except [note_win] { @solved == old @solved }
-  claim every method except [note_arrangement] { @arrangements == old @arrangements }
+  claim every method except [note_arrangement] {
+    @arrangements == old @arrangements and @unhelped == old @unhelped
+  }
 
 pub Saved is Json
 
@@ -24,15 +28,25 @@ pub fn Saved.is_solved(self, id: Str) -> Bool { @solved.has(id) }
 
 pub fn Saved.arrangement(self, id: Str) -> List<Place> { @arrangements.get(id) else [] }
 
+pub fn Saved.is_helped(self, id: Str) -> Bool { not @unhelped.has(id) }
+
 pub fn Saved.note_visit(edit self, id: Str) { @last_level = id }
 
-pub fn Saved.note_arrangement(edit self, id: Str, places: [Place]) {
-  claim @arrangement(id) == places
+pub fn Saved.note_arrangement(edit self, round: Round) {
+  claim @arrangement(round.level.id) == round.board.places()
+  claim @is_helped(round.level.id) == round.is_helped
   claim every other: Text {
-    other == id or @arrangement(other) == old @arrangement(other)
+    other == round.level.id
+      or (@arrangement(other) == old @arrangement(other)
+        and @is_helped(other) == old @is_helped(other))
   }
 
-  @arrangements[id] = places
+  @arrangements[round.level.id] = round.board.places()
+  if round.is_helped {
+    @unhelped.swap_remove(round.level.id)
+  } else {
+    @unhelped.add(round.level.id)
+  }
 }
 
 // Does nothing unless the round has been won.

@@ -7,7 +7,7 @@ import ../rules/round { Round }
 import ./progress
 import ./sound
 
-pub var round = Round(levels.all[0], [])
+pub var round = Round(levels.all[0], [], is_helped: false)
 
 // What there is to say about the latest move, if it was a hint or didn't go as asked.
 pub var notice: Text? = none
@@ -24,25 +24,33 @@ pub live is_ready = @puzzle.is_won_by(@board.beads())
 pub live can_undo = @round.can_undo()
 pub live can_redo = @round.can_redo()
 pub live has_beads_in_frame = not @board.is_empty()
+pub live has_ways = @level.design.has_ways()
 
 live saved_places = progress.arrangement(@level.id)
+live saved_help = progress.is_helped(@level.id)
 
-// A move saves the whole arrangement, so a board that fell behind would erase another tab's work.
-tested claim Round(@level, @saved_places).board == @board
+// A move saves the whole arrangement, so a round that fell behind would erase another tab's work,
+// or forget its help.
+tested claim is_as_saved(@round, @saved_places, @saved_help)
+
+fn is_as_saved(shown: Round, places: [Place], is_helped: Bool) -> Bool {
+  saved = Round(shown.level, places, is_helped)
+  saved.board == shown.board and saved.is_helped == shown.is_helped
+}
 
 // Opens a level as it was left.
 pub fn open(take opened: Level) {
-  @round = Round(opened, progress.arrangement(opened.id))
+  @round = Round(opened, progress.arrangement(opened.id), progress.is_helped(opened.id))
   dismiss_notice()
   progress.note_visit(@level.id)
 }
 
 task follow_other_tabs {
-  restart on @saved_places
+  restart on @saved_places, @saved_help
 
-  if Round(@level, @saved_places).board == @board { return }
+  if is_as_saved(@round, @saved_places, @saved_help) { return }
   @round.glue_again()
-  @round.rearrange(@saved_places)
+  @round.rearrange(@saved_places, @saved_help)
   dismiss_notice()
 }
 
@@ -53,7 +61,7 @@ pub fn dismiss_notice() { (@notice, @hinted) = (none, none) }
 fn after_change() {
   sound.click()
   dismiss_notice()
-  progress.note_arrangement(@level.id, @board.places())
+  progress.note_arrangement(@round)
 }
 
 // Moves a cluster, or says why it can't. A place that's none is one that has no room.
@@ -75,12 +83,12 @@ pub fn turn(index: Size, quarters: Int) {
 }
 
 pub fn take_hint() {
-  hint = @round.hint() else {
+  hint = @round.take_hint() else {
     @notice = "There's nothing to change. Release the beads!"
     return
   }
 
-  put(hint.index, hint.place)
+  after_change()
   @hinted = hint.index
   if not @is_ready { @notice = explain(hint.kind) }
 }

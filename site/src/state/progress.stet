@@ -14,6 +14,8 @@ pub fn is_solved(id: Str) -> Bool { @store.value.is_solved(id) }
 
 pub fn arrangement(id: Str) -> List<Place> { @store.value.arrangement(id) }
 
+pub fn is_helped(id: Str) -> Bool { @store.value.is_helped(id) }
+
 // The next level that isn't solved, going round to the first if it has to.
 pub fn next_unsolved(after: Str) -> Level? {
   start = (levels.all.find_where(level => level.id == after) else -1) + 1
@@ -22,9 +24,7 @@ pub fn next_unsolved(after: Str) -> Level? {
 
 pub fn note_visit(id: Str) { @store.change(saved => saved.note_visit(id)) }
 
-pub fn note_arrangement(id: Str, places: [Place]) {
-  @store.change(saved => saved.note_arrangement(id, places))
-}
+pub fn note_arrangement(round: Round) { @store.change(saved => saved.note_arrangement(round)) }
 
 pub fn note_win(round: Round) { @store.change(saved => saved.note_win(round)) }
 

@@ -5,12 +5,11 @@
   gap: 0.75rem;
 }
 
-/* It has room for its longest sentence, so that nothing moves when it changes. */
-.message {
+/* It has room for its longest sentence and a word of help, so that nothing moves when it changes. */
+.report {
   display: grid;
   align-content: center;
-  min-height: 5.2rem;
-  margin: 0;
+  min-height: 6.2rem;
   padding: 0.4rem 0.9rem;
   border-left: 3px solid var(--brass);
   border-radius: 0 var(--radius) var(--radius) 0;
@@ -19,8 +18,11 @@
   line-height: 1.35;
 }
 
-.message[data-phase="won"] { border-color: var(--good); background: #6fe3ab1f; }
-.message[data-phase="missed"] { border-color: var(--bad); background: #ff8f851a; }
+.report p { margin: 0; }
+.helped { color: var(--brass); font-size: 0.85em; }
+
+.report[data-phase="won"] { border-color: var(--good); background: #6fe3ab1f; }
+.report[data-phase="missed"] { border-color: var(--bad); background: #ff8f851a; }
 
 .buttons {
   display: flex;
@@ -38,8 +40,8 @@
   .buttons { flex-wrap: nowrap; gap: 0.35rem; }
   .buttons .icon { flex: none; }
   .buttons .primary { flex: 1; order: 1; min-height: 2.75rem; font-size: 1rem; }
-  .controls { gap: 0.5rem; }
-  .message { min-height: 3.1rem; padding-block: 0.2rem; font-size: 0.85rem; line-height: 1.25; }
+  .controls { gap: 0.35rem; }
+  .report { min-height: 3.35rem; padding: 0.15rem 0.6rem; font-size: 0.85rem; line-height: 1.2; }
 }
 
 @media (orientation: landscape) and (height < 32rem) {

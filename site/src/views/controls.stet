@@ -9,7 +9,13 @@ import ./wording
 
 pub view Controls() {
   <section class="controls">
-    <p class="message" role="status" data-phase={release.phase.name}>{message()}</p>
+    <div class="report" data-phase={release.phase.name}>
+      <p class="message" role="status">{message()}</p>
+      // This has a region of its own, so that it's not read out again at every move.
+      <p class="helped" role="status">
+        if game.has_ways and game.round.is_helped { {how_to_start_afresh()} }
+      </p>
+    </div>
     <div class="buttons">
       // This button's job changes at each press, so a double click would do two of them.
       // It leaves the focus on a cluster that's being steered, which would go back if it lost that.
@@ -59,5 +65,13 @@ fn message() -> Text {
     :pouring => "The glue dissolves, and every bead drops straight down."
     :won => "Exact! All {beads.size} beads landed where they should."
     :missed => wording.miss(game.puzzle, beads)
+  }
+}
+
+fn how_to_start_afresh() -> Str {
+  if release.phase is :won | :missed {
+    "Helped. Undo, then empty the frame to start afresh."
+  } else {
+    "Helped, so no star. Empty the frame to start afresh."
   }
 }
