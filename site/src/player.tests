@@ -1,6 +1,8 @@
 // What a player does and sees, for the page tests to share.
+import json
 import test_tabs { BoundingBox, BrowserTab, css, open_blank_tab, wait }
 import ./rules/cluster as rules { Color }
+import ./rules/saved { Saved }
 
 // A page that makes no sound doesn't need Chromium, and so is quicker to test.
 pub fn open_quiet_tab(browser: Str) -> BrowserTab {
@@ -18,6 +20,8 @@ pub fn whereabouts(tab: BrowserTab, number: Int) -> Text { tab.name_of(cluster(n
 pub fn tallies(tab: BrowserTab) -> Text { tab.texts(css(".tally")).join(" ") }
 
 pub fn message(tab: BrowserTab) -> Text { tab.texts(css(".message")).join(" ") }
+
+pub fn news(tab: BrowserTab) -> Text { tab.texts(css(".news")).join("") }
 
 pub fn word_of_help(tab: BrowserTab) -> Text { tab.texts(css(".helped")).join("") }
 
@@ -77,6 +81,36 @@ pub fn build_the_bell(tab: BrowserTab) {
   place(tab, 4, 3, 4)
 }
 
+// Each cluster's turns from how it lies in a new browser, and the column and row of its edges.
+pub type Arrangement = List<(Int, Int, Int)>
+
+// The first two are the same way.
+pub const bell_a: Arrangement = [(1, 1, 5), (0, 5, 4), (3, 3, 1), (0, 3, 4)]
+pub const bell_b: Arrangement = [(1, 1, 1), (2, 5, 1), (3, 3, 2), (0, 3, 4)]
+pub const bell_c: Arrangement = [(1, 1, 1), (0, 3, 2), (1, 5, 1), (0, 3, 4)]
+
+// The last of these has the first one's columns, but misses sideways.
+pub const tipping_d: Arrangement = [(1, 2, 2), (0, 1, 1), (3, 4, 2)]
+pub const tipping_e: Arrangement = [(1, 3, 1), (2, 3, 3), (1, 1, 1)]
+pub const tipping_f: Arrangement = [(1, 2, 2), (0, 1, 1), (3, 4, 1)]
+
+// Puts each cluster that's in the tray at its place, whichever turn it has been left at.
+pub fn build(tab: BrowserTab, wanted: Arrangement) {
+  kept = json.decode<Saved>(tab.stored(:local, "bell-curve") else panic("no level is open"))
+  places = kept.arrangement(kept.last_level)
+  for index, (turns, column, row) in wanted {
+    now = places.get(index) else :tray(0)
+    :tray(turn) = now else continue
+    place(tab, index + 1, column, row, turns: (turns - turn).floor_mod(4))
+  }
+}
+
+pub fn pour(tab: BrowserTab) {
+  tab.click("Release")
+  wait(500ms)
+  tab.click("Skip")
+}
+
 // The colors that are drawn in a row of bins, with a list for each bin from the bottom up. It goes
 // by where the beads are on the screen.
 pub fn heaps(tab: BrowserTab, bins: Str = ".bins") -> List<Text> {
@@ -99,7 +133,5 @@ fn is_inside(inner: BoundingBox, outer: BoundingBox) -> Bool {
 
 pub fn win_by_hints(tab: BrowserTab) {
   for _ in 0..8 { tab.press("h") }
-  tab.click("Release")
-  wait(500ms)
-  tab.click("Skip")
+  pour(tab)
 }

@@ -1,6 +1,7 @@
 // The puzzle that's being played, and how its clusters are arranged.
 import ../geometry/snapping
 import ../rules/board { Place }
+import ../rules/collection { Reward }
 import ../rules/hints
 import ../rules/levels { Level }
 import ../rules/round { Round }
@@ -15,6 +16,9 @@ pub var notice: Text? = none
 // The cluster that a hint has just moved.
 pub var hinted: Size? = none
 
+// What the latest win added to the ways and stars.
+pub var reward: Reward? = none
+
 pub live level = @round.level
 pub live board = @round.board
 pub live puzzle = @level.design.puzzle
@@ -25,6 +29,8 @@ pub live can_undo = @round.can_undo()
 pub live can_redo = @round.can_redo()
 pub live has_beads_in_frame = not @board.is_empty()
 pub live has_ways = @level.design.has_ways()
+pub live finds = progress.finds(@level.id)
+pub live found_ways = @finds.map(find => find.way)
 
 live saved_places = progress.arrangement(@level.id)
 live saved_help = progress.is_helped(@level.id)
@@ -119,7 +125,7 @@ pub fn release() -> Bool { @round.release() }
 pub fn judge() {
   @round.judge()
   if @round.phase == :won {
-    progress.note_win(@round)
+    @reward = progress.note_win(@round)
     sound.cheer()
   }
 }

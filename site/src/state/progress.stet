@@ -1,11 +1,16 @@
 // The player's progress, which is kept in the browser.
 import storage
 import ../rules/board { Place }
+import ../rules/collection { Collection, Find, Reward }
 import ../rules/levels { Level }
 import ../rules/round { Round }
 import ../rules/saved { Saved }
 
 live store = storage.slot("bell-curve", Saved())
+
+// This has a slot of its own, so that no move saves over it, even in a tab that still has an
+// earlier version of the page open.
+live collection = storage.slot("bell-curve-ways", Collection())
 
 pub live last_level = @store.value.last_level
 pub live solved_count = levels.all.count(level => is_solved(level.id))
@@ -15,6 +20,8 @@ pub fn is_solved(id: Str) -> Bool { @store.value.is_solved(id) }
 pub fn arrangement(id: Str) -> List<Place> { @store.value.arrangement(id) }
 
 pub fn is_helped(id: Str) -> Bool { @store.value.is_helped(id) }
+
+pub fn finds(id: Str) -> List<Find> { @collection.value.finds(id) }
 
 // The next level that isn't solved, going round to the first if it has to.
 pub fn next_unsolved(after: Str) -> Level? {
@@ -26,12 +33,16 @@ pub fn note_visit(id: Str) { @store.change(saved => saved.note_visit(id)) }
 
 pub fn note_arrangement(round: Round) { @store.change(saved => saved.note_arrangement(round)) }
 
-pub fn note_win(round: Round) { @store.change(saved => saved.note_win(round)) }
+pub fn note_win(round: Round) -> Reward? {
+  @store.change(saved => saved.note_win(round))
+  @collection.change(kept => kept.note_win(round))
+}
 
 // A tab that the browser has put to sleep isn't told what the others save meanwhile.
 task catch_up_on_waking {
   loop {
     await Window.wait_for(["focus", "pageshow"])
     @store.read_again()
+    @collection.read_again()
   }
 }

@@ -19,6 +19,7 @@
 }
 
 .report p { margin: 0; }
+.news { display: inline-block; font-weight: 600; }
 .helped { color: var(--brass); font-size: 0.85em; }
 
 .report[data-phase="won"] { border-color: var(--good); background: #6fe3ab1f; }

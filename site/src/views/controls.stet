@@ -1,5 +1,6 @@
 // What the game has to say, and the buttons that go with it.
 import icons { Icon }
+import ../rules/way { way_of }
 import ../state/commands { Advance, Command }
 import ../state/game
 import ../state/hand
@@ -10,7 +11,10 @@ import ./wording
 pub view Controls() {
   <section class="controls">
     <div class="report" data-phase={release.phase.name}>
-      <p class="message" role="status">{message()}</p>
+      <p role="status">
+        <span class="message">{message()}</span>
+        if news() is some(words) { " " <b class="news">{words}</b> }
+      </p>
       // This has a region of its own, so that it's not read out again at every move.
       <p class="helped" role="status">
         if game.has_ways and game.round.is_helped { {how_to_start_afresh()} }
@@ -65,6 +69,27 @@ fn message() -> Text {
     :pouring => "The glue dissolves, and every bead drops straight down."
     :won => "Exact! All {beads.size} beads landed where they should."
     :missed => wording.miss(game.puzzle, beads)
+  }
+}
+
+// What the win in the message, or the one that it forecasts, means for the level's ways.
+fn news() -> Str? {
+  if release.phase == :won {
+    return game.reward.map(reward => wording.reward(reward.is_new, reward.star))
+  }
+
+  is_forecasting = release.phase == :arranging
+    and game.notice is none
+    and not hand.is_steering
+    and settings.shows_forecast
+  if not (is_forecasting and game.has_ways and game.puzzle.is_won_by(hand.preview.beads())) {
+    return none
+  }
+
+  if game.found_ways.has(way_of(hand.preview)) {
+    "You've found this way already."
+  } else {
+    "You haven't found this way yet."
   }
 }
 

@@ -1,5 +1,6 @@
-// The sentences that say how the bins stand.
+// The sentences that say how the bins stand, and what a win has earned.
 import ../rules/cluster { Bead }
+import ../rules/collection { Star }
 import ../rules/puzzle { Landing, Puzzle }
 
 pub fn progress(puzzle: Puzzle, beads: [Bead], shows_forecast: Bool) -> Text {
@@ -39,4 +40,12 @@ fn faults(landings: [Landing]) -> Text {
 
   last = parts.pop() else return "every bin matches"
   if parts.is_empty() { last } else { "{parts.join(", ")} and {last}" }
+}
+
+pub table reward(is_new: Bool, star: Star) -> Str {
+  true  | :earned      => "It's a new way, and it earns a star!"
+  true  | _            => "It's a new way, but help means no star."
+  false | :earned      => "This way isn't new, but now it earns its star!"
+  false | :had_already => "This way isn't new, and has its star already."
+  false | :withheld    => "This way isn't new, and help means no star."
 }
