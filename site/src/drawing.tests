@@ -44,8 +44,8 @@ test "the forecast has each bead's color, in the order that they would land" {
 test "each level's card has its own heap" {
   tab = open_tab("/")
   tab.click("Levels")
-  expect tab.count(css("[aria-label='Two Dice'] circle")) == 16
-  expect tab.count(css("[aria-label='Snowcap'] circle[data-color=pearl]")) == 4
+  expect tab.count(css("[aria-label^='Two Dice,'] circle")) == 16
+  expect tab.count(css("[aria-label^='Snowcap,'] circle[data-color=pearl]")) == 4
 }
 
 fn middle_y(box: BoundingBox) -> F64 { box.y + box.height / 2.0 }

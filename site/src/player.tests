@@ -23,6 +23,16 @@ pub fn message(tab: BrowserTab) -> Text { tab.texts(css(".message")).join(" ") }
 
 pub fn news(tab: BrowserTab) -> Text { tab.texts(css(".news")).join("") }
 
+pub fn score(tab: BrowserTab) -> Text { tab.texts(css(".brief .score")).join("") }
+
+// The line at the top of Levels, which has to be open.
+pub fn totals(tab: BrowserTab) -> Text { tab.texts(css("dialog hgroup p")).join("") }
+
+pub fn choose_level(tab: BrowserTab, title: Str) {
+  tab.click("Levels")
+  tab.click(css(".level[aria-label^='{title},']"))
+}
+
 pub fn word_of_help(tab: BrowserTab) -> Text { tab.texts(css(".helped")).join("") }
 
 pub fn is_helped(tab: BrowserTab) -> Bool { word_of_help(tab) != "" }
@@ -103,6 +113,20 @@ pub fn build(tab: BrowserTab, wanted: Arrangement) {
     :tray(turn) = now else continue
     place(tab, index + 1, column, row, turns: (turns - turn).floor_mod(4))
   }
+}
+
+// Each cluster's counts and place, as a screen reader gets them.
+pub fn picture(tab: BrowserTab) -> List<Text> {
+  List.filled_by(tab.count(css(".cluster")), index => whereabouts(tab, index + 1))
+}
+
+// The same, for an arrangement that's built by hand in another browser.
+pub fn picture_of(level: Str, wanted: Arrangement) -> List<Text> {
+  tab = open_quiet_tab("another")
+  tab.visit("/?level={level}")
+  tab.press("e")
+  build(tab, wanted)
+  picture(tab)
 }
 
 pub fn pour(tab: BrowserTab) {

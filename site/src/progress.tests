@@ -23,8 +23,8 @@ test "a win leads to the next level, and is still marked after a reload" {
   tab.visit("/")
   expect title(tab) == "Two Dice"
   tab.click("Levels")
-  expect tab.texts(css(".level.solved")) == ["The Bell Curve ✓"]
-  expect tab.is_visible("1 of {levels.all.size} solved")
+  expect tab.texts(css(".level.solved .name")) == ["The Bell Curve ✓"]
+  expect player.totals(tab) == "1 of {levels.all.size} solved, 1 of 34 ways, 1 star"
 }
 
 test "neither a miss nor a full frame that's never released counts as solved" {
@@ -34,7 +34,7 @@ test "neither a miss nor a full frame that's never released counts as solved" {
   tab.click("Release")
   wait(3s)
   tab.click("Levels")
-  expect tab.is_visible("0 of {levels.all.size} solved")
+  expect player.totals(tab) == "0 of {levels.all.size} solved, 0 of 34 ways, 0 stars"
 }
 
 test "Undo after a win glues the clusters again, and winning twice counts once" {
@@ -50,8 +50,7 @@ test "Undo after a win glues the clusters again, and winning twice counts once" 
 test "each level keeps its own arrangement, through Back and a reload" {
   tab = open_tab("/")
   place(tab, 1, 3, 2, turns: 1)
-  tab.click("Levels")
-  tab.click("The Long Tail")
+  player.choose_level(tab, "The Long Tail")
   expect tallies(tab) == "0/5 0/5 0/4 0/2 0/2 0/1 0/1"
   tab.back()
   expect tallies(tab) == "0/1 0/2 1/4 2/5 2/4 0/2 0/1"
@@ -61,8 +60,7 @@ test "each level keeps its own arrangement, through Back and a reload" {
 
 test "leaving a level in the middle of a pour, or with a cluster in hand, carries nothing over" {
   tab = open_tab("/?level=peaks")
-  tab.click("Levels")
-  tab.click("The Bell Curve")
+  player.choose_level(tab, "The Bell Curve")
   build_the_bell(tab)
   tab.click("Release")
   wait(1s)
@@ -87,7 +85,7 @@ test "two tabs don't erase each other's work" {
   placed = tallies(other)
   other.reload()
   other.click("Levels")
-  expect other.texts(css(".level.solved")) == ["The Bell Curve ✓"]
+  expect other.texts(css(".level.solved .name")) == ["The Bell Curve ✓"]
   one.click("Next level")
   expect tallies(one) == placed
 }
@@ -136,7 +134,7 @@ test "progress that was saved by an earlier version is still there" {
   expect whereabouts(tab, 1) == "Cluster 1, columns of 1, 2, 1, in the tray"
   expect whereabouts(tab, 2) == "Cluster 2, columns of 3, 1, from column 3 and row 2"
   tab.click("Levels")
-  expect tab.texts(css(".level.solved")) == ["The Bell Curve ✓"]
+  expect tab.texts(css(".level.solved .name")) == ["The Bell Curve ✓"]
 }
 
 test "a winning pour that's left before its verdict solves no level, until it's released again" {
@@ -144,8 +142,7 @@ test "a winning pour that's left before its verdict solves no level, until it's 
   tab = open_tab("/?level=dice")
   tab.set_frame_rate(10)
   for _ in 0..4 { tab.press("h") }
-  tab.click("Levels")
-  tab.click("The Bell Curve")
+  player.choose_level(tab, "The Bell Curve")
   build_the_bell(tab)
   tab.click("Release")
   wait(1s)
@@ -153,12 +150,12 @@ test "a winning pour that's left before its verdict solves no level, until it's 
   wait(3s)
   expect message(tab) == "Every bin matches. Release the beads!"
   tab.click("Levels")
-  expect tab.is_visible("0 of {levels.all.size} solved")
+  expect player.totals(tab) == "0 of {levels.all.size} solved, 0 of 34 ways, 0 stars"
   tab.click("Close")
   tab.click("Release")
   wait(3s)
   tab.click("Levels")
-  expect tab.texts(css(".level.solved")) == ["{title(tab)} ✓"]
+  expect tab.texts(css(".level.solved .name")) == ["{title(tab)} ✓"]
 }
 
 test "a level that tips isn't solved until its second pour is over" {
@@ -168,9 +165,9 @@ test "a level that tips isn't solved until its second pour is over" {
   tab.click("Release")
   tab.click("Levels")
   wait(6s)
-  expect tab.is_visible("0 of {levels.all.size} solved")
+  expect player.totals(tab) == "0 of {levels.all.size} solved, 0 of 34 ways, 0 stars"
   wait(1s)
-  expect tab.texts(css(".level.solved")) == ["Tipping Point ✓"]
+  expect tab.texts(css(".level.solved .name")) == ["Tipping Point ✓"]
 }
 
 test "undoing, redoing and emptying the frame are saved, as any other move is" {

@@ -1,6 +1,9 @@
-// What the page says of a way as it's forecast and won.
-import test_tabs { open_tab, wait }
-import ./player { bell_a, bell_b, bell_c, build, carry, message, news, open_quiet_tab, place, pour }
+// Finding ways and earning their stars.
+import test_tabs { css, open_tab, wait }
+import ./player {
+  bell_a, bell_b, bell_c, build, carry, is_helped, message, news, open_quiet_tab, place, pour,
+  score, totals,
+}
 
 with test_tabs
 
@@ -67,4 +70,113 @@ test "a way and its star outlast a save by a tab that has the earlier version op
   build(tab, bell_a)
   pour(tab)
   expect news(tab) == "This way isn't new, and has its star already."
+}
+
+test "a new browser has none of the 34 ways, and a workshop puzzle adds none" {
+  tab = open_quiet_tab("mine")
+  expect score(tab) == "0 of 6 ways 0 stars"
+  tab.visit("/?level=curve-3353124-2")
+  for _ in 0..8 { tab.press("h") }
+  before_release = tab.screen()
+  pour(tab)
+  expect message(tab) == "Exact! All 21 beads landed where they should."
+  for shown in [before_release, tab.screen()] {
+    for word in ["way", "star", "help"] { expect not shown.lower_ascii().contains(word) }
+  }
+
+  tab.click("Levels")
+  expect totals(tab) == "0 of 15 solved, 0 of 34 ways, 0 stars"
+  expect tab.texts(css(".level .score")) == [6, 4, 3, 2, 2, 2, 2, 1, 1, 1, 2, 1, 2, 4, 1].map(
+    ways => "0 of {ways.with_noun("way", "ways")} 0 stars"
+  )
+}
+
+test "Levels has each level's ways and stars, for a screen reader too, and their totals" {
+  tab = open_quiet_tab("mine")
+  build(tab, bell_a)
+  pour(tab)
+  for key in ["ctrl+z", "e", "h", "e"] { tab.press(key) }
+  build(tab, bell_c)
+  pour(tab)
+  tab.visit("/?level=sunrise")
+  player.win_by_hints(tab)
+  tab.click("Levels")
+  expect totals(tab) == "2 of 15 solved, 3 of 34 ways, 2 stars"
+  expect tab.texts(css(".solved .score")) == ["2 of 6 ways 2 stars", "1 of 1 way 0 stars"]
+  expect tab.is_visible("The Bell Curve, solved, 2 of 6 ways, 2 stars")
+  expect tab.is_visible("Two Dice, 0 of 4 ways, 0 stars")
+}
+
+test "a hint that's undone still costs the star, after a reload or in another tab" {
+  (tab, other) = (open_quiet_tab("shared"), open_quiet_tab("shared"))
+  place(tab, 1, 1, 5, turns: 1)
+  tab.click("Hint")
+  tab.click("Undo")
+  expect is_helped(tab)
+  tab.reload()
+  finisher = if each(false, true) { other } else { tab }
+  build(finisher, bell_a)
+  pour(finisher)
+  for either in [tab, other] { expect score(either) == "1 of 6 ways 0 stars" }
+}
+
+test "a hint in an empty frame costs nothing once it's undone" {
+  tab = open_quiet_tab("mine")
+  tab.click("Hint")
+  tab.click("Undo")
+  expect tab.is_disabled("Empty the frame") and not is_helped(tab)
+  build(tab, bell_a)
+  pour(tab)
+  expect score(tab) == "1 of 6 ways 1 star"
+}
+
+test "emptying a hinted frame and undoing that doesn't earn a star" {
+  tab = open_quiet_tab("mine")
+  for _ in 0..4 { tab.press("h") }
+  tab.click("Empty the frame")
+  expect not is_helped(tab)
+  tab.click("Undo")
+  expect is_helped(tab)
+  pour(tab)
+  expect score(tab) == "1 of 6 ways 0 stars"
+}
+
+test "neither a sideways miss nor a pour that's left finds a way" {
+  tab = open_quiet_tab("mine")
+  tab.set_frame_rate(10)
+  tab.visit("/?level=tipping")
+  build(tab, player.tipping_f)
+  pour(tab)
+  expect message(tab).starts_with("Not yet. Upright, every bin matches. Sideways, 1 bin is short")
+  expect score(tab) == "0 of 2 ways 0 stars"
+  tab.click("Glue again")
+  for key in ["down", "enter"] { tab.press_in(player.cluster(3), key) }
+  tab.click("Release")
+  wait(3s)
+  player.choose_level(tab, "Staircase")
+  wait(8s)
+  player.choose_level(tab, "Tipping Point")
+  expect score(tab) == "0 of 2 ways 0 stars"
+  tab.click("Release")
+  wait(8s)
+  expect score(tab) == "1 of 2 ways 1 star"
+}
+
+// The page wrote this before it had ways, once the first level had been won.
+const earlier_progress = `{"solved":["bell"],"arrangements":{"bell":[`
+  + `{"frame":{"pivot":{"x":1,"y":4},"turn":1}},{"frame":{"pivot":{"x":5,"y":4},"turn":0}},`
+  + `{"frame":{"pivot":{"x":3,"y":1},"turn":3}},{"frame":{"pivot":{"x":3,"y":4},"turn":0}}`
+  + `]},"last_level":"bell"}`
+
+test "a level that was solved earlier has no ways yet, and its arrangement earns no star" {
+  tab = open_quiet_tab("mine")
+  tab.store(:local, "bell-curve", earlier_progress)
+  tab.reload()
+  expect score(tab) == "0 of 6 ways 0 stars"
+  expect player.picture(tab) == player.picture_of("bell", bell_a)
+  tab.click("Levels")
+  expect tab.is_visible("The Bell Curve, solved, 0 of 6 ways, 0 stars")
+  tab.click("Close")
+  pour(tab)
+  expect score(tab) == "1 of 6 ways 0 stars"
 }

@@ -55,7 +55,7 @@ test "a pour is only glued again by a tab that changes its arrangement" {
   wait(3s)
   expect message(one) == "Bins that match: 4 of 7."
   one.click("Levels")
-  expect one.is_visible("0 of 15 solved")
+  expect player.totals(one) == "0 of 15 solved, 0 of 34 ways, 0 stars"
 }
 
 test "a tab that slept through a change catches up as it wakes" {

@@ -84,7 +84,7 @@ test "a workshop puzzle can have layers and tip, and the next one does too" {
   tab.click("Try a new curve")
   expect tab.address() != first and tab.address().contains("-layers-tips-")
   tab.click("Levels")
-  expect tab.is_visible("0 of 15 solved")
+  expect player.totals(tab) == "0 of 15 solved, 0 of 34 ways, 0 stars"
 }
 
 test "a link to a curve that can't be cut opens the first level" {

@@ -2,6 +2,7 @@
 // to them by showing the round that won.
 import json { Json }
 import ./board { Place }
+import ./levels { Level }
 import ./round { Round }
 import ./way { Way, way_of }
 
@@ -45,6 +46,17 @@ spec fn Collection.has_way(self, id: Str, way: Way) -> Bool {
 
 spec fn Collection.has_star(self, id: Str, way: Way) -> Bool {
   any find in @finds(id) { find.way == way and find.has_star }
+}
+
+pub data Score { found: Int, ways: Int, stars: Int }
+
+// The ways and stars of these levels together.
+pub fn Collection.score(self, counted: [Level]) -> Score {
+  Score {
+    found: counted.sum(level => @finds(level.id).size),
+    ways: counted.sum(level => level.design.wins.size),
+    stars: counted.sum(level => @finds(level.id).count(find => find.has_star)),
+  }
 }
 
 pub type Star = earned | had_already | withheld

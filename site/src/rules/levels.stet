@@ -23,8 +23,6 @@ const tipping_levels = tipping.in_order()
 
 pub const all: List<Level> = curve_levels + layer_levels + tipping_levels
 
-pub const way_count = all.sum(level => level.design.wins.size)
-
 pub fn find(id: Str) -> Level? { all.first_where(level => level.id == id) }
 
 pub fn heading(level: Level) -> Text {

@@ -32,5 +32,4 @@ test "lines, squares and even corners aren't crooked" {
 
 test "the levels have 34 ways between them" {
   expect all.map(level => level.design.wins.size) == [6, 4, 3, 2, 2, 2, 2, 1, 1, 1, 2, 1, 2, 4, 1]
-  expect way_count == 34
 }

@@ -1,7 +1,7 @@
 // The player's progress, which is kept in the browser.
 import storage
 import ../rules/board { Place }
-import ../rules/collection { Collection, Find, Reward }
+import ../rules/collection { Collection, Find, Reward, Score }
 import ../rules/levels { Level }
 import ../rules/round { Round }
 import ../rules/saved { Saved }
@@ -14,6 +14,7 @@ live collection = storage.slot("bell-curve-ways", Collection())
 
 pub live last_level = @store.value.last_level
 pub live solved_count = levels.all.count(level => is_solved(level.id))
+pub live total = @collection.value.score(levels.all)
 
 pub fn is_solved(id: Str) -> Bool { @store.value.is_solved(id) }
 
@@ -22,6 +23,8 @@ pub fn arrangement(id: Str) -> List<Place> { @store.value.arrangement(id) }
 pub fn is_helped(id: Str) -> Bool { @store.value.is_helped(id) }
 
 pub fn finds(id: Str) -> List<Find> { @collection.value.finds(id) }
+
+pub fn score(level: Level) -> Score { @collection.value.score([level]) }
 
 // The next level that isn't solved, going round to the first if it has to.
 pub fn next_unsolved(after: Str) -> Level? {

@@ -1,6 +1,7 @@
 .brief {
   grid-area: brief;
   align-self: end;
+  position: relative;
 }
 
 .chapter {
@@ -35,8 +36,15 @@ h2 {
 
 .title button { padding-inline: 0.4rem; color: var(--brass); }
 
+.ways { width: fit-content; margin-top: 0.8rem; }
+
 @media (orientation: portrait), (height < 32rem) {
   .chapter { font-size: 0.7rem; }
   h2 { margin: 0 0 0.15rem; font-size: 1.45rem; }
   .note { font-size: 0.85rem; line-height: 1.3; }
+}
+
+/* It's beside the title, so that it takes no height from the stage. */
+@media (orientation: portrait) {
+  .ways { position: absolute; top: 0; right: 0; width: min-content; margin: 0; font-size: 0.8rem; }
 }

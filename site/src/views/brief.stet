@@ -1,9 +1,11 @@
-// The level's name, and a line about it.
+// The level's name, a line about it, and its ways.
 import browser
 import icons { Icon }
 import widgets/toasts
 import ../rules/levels
 import ../state/game
+import ../state/progress
+import ./score { ScoreLine }
 
 pub view Brief() {
   <section class="brief">
@@ -15,6 +17,9 @@ pub view Brief() {
       }
     </div>
     <p class="note">{game.level.note}</p>
+    if game.has_ways {
+      <div class="ways"><ScoreLine score={progress.score(game.level)}/></div>
+    }
   </section>
 }
 

@@ -35,6 +35,7 @@ li { margin: 0; }
 
 .level:hover { background: #ffffff1a; }
 .level[aria-current] { border-color: var(--brass); }
+.level small { margin-top: -0.3rem; color: var(--haze); font-size: 0.72rem; }
 .level b { color: var(--good); }
 
 svg { width: 86%; }

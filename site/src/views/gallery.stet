@@ -4,12 +4,14 @@ import ../rules/pour { Bin }
 import ../state/address
 import ../state/game
 import ../state/progress
+import ./score { ScoreLine }
 import ./sheet { Sheet }
+import ./wording
 
 pub view Gallery(on.close) {
   <Sheet
     title="Levels"
-    subtitle="{progress.solved_count} of {levels.all.size} solved"
+    subtitle="{progress.solved_count} of {levels.all.size} solved, {wording.ways_and_stars(progress.total)}"
     on.close={on.close()}
   >
     for chapter in Chapter.all if chapter != :workshop {
@@ -34,19 +36,21 @@ pub view Gallery(on.close) {
 view Card(level: Level, on.choose) {
   is_solved = progress.is_solved(level.id)
   is_open = level.id == game.level.id
+  score = progress.score(level)
 
   <button
     class="plain level"
     class.solved={is_solved}
     aria-current={if is_open { "page" }}
-    aria-label={if is_solved { "{level.title}, solved" } else { level.title }}
+    aria-label="{level.title}{if is_solved { ", solved" } else { "" }}, {wording.ways_and_stars(score)}"
     autofocus={is_open}
     on.click={on.choose()}
   >
     <Heap bins={level.design.puzzle.bins}/>
-    <span>
+    <span class="name">
       {level.title}if is_solved { <b>" ✓"</b> }
     </span>
+    <small><ScoreLine score={score}/></small>
   </button>
 }
 

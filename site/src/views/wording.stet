@@ -1,6 +1,6 @@
 // The sentences that say how the bins stand, and what a win has earned.
 import ../rules/cluster { Bead }
-import ../rules/collection { Star }
+import ../rules/collection { Score, Star }
 import ../rules/puzzle { Landing, Puzzle }
 
 pub fn progress(puzzle: Puzzle, beads: [Bead], shows_forecast: Bool) -> Text {
@@ -49,3 +49,9 @@ pub table reward(is_new: Bool, star: Star) -> Str {
   false | :had_already => "This way isn't new, and has its star already."
   false | :withheld    => "This way isn't new, and help means no star."
 }
+
+pub fn ways(score: Score) -> Text { "{score.found} of {score.ways.with_noun("way", "ways")}" }
+
+pub fn stars(score: Score) -> Text { score.stars.with_noun("star", "stars") }
+
+pub fn ways_and_stars(score: Score) -> Text { "{ways(score)}, {stars(score)}" }
