@@ -1,5 +1,8 @@
 import test_tabs { css, open_tab, role, wait }
-import ./player { message, place, tallies, whereabouts }
+import ./player {
+  build, message, news, open_quiet_tab, picture, picture_of, place, pour, score, tallies,
+  whereabouts,
+}
 
 with test_tabs
 
@@ -52,4 +55,19 @@ test "a hint takes a spare cluster out, and says so" {
   tab.click(hint)
   expect message(tab) == "This one was in the way, so it's back in the tray."
   expect whereabouts(tab, 3).ends_with("in the tray")
+}
+
+test "an arrangement that wins by a found way gets hints toward one that isn't found" {
+  tab = open_quiet_tab("mine")
+  tab.visit("/?level=tipping")
+  build(tab, player.tipping_d)
+  pour(tab)
+  tab.click("Undo")
+  tab.press("h")
+  expect tab.count(css(".hinted")) == 1 and message(tab).starts_with("This one")
+  player.hint_until_it_matches(tab)
+  expect picture(tab) == picture_of("tipping", player.tipping_e)
+  expect news(tab) == "You haven't found this way yet."
+  pour(tab)
+  expect score(tab) == "2 of 2 ways 1 star"
 }

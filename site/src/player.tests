@@ -155,6 +155,15 @@ fn is_inside(inner: BoundingBox, outer: BoundingBox) -> Bool {
   outer.x < x < outer.x + outer.width and outer.y < y < outer.y + outer.height
 }
 
+pub fn hint_until_it_matches(tab: BrowserTab) {
+  for _ in 0..12 {
+    if message(tab) == "Every bin matches. Release the beads!" { return }
+    tab.press("h")
+  }
+
+  panic("the hints didn't lead to a win")
+}
+
 pub fn win_by_hints(tab: BrowserTab) {
   for _ in 0..8 { tab.press("h") }
   pour(tab)

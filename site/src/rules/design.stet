@@ -4,7 +4,7 @@ import ./cluster { Bead, Cell, Cluster, Color, Pose, Turn, after_turning, all_tu
 import ./pour { Bin }
 import ./puzzle { Puzzle }
 import ./search
-import ./way { way_of }
+import ./way { Way, way_of }
 
 // `answer` is there for hints, and has no part in judging a win. `wins` has a board for each way
 // that there is to collect, so a workshop puzzle has none.
@@ -22,6 +22,10 @@ pub type Design {
   }
 
 pub fn Design.has_ways(self) -> Bool { not @wins.is_empty() }
+
+pub fn Design.has_unfound(self, found: [Way]) -> Bool {
+  @wins.any(win => not found.has(way_of(win)))
+}
 
 // This is too slow for a page, so it's for the levels, which are made as the site is built.
 pub fn Design.list_ways(edit self) {

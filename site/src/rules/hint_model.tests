@@ -147,19 +147,36 @@ fn partly_right(puzzle: Puzzle, wins: [List<Place>], edit rng: Rng) -> Board {
   board
 }
 
+// Hints are tried with each choice of the level's ways as those that have been found.
 fn expect_hints_agree(dealt: Design) {
-  wins = every_win(dealt.puzzle)
+  all_wins = every_win(dealt.puzzle)
+  for choice in 0..(1 << dealt.wins.size) {
+    var found = List<Board>()
+    for at, win in dealt.wins {
+      if (choice >> at) % 2 == 1 { found.push(win) }
+    }
+
+    expect_hints_agree_after(dealt, all_wins, found, trials: if choice == 0 { 60 } else { 12 })
+  }
+}
+
+fn expect_hints_agree_after(dealt: Design, all_wins: [List<Place>], found: [Board], trials: Int) {
+  known = found.map(win => bins_hit(dealt.puzzle, win.places()))
+  unfound = all_wins.filter(win => not known.has(bins_hit(dealt.puzzle, win)))
+  wins = if unfound.is_empty() { all_wins } else { unfound }
   var rng = random.new(1), kinds = Set<hints.Kind>()
-  for trial in 0..60 {
+  for trial in 0..trials {
     start = if trial % 3 == 0 {
       scattered(dealt.puzzle, trial)
+    } else if trial % 6 == 1 and not found.is_empty() {
+      found[rng.below(found.size)]
     } else {
-      partly_right(dealt.puzzle, wins, edit rng)
+      partly_right(dealt.puzzle, all_wins, edit rng)
     }
 
     var board = copy start
     for _ in 0..2 * board.pieces.size {
-      hint = hints.for_board(dealt, board) else break
+      hint = hints.for_board(dealt, board, found: found.map(win => way_of(win))) else break
       expect_sound(hint, board, wins)
       expect board.move(hint.index, hint.place)
       kinds.add(hint.kind)
@@ -167,10 +184,13 @@ fn expect_hints_agree(dealt: Design) {
 
     // The hints have won, and no other win would have left more of the player's work in place.
     expect dealt.puzzle.is_won_by(board.beads())
+    expect unfound.is_empty() or not known.has(bins_hit(dealt.puzzle, board.places()))
     expect count_staying(start, board.places()) == most_that_can_stay(start, wins)
   }
 
-  expect hints.Kind.all.filter(kind => not kinds.has(kind)) == []
+  if found.is_empty() {
+    expect hints.Kind.all.filter(kind => not kinds.has(kind)) == []
+  }
 }
 
 test "on every level, hints keep as many clusters in place as trying every arrangement can" {

@@ -1,35 +1,51 @@
 // A hint is one move toward a win. It builds on the player's own arrangement where it can, since
 // any arrangement that gives the profiles is as good as the one that the puzzle was made from.
+// While a level has ways that haven't been found, it heads only for those.
 import ./board { Board, Place, is_like }
 import ./design { Design }
 import ./puzzle { Puzzle }
 import ./search
+import ./way { Way, way_of }
 
 pub type Kind = added | moved | removed
 
 pub data Hint { kind: Kind, index: Size, place: Place }
 
-// Returns none if the board already wins.
-pub fn for_board(dealt: Design, board: Board) -> Hint? {
-  proved require dealt.puzzle.owns(board)
-  spec win = nearest_answer(dealt, board)
+// The ways that hints steer clear of, which are those that have been found, until they all have.
+fn ways_to_avoid(dealt: Design, found: [Way]) -> List<Way> {
+  if dealt.has_unfound(found) { found } else { [] }
+}
 
-  // There's a hint for every board that doesn't win yet, and it's a move toward one that does.
-  claim (result is none) == dealt.puzzle.is_won_by(board.beads())
+// Whether a board is what hints head for: a win, and by an unfound way if the level has one.
+pub fn is_goal(dealt: Design, board: Board, found: [Way]) -> Bool {
+  claim result
+    == (dealt.puzzle.is_won_by(board.beads())
+      and (not found.has(way_of(board)) or every win in dealt.wins { found.has(way_of(win)) }))
+
+  dealt.puzzle.is_won_by(board.beads()) and not ways_to_avoid(dealt, found).has(way_of(board))
+}
+
+// Returns none if the board is a goal already.
+pub fn for_board(dealt: Design, board: Board, found: [Way] = []) -> Hint? {
+  proved require dealt.puzzle.owns(board)
+  spec win = nearest_answer(dealt, board, found)
+
+  // There's a hint for every board that isn't a goal yet, and it's a move toward one that is.
+  claim (result is none) == is_goal(dealt, board, found)
   claim if result is some(hint) {
-    dealt.puzzle.is_solved_by(win) and leads_toward(hint, board, win)
+    dealt.puzzle.is_solved_by(win) and is_goal(dealt, win, found) and leads_toward(hint, board, win)
   }
 
   // Nothing in the frame is disturbed if the search can finish the arrangement as it is.
   claim if result is some(hint) and hint.kind != :added {
-    search.finish(dealt.puzzle, board) is none
+    search.finish(dealt.puzzle, board, avoided: ways_to_avoid(dealt, found)) is none
   }
 
-  if dealt.puzzle.is_won_by(board.beads()) { return none }
-  goal = nearest_answer(dealt, board)
+  if is_goal(dealt, board, found) { return none }
+  goal = nearest_answer(dealt, board, found)
   hint = step_toward(board, goal)
 
-  // A board that had the goal's beads would have won already.
+  // A board that had the goal's beads would have been one already.
   prove if hint is none { identical(board.beads(), goal.beads()) } by {
     flat_map_same(board.pieces, piece => piece.beads, goal.pieces, piece => piece.beads)
   }
@@ -87,19 +103,23 @@ fn next_to_move(board: Board, goal: Board) -> Size? {
 }
 
 // An answer that keeps as many of the player's clusters where they are as it can.
-fn nearest_answer(dealt: Design, board: Board) -> Board {
+fn nearest_answer(dealt: Design, board: Board, found: [Way]) -> Board {
   proved require dealt.puzzle.owns(board)
-  claim dealt.puzzle.is_solved_by(result)
-  claim if search.finish(dealt.puzzle, board) is not none { result.builds_on(board) }
+  spec shunned = ways_to_avoid(dealt, found)
+  claim dealt.puzzle.is_solved_by(result) and not shunned.has(way_of(result))
+  claim if search.finish(dealt.puzzle, board, avoided: shunned) is not none {
+    result.builds_on(board)
+  }
 
   // Whichever clusters are chosen, the search found no win that would keep more than this one does.
   claim every part in parts_of(board) {
     if count_kept(board, part) > count_kept(board, result) {
-      search.finish(dealt.puzzle, part) is none
+      search.finish(dealt.puzzle, part, avoided: shunned) is none
     }
   }
 
-  if search.finish(dealt.puzzle, board) is some(finished) {
+  avoided = ways_to_avoid(dealt, found)
+  if search.finish(dealt.puzzle, board, avoided: avoided) is some(finished) {
     prove every part in parts_of(board) {
       count_kept(board, part) <= count_kept(board, finished)
     } by {
@@ -109,15 +129,24 @@ fn nearest_answer(dealt: Design, board: Board) -> Board {
     return finished
   }
 
-  var answer = dealt.answer
+  var answer = any_answer(dealt, avoided)
   for part in parts_of(board) {
     if count_kept(board, part) > count_kept(board, answer)
-        and search.finish(dealt.puzzle, part) is some(finished) {
+        and search.finish(dealt.puzzle, part, avoided: avoided) is some(finished) {
       answer = finished
     }
   }
 
   answer
+}
+
+// A win to head for if none of the player's clusters can stay.
+fn any_answer(dealt: Design, avoided: [Way]) -> Board {
+  claim dealt.puzzle.is_solved_by(result) and not avoided.has(way_of(result))
+
+  if not avoided.has(way_of(dealt.answer)) { return dealt.answer }
+  dealt.wins.first_where(win => not avoided.has(way_of(win)))
+    else panic("some way is never avoided")
 }
 
 // How many of the clusters in the frame are at the same place on the `other` board.

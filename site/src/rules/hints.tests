@@ -70,3 +70,14 @@ test "a frame that's one move from a win is given that move" {
   expect hint.index == 0 and board.move(hint.index, hint.place)
   expect dealt.puzzle.is_won_by(board.beads())
 }
+
+test "once every way is found, hints are what they are with none found" {
+  set_time_limit(120s)
+  for level in levels.all {
+    found = level.design.wins.map(win => way_of(win))
+    for board in level.design.wins
+        + List.filled_by(5, seed => scattered(level.design.puzzle, seed)) {
+      expect for_board(level.design, board, found: found) == for_board(level.design, board)
+    }
+  }
+}

@@ -5,6 +5,7 @@ import extra/undo as history
 import ./board { Board, Place }
 import ./hints { Hint }
 import ./levels { Level }
+import ./way { Way }
 
 pub type Phase = arranging | pouring | won | missed
 
@@ -107,7 +108,7 @@ fn Round.note_step(edit self, take before: Snapshot) {
 
 // Makes the move that a hint suggests, and returns it. That's help, unless there's nothing to
 // change.
-pub fn Round.take_hint(edit self) -> Hint? {
+pub fn Round.take_hint(edit self, found: [Way]) -> Hint? {
   claim if result is some(hint) {
     @board.pieces[hint.index].place == hint.place and @is_helped == not @board.is_empty()
   } else {
@@ -115,7 +116,7 @@ pub fn Round.take_hint(edit self) -> Hint? {
   }
 
   if @phase != :arranging { return none }
-  hint = try hints.for_board(@level.design, @board)
+  hint = try hints.for_board(@level.design, @board, found: found)
   if not @move(hint.index, hint.place) { panic("a hint always has room") }
   @is_helped = not @board.is_empty()
   hint

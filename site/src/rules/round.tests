@@ -106,7 +106,7 @@ test "a round agrees with a plain list of its boards and their help" (steps: Lis
         model.set_help(is_helped)
       }
       :hint => {
-        _ = round.take_hint()
+        _ = round.take_hint([])
         if hints.for_board(dealt, model.boards[model.at]) is some(hint) {
           model.change((edit board) => board.move(hint.index, hint.place))
           model.set_help(true)

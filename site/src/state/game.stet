@@ -24,7 +24,6 @@ pub live board = @round.board
 pub live puzzle = @level.design.puzzle
 pub live has_layers = @puzzle.has_layers()
 pub live tips = @puzzle.side_bins is not none
-pub live is_ready = @puzzle.is_won_by(@board.beads())
 pub live can_undo = @round.can_undo()
 pub live can_redo = @round.can_redo()
 pub live has_beads_in_frame = not @board.is_empty()
@@ -89,14 +88,14 @@ pub fn turn(index: Size, quarters: Int) {
 }
 
 pub fn take_hint() {
-  hint = @round.take_hint() else {
+  hint = @round.take_hint(@found_ways) else {
     @notice = "There's nothing to change. Release the beads!"
     return
   }
 
   after_change()
   @hinted = hint.index
-  if not @is_ready { @notice = explain(hint.kind) }
+  if not hints.is_goal(@level.design, @board, @found_ways) { @notice = explain(hint.kind) }
 }
 
 table explain(kind: hints.Kind) -> Str {
