@@ -114,6 +114,11 @@ def russian_goes_by_position_and_dvorak_by_letter(page):
     expect(page.message(), HINTED, "Russian H")
 
     page.start_afresh()
+    for typed, position in [("р", "H")] * 4 + [("п", "G")] * 2 + [("а", "F")]:
+        page.press(typed, position)
+    expect(page.message(), UNTOUCHED, "a win and Russian F")
+
+    page.start_afresh()
     page.press("d", "H")
     expect(page.message(), UNTOUCHED, "Dvorak's d")
     page.press("h", "J")

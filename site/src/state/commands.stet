@@ -14,10 +14,12 @@ pub table Command | label: Str                    | keys: Str {
   undo            | "Undo"                        | "mod+z"
   redo            | "Redo"                        | "mod+shift+z"
   clear           | "Empty the frame"             | "e"
+  another         | "Find another way"            | "f"
 }
 
 pub fn is_available(command: Command) -> Bool {
   if release.phase == :pouring { return command == :advance }
+  if release.phase == :won and command == :another { return game.has_unfound }
   if release.phase != :arranging { return command is :advance | :undo }
   match command {
     :advance => game.has_beads_in_frame or hand.carried is not none
@@ -25,6 +27,7 @@ pub fn is_available(command: Command) -> Bool {
     :undo => game.can_undo
     :redo => game.can_redo
     :clear => game.has_beads_in_frame
+    :another => false
   }
 }
 
@@ -37,6 +40,13 @@ pub fn run(command: Command) {
     :undo => if release.phase == :arranging { game.undo() } else { game.glue_again() }
     :redo => game.redo()
     :clear => game.clear()
+    :another => {
+      game.glue_again()
+      game.clear()
+
+      // Its button goes away, and the keyboard's next job is to place a cluster.
+      Window.focus("cluster-1")
+    }
   }
 }
 

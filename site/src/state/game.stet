@@ -30,6 +30,7 @@ pub live has_beads_in_frame = not @board.is_empty()
 pub live has_ways = @level.design.has_ways()
 pub live finds = progress.finds(@level.id)
 pub live found_ways = @finds.map(find => find.way)
+pub live has_unfound = @level.design.has_unfound(@found_ways)
 
 live saved_places = progress.arrangement(@level.id)
 live saved_help = progress.is_helped(@level.id)

@@ -26,27 +26,44 @@
 .report[data-phase="missed"] { border-color: var(--bad); background: #ff8f851a; }
 
 .buttons {
-  display: flex;
-  flex-wrap: wrap;
+  display: grid;
+  grid-template-columns: repeat(4, minmax(0, 1fr));
   gap: 0.5rem;
 }
 
 .buttons button { min-width: 2.75rem; min-height: 2.75rem; }
 
-.buttons .icon { flex: 1; background: #a9cfff1a; font-size: 1.1rem; }
-.buttons .icon:hover:enabled { background: #a9cfff33; }
-.buttons .primary { flex: 1 0 100%; min-height: 3.25rem; font-size: 1.1rem; font-weight: 600; }
+.buttons :is(.icon, .another) { background: #a9cfff1a; }
+.buttons :is(.icon, .another):hover:enabled { background: #a9cfff33; }
+.buttons .icon { width: auto; font-size: 1.1rem; }
+.buttons .primary { grid-column: span 4; min-height: 3.25rem; font-size: 1.1rem; font-weight: 600; }
+
+.with-another :is(.primary, .another) {
+  grid-column: span 2;
+  padding: 0 0.4rem;
+  font-size: 0.95rem;
+  line-height: 1.1;
+  white-space: normal;
+}
 
 @media (orientation: portrait), (height < 32rem) {
-  .buttons { flex-wrap: nowrap; gap: 0.35rem; }
-  .buttons .icon { flex: none; }
-  .buttons .primary { flex: 1; order: 1; min-height: 2.75rem; font-size: 1rem; }
+  .buttons { gap: 0.35rem; }
+  .buttons .primary { min-height: 2.75rem; font-size: 1rem; }
+  .with-another :is(.primary, .another) { font-size: 0.9rem; }
   .controls { gap: 0.35rem; }
   .report { min-height: 3.35rem; padding: 0.15rem 0.6rem; font-size: 0.85rem; line-height: 1.2; }
 }
 
+@media (orientation: portrait) {
+  .buttons { display: flex; }
+  .buttons .primary { flex: 1; order: 2; }
+  .buttons .another { flex: 1.2; order: 1; }
+
+  /* Redo and Empty the frame are disabled after a win, so they give up their room. */
+  .with-another .icon:nth-last-child(-n + 2) { display: none; }
+}
+
 @media (orientation: landscape) and (height < 32rem) {
-  .buttons { flex-wrap: wrap; }
-  .buttons .icon { flex: 1; min-height: 2.25rem; }
-  .buttons .primary { flex: 1 0 100%; order: 0; min-height: 2.5rem; }
+  .buttons .icon { min-height: 2.25rem; }
+  .buttons :is(.primary, .another) { min-height: 2.5rem; }
 }

@@ -9,6 +9,8 @@ import ../state/settings
 import ./wording
 
 pub view Controls() {
+  offers_another = commands.is_available(:another)
+
   <section class="controls">
     <div class="report" data-phase={release.phase.name}>
       <p role="status">
@@ -20,7 +22,7 @@ pub view Controls() {
         if game.has_ways and game.round.is_helped { {how_to_start_afresh()} }
       </p>
     </div>
-    <div class="buttons">
+    <div class="buttons" class.with-another={offers_another}>
       // This button's job changes at each press, so a double click would do two of them.
       // It leaves the focus on a cluster that's being steered, which would go back if it lost that.
       <button
@@ -31,6 +33,12 @@ pub view Controls() {
       >
         {advance_label(commands.next_advance)}
       </button>
+      // This one appears where Skip was, so it mustn't take the rest of a double click on that.
+      if offers_another {
+        <button class="another" on.click={if event.click_count < 2 { commands.run(:another) }}>
+          {Command.another.label}
+        </button>
+      }
       <Tool command={:hint}><Icon name={icons.lightbulb}/></Tool>
       <Tool command={:undo}><Icon name={icons.undo_2}/></Tool>
       <Tool command={:redo}><Icon name={icons.redo_2}/></Tool>
@@ -94,7 +102,9 @@ fn news() -> Str? {
 }
 
 fn how_to_start_afresh() -> Str {
-  if release.phase is :won | :missed {
+  if commands.is_available(:another) {
+    "Helped. Press “Find another way” to start afresh."
+  } else if release.phase is :won | :missed {
     "Helped. Undo, then empty the frame to start afresh."
   } else {
     "Helped, so no star. Empty the frame to start afresh."
