@@ -30,7 +30,7 @@ test "with the forecast off, the bins stay empty until the release" {
 
 test "the game's shortcuts do nothing behind a dialog" {
   tab = open_tab("/")
-  tab.click(each("Levels", "Workshop", "How to play"))
+  tab.click(each("Levels", "Workshop", "How to play", "0 of 6 ways, 0 stars"))
   tab.press("h")
   tab.press("escape")
   expect tab.is_disabled("Release")

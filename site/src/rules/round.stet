@@ -56,7 +56,8 @@ pub fn Round.new(take level: Level, places: [Place], is_helped: Bool) -> Round {
   Round { is_helped: is_helped and not board.is_empty(), board, level }
 }
 
-fn arranged(level: Level, places: [Place]) -> Board {
+// The level's board with its clusters at places that were saved.
+pub fn arranged(level: Level, places: [Place]) -> Board {
   claim level.design.puzzle.owns(result)
 
   var board = level.design.puzzle.empty_board()
@@ -88,7 +89,7 @@ pub fn Round.clear(edit self) {
   @note_step(before)
 }
 
-// Takes up an arrangement that was made somewhere else.
+// Takes up an arrangement that was made somewhere else: in another tab, or by an earlier win.
 pub fn Round.rearrange(edit self, places: [Place], is_helped: Bool) {
   claim if @phase == :arranging { @is_helped == (is_helped and not @board.is_empty()) }
 

@@ -1,7 +1,7 @@
 // The puzzle that's being played, and how its clusters are arranged.
 import ../geometry/snapping
 import ../rules/board { Place }
-import ../rules/collection { Reward }
+import ../rules/collection { Find, Reward }
 import ../rules/hints
 import ../rules/levels { Level }
 import ../rules/round { Round }
@@ -31,6 +31,7 @@ pub live has_ways = @level.design.has_ways()
 pub live finds = progress.finds(@level.id)
 pub live found_ways = @finds.map(find => find.way)
 pub live has_unfound = @level.design.has_unfound(@found_ways)
+pub live can_choose = @round.phase != :pouring
 
 live saved_places = progress.arrangement(@level.id)
 live saved_help = progress.is_helped(@level.id)
@@ -107,6 +108,14 @@ table explain(kind: hints.Kind) -> Str {
 
 pub fn clear() {
   @round.clear()
+  after_change()
+}
+
+// Puts the arrangement of a found way in the frame, glued.
+pub fn choose(find: Find) {
+  if not @can_choose { return }
+  @round.glue_again()
+  @round.rearrange(find.places, is_helped: true)
   after_change()
 }
 

@@ -1,7 +1,6 @@
 .brief {
   grid-area: brief;
   align-self: end;
-  position: relative;
 }
 
 .chapter {
@@ -36,7 +35,8 @@ h2 {
 
 .title button { padding-inline: 0.4rem; color: var(--brass); }
 
-.ways { width: fit-content; margin-top: 0.8rem; }
+.ways { margin-top: 0.8rem; background: #a9cfff1a; }
+.ways:hover { background: #a9cfff33; }
 
 @media (orientation: portrait), (height < 32rem) {
   .chapter { font-size: 0.7rem; }
@@ -46,5 +46,21 @@ h2 {
 
 /* It's beside the title, so that it takes no height from the stage. */
 @media (orientation: portrait) {
-  .ways { position: absolute; top: 0; right: 0; width: min-content; margin: 0; font-size: 0.8rem; }
+  .brief { position: relative; }
+
+  .ways {
+    position: absolute;
+    inset: -0.15rem 0 auto auto;
+    width: min-content;
+    height: 2.6rem;
+    margin: 0;
+    padding: 0 0.6rem;
+    font-size: 0.8rem;
+    line-height: 1.25;
+  }
+}
+
+/* Here the only room is in the bar along the top. */
+@media (orientation: landscape) and (height < 32rem) {
+  .ways { position: absolute; top: 0.4rem; left: 50%; margin: 0; translate: -40%; font-size: 0.8rem; }
 }

@@ -6,6 +6,8 @@ import ../rules/levels
 import ../state/game
 import ../state/progress
 import ./score { ScoreLine }
+import ./ways { Ways }
+import ./wording
 
 pub view Brief() {
   <section class="brief">
@@ -17,10 +19,23 @@ pub view Brief() {
       }
     </div>
     <p class="note">{game.level.note}</p>
-    if game.has_ways {
-      <div class="ways"><ScoreLine score={progress.score(game.level)}/></div>
-    }
+    if game.has_ways { <WaysButton key={game.level.id}/> }
   </section>
+}
+
+view WaysButton() {
+  var is_open = false
+  live score = progress.score(game.level)
+
+  <button
+    class="ways"
+    aria-label={wording.ways_and_stars(@score)}
+    aria-haspopup="dialog"
+    on.click={@is_open = true}
+  >
+    <ScoreLine score={@score}/>
+  </button>
+  if @is_open { <Ways on.close={@is_open = false}/> }
 }
 
 action copy_link() {

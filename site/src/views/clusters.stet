@@ -82,7 +82,7 @@ view Footprint(carried: Carried) {
   </g>
 }
 
-fn describe(index: Size, cluster: Cluster, place: Place) -> Text {
+pub fn describe(index: Size, cluster: Cluster, place: Place) -> Text {
   turn = place.turn()
   columns = if game.has_layers {
     colors_by_column(cluster, turn)

@@ -5,7 +5,7 @@
   gap: 0.75rem;
 }
 
-/* It has room for its longest sentence and a word of help, so that nothing moves when it changes. */
+/* It has room for its longest sentences, so that nothing moves when they change. */
 .report {
   display: grid;
   align-content: center;
@@ -54,6 +54,11 @@
   .report { min-height: 3.35rem; padding: 0.15rem 0.6rem; font-size: 0.85rem; line-height: 1.2; }
 }
 
+@media (orientation: landscape) and (height >= 32rem) {
+  .controls { position: relative; align-self: start; }
+  .helped { position: absolute; inset: calc(100% + 0.75rem) 0 auto; font-size: 0.9rem; }
+}
+
 @media (orientation: portrait) {
   .buttons { display: flex; }
   .buttons .primary { flex: 1; order: 2; }
@@ -64,6 +69,7 @@
 }
 
 @media (orientation: landscape) and (height < 32rem) {
+  .report { min-height: 6.15rem; }
   .buttons .icon { min-height: 2.25rem; }
   .buttons :is(.primary, .another) { min-height: 2.5rem; }
 }

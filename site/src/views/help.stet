@@ -28,6 +28,10 @@ pub view Help(on.close) {
         <b>"Match. "</b>
         "Any arrangement that fills every bin exactly wins. Later levels ask for colors too, or for a second shape with the frame tipped on its side."
       </li>
+      <li>
+        <b>"Collect. "</b>
+        "Most levels can be won in several ways, which differ in what some cluster drops into each bin. Win a way without help, and it earns a star."
+      </li>
     </ol>
     <div class="settings">
       <label>
