@@ -48,6 +48,31 @@ test "each level's card has its own heap" {
   expect tab.count(css("[aria-label^='Snowcap,'] circle[data-color=pearl]")) == 4
 }
 
+// How many of these boxes are at each distinct position, from the least up.
+fn counts_by(boxes: [BoundingBox], position: fn(BoundingBox) -> F64) -> List<Int> {
+  positions = boxes.map(box => position(box).round().to_int_clamped(0, 10_000))
+  var counts = Map<Int, Int>()
+  for at in positions.sorted() { counts.get_or_insert(at, 0) += 1 }
+  counts.values()
+}
+
+test "a level that tips has both of its profiles on its card" {
+  tab = open_tab("/")
+  tab.click("Levels")
+  wait(1s)
+  expect tab.count(css(".level .sideways")) == 5
+  card = "[aria-label^='The Central Limit,']"
+  upright = tab.bounding_boxes(css("{card} .upright circle"))
+  sideways = tab.bounding_boxes(css("{card} .sideways circle"))
+  expect counts_by(upright, box => box.x) == [2, 4, 5, 6, 5, 4, 2]
+  expect counts_by(sideways, box => box.y) == [2, 5, 7, 7, 5, 2]
+  picture = tab.bounding_box(css("{card} .profiles"))
+  for bead in sideways {
+    expect upright.all(other => other.x + other.width < bead.x)
+    expect bead.x + bead.width < picture.x + picture.width and bead.y > picture.y
+  }
+}
+
 fn middle_y(box: BoundingBox) -> F64 { box.y + box.height / 2.0 }
 
 test "each row's count is beside the row that has that many beads" {

@@ -38,6 +38,6 @@ li { margin: 0; }
 .level small { margin-top: -0.3rem; color: var(--haze); font-size: 0.72rem; }
 .level b { color: var(--good); }
 
-svg { width: 86%; }
-circle { fill: none; stroke: currentColor; stroke-width: 0.09; opacity: 0.65; }
+.profiles { width: 86%; }
+circle { fill: none; stroke: currentColor; stroke-width: 1px; vector-effect: non-scaling-stroke; opacity: 0.65; }
 .solved circle { fill: currentColor; opacity: 1; }

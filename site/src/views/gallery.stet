@@ -1,6 +1,7 @@
-// The list of levels. Each shows its shape, which fills with beads once it's solved.
+// The list of levels. Each shows its profiles, which fill with beads once it's solved.
 import ../rules/levels { Chapter, Level }
 import ../rules/pour { Bin }
+import ../rules/puzzle { Puzzle }
 import ../state/address
 import ../state/game
 import ../state/progress
@@ -46,7 +47,7 @@ view Card(level: Level, on.choose) {
     autofocus={is_open}
     on.click={on.choose()}
   >
-    <Heap bins={level.design.puzzle.bins}/>
+    <Profiles puzzle={level.design.puzzle}/>
     <span class="name">
       {level.title}if is_solved { <b>" ✓"</b> }
     </span>
@@ -54,17 +55,34 @@ view Card(level: Level, on.choose) {
   </button>
 }
 
-view Heap(bins: [Bin]) {
-  <svg viewBox="{F64(bins.size) / 2.0 - 4.7} -6.1 9.4 6.2" aria-hidden="true">
-    for column, bin in bins key column {
-      for level, slot in bin.slots key level {
-        <circle
-          data-color={(slot else :amber).name}
-          cx={F64(column) + 0.5}
-          cy={-F64(level) - 0.5}
-          r="0.4"
-        />
-      }
+// A second profile lies on its side at the right, as it does on the stage. The picture is drawn
+// smaller if the two need the room.
+view Profiles(puzzle: Puzzle) {
+  side_depth = puzzle.side_bins?.map(bin => bin.slots.size).max()
+  width = F64(puzzle.bins.size + (side_depth.map(depth => depth + 1) else 0))
+  scale = max(1.0, width / 9.0)
+
+  <svg
+    class="profiles"
+    viewBox="{width / 2.0 - 4.7 * scale} {-6.1 * scale} {9.4 * scale} {6.2 * scale}"
+    aria-hidden="true"
+  >
+    <g class="upright"><Heap bins={puzzle.bins}/></g>
+    if puzzle.side_bins is some(side_bins) {
+      <g class="sideways" transform="translate({width} 0) rotate(-90)"><Heap bins={side_bins}/></g>
     }
   </svg>
+}
+
+view Heap(bins: [Bin]) {
+  for column, bin in bins key column {
+    for level, slot in bin.slots key level {
+      <circle
+        data-color={(slot else :amber).name}
+        cx={F64(column) + 0.5}
+        cy={-F64(level) - 0.5}
+        r="0.4"
+      />
+    }
+  }
 }
