@@ -49,6 +49,35 @@ test "one arrangement is poured upright, and then again with the frame on its si
   expect tab.bounding_boxes(css("#sideways .tube")).all(tube => tube.y > frame.y + frame.height)
 }
 
+test "whenever the beads are flying back up, the page says so" {
+  tab = open_tab("/?level=stairs")
+  tab.set_frame_rate(10)
+  build_the_stairs(tab)
+  tab.click("Release")
+  back_up = "The beads fly back up and are glued again, ready for the second pour."
+  var said = List<Text>(), lowest = 0.0, rising = 0
+  for _ in 0..40 {
+    if said.last() != message(tab) { said.push(message(tab)) }
+    height = tab.bounding_boxes(css(".loose"))[0].y
+    lowest = max(lowest, height)
+
+    // A bounce isn't as high as this.
+    if height < lowest - 30.0 and not message(tab).starts_with("Now") {
+      expect message(tab) == back_up
+      rising += 1
+    }
+
+    wait(100ms)
+  }
+
+  expect rising > 3
+  expect said == [
+    "The glue dissolves, and every bead drops straight down.",
+    back_up,
+    "Now the same arrangement, tipped on its side.",
+  ]
+}
+
 test "each side bin is level with the row that it counts" {
   tab = open_tab("/?level=stairs")
   place(tab, 3, 1, 4, turns: 1)

@@ -5,23 +5,26 @@ import ./falling
 // What's on show at one moment. `direction` is the pour that the beads are in, and `fall` is how
 // many seconds they are into it. `glue` runs from 1 down to 0, and `tilt` from 0 up to 90 degrees.
 pub data Scene {
+  part: Part = :first_pour,
   direction: Direction = :upright,
   glue: F64 = 0.0,
   fall: F64 = 0.0,
   tilt: F64 = 0.0,
 }
 
+pub type Part = first_pour | going_back | second_pour
+
 // Both pours have to start from the same arrangement. So before the frame is tipped, the first pour
 // is run backward, and the glue sets again.
-table Act    | seconds: F64 {
-  melt       | 0.6
-  fall       | falling.duration
-  pause      | 0.4
-  rewind     | 0.7
-  harden     | 0.25
-  tip        | 1.1
-  melt_again | 0.5
-  fall_again | falling.duration
+table Act    | seconds: F64     | part: Part {
+  melt       | 0.6              | :first_pour
+  fall       | falling.duration | :first_pour
+  pause      | 0.4              | :going_back
+  rewind     | 0.7              | :going_back
+  harden     | 0.25             | :going_back
+  tip        | 1.1              | :second_pour
+  melt_again | 0.5              | :second_pour
+  fall_again | falling.duration | :second_pour
 }
 
 fn acts(puzzle: Puzzle) -> List<Act> {
@@ -42,7 +45,7 @@ pub fn scene_at(puzzle: Puzzle, seconds: F64) -> Scene {
 
 // `done` is the share of the act that has passed.
 fn scene_in(act: Act, done: F64) -> Scene {
-  match act {
+  scene = match act {
     :melt => Scene { glue: 1.0 - done }
     :fall => Scene { fall: done * falling.duration }
     :pause => Scene { fall: falling.duration }
@@ -52,6 +55,8 @@ fn scene_in(act: Act, done: F64) -> Scene {
     :melt_again => Scene { direction: :sideways, glue: 1.0 - done, tilt: 90.0 }
     :fall_again => Scene { direction: :sideways, fall: done * falling.duration, tilt: 90.0 }
   }
+
+  Scene { ..scene, part: act.part }
 }
 
 // How long it is since the beads were let go this way, which is negative if they haven't been yet.

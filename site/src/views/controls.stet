@@ -73,7 +73,10 @@ fn message() -> Text {
     :arranging if game.notice is some(notice) => notice
     :arranging if hand.is_steering => "The arrows move it, R turns it, and Enter puts it down."
     :arranging => wording.progress(game.puzzle, beads, settings.shows_forecast)
-    :pouring if release.tilt > 0.0 => "Now the same arrangement, tipped on its side."
+    :pouring if release.scene?.part == :going_back =>
+      "The beads fly back up and are glued again, ready for the second pour."
+    :pouring if release.scene?.part == :second_pour =>
+      "Now the same arrangement, tipped on its side."
     :pouring => "The glue dissolves, and every bead drops straight down."
     :won => "Exact! All {beads.size} beads landed where they should."
     :missed => wording.miss(game.puzzle, beads)
