@@ -52,15 +52,23 @@ pub data Layout {
   tray_scale: F64,
 }
 
-// The tray is beside the machine on a wide screen, and above it on a tall one.
+// The tray is beside the machine on a wide screen. On a tall one it's above, unless it can stand in
+// a column beside the machine with nothing drawn smaller.
 pub fn arrange(puzzle: Puzzle, is_tall: Bool) -> Layout {
   (width, height) = machine_size(puzzle)
   (count, has_row_counts) = (puzzle.clusters.size, puzzle.side_bins is not none)
-  if is_tall {
-    with_tray_above(width, height, count, has_row_counts)
-  } else {
-    with_tray_beside(width, height, count, has_row_counts)
+  if not is_tall {
+    return with_tray_beside(width, height, count, has_row_counts)
   }
+
+  above = with_tray_above(width, height, count, has_row_counts)
+  column = with_tray_in_a_column(width, height, puzzle.clusters)
+
+  // The column is never the taller of the two, so one that's no wider is scaled up at least as
+  // much.
+  is_better =
+    not has_row_counts and column.width <= above.width and column.tray_scale >= above.tray_scale
+  if is_better { column } else { above }
 }
 
 // A label takes more room when its bin is lying down, as each is at some time if the frame tips.
@@ -112,6 +120,31 @@ fn with_tray_above(width: F64, height: F64, count: Size, has_row_counts: Bool) -
     tray,
     slots: slots_in(tray, count, across, has_row_counts),
     tray_scale,
+  }
+}
+
+// Each cluster has as much of the machine's height as it needs at any turn, with its counts.
+fn with_tray_in_a_column(width: F64, height: F64, clusters: [Cluster]) -> Layout {
+  tray = Area { corner: Point { x: 0.0, y: 0.3 }, width: 3.5, height: height - 0.4 }
+  spans = clusters.map(
+    cluster => F64(max(cluster.column_counts(0).size, cluster.row_counts(0).size)) + 0.5
+  )
+  gap = 0.55
+  tray_scale = (tray.height - gap * F64(spans.size)) / spans.sum()
+  var slots = List<Point>(), top = tray.corner.y
+  for span in spans {
+    room = span * tray_scale + gap
+    slots.push(Point { x: tray.width / 2.0, y: top + room / 2.0 - 0.26 })
+    top += room
+  }
+
+  Layout {
+    width: tray.width + width,
+    height,
+    machine: Area { corner: Point { x: tray.width, y: 0.0 }, width, height },
+    tray,
+    slots,
+    tray_scale: min(tray_scale, 0.8),
   }
 }
 

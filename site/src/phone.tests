@@ -1,0 +1,84 @@
+// How the page uses a small phone's screen.
+import test_tabs { BoundingBox, BrowserTab, css, open_blank_tab, wait }
+import ./player { cluster }
+import ./rules/levels
+
+with test_tabs
+
+fn on_a_small_phone(level: Str) -> BrowserTab {
+  tab = open_blank_tab()
+  tab.set_reduced_motion(true)
+  tab.resize(360, 640)
+  tab.visit("/?level={level}")
+  tab
+}
+
+fn tray_bead_width(tab: BrowserTab) -> F64 { tab.bounding_boxes(css(".cluster .marble"))[0].width }
+
+test "the first level's tray is beside the frame, with beads nearly twice as wide as they were" {
+  tab = on_a_small_phone("bell")
+  (tray, frame) = (tab.bounding_box(css("#tray > rect")), tab.bounding_box(css("#frame")))
+  expect tray.x + tray.width < frame.x and tray_bead_width(tab) > 18.0
+}
+
+// These were measured while every level's tray was above its frame, and are rounded down.
+const earlier_widths = [
+  10.48, 11.80, 12.34, 11.80, 11.80, 10.48, 10.48, 11.80, 10.95, 10.95, 12.69, 11.66, 12.29, 11.76,
+  10.86,
+]
+
+test "no level's tray beads are smaller than they were" {
+  set_time_limit(120s)
+  tab = on_a_small_phone("bell")
+  for index, level in levels.all {
+    tab.visit("/?level={level.id}")
+    expect tray_bead_width(tab) >= earlier_widths[index]
+  }
+}
+
+fn holds(outer: BoundingBox, inner: BoundingBox) -> Bool {
+  outer.x <= inner.x
+    and inner.x + inner.width <= outer.x + outer.width
+    and outer.y <= inner.y
+    and inner.y + inner.height <= outer.y + outer.height
+}
+
+fn expect_apart(boxes: [BoundingBox]) {
+  for at, box in boxes { expect not boxes[..at].any(earlier => earlier.overlaps(box)) }
+}
+
+test "in a tray that's beside the frame, no cluster or count touches another, at any turn" {
+  set_time_limit(120s)
+  tab = on_a_small_phone(
+    each("bell", "dice", "tail", "snowcap", "heart", "rainbow", "curve-1245421-0")
+  )
+  tray = tab.bounding_box(css("#tray > rect"))
+  expect tray.height > tray.width
+  expect_apart([tray] + tab.bounding_boxes(css(".rim, .plinth")))
+
+  // A cluster's size depends only on whether its turn is odd, so these give every pair of sizes.
+  for first_turned in [1, 2, 1, 2] {
+    boxes = tab.bounding_boxes(css(".cluster .glue, .counts"))
+    expect boxes.all(box => holds(tray, box))
+    expect_apart(boxes)
+    for number in first_turned..=tab.count(css(".cluster")) by 2 {
+      tab.press_in(cluster(number), "r")
+    }
+
+    wait(100ms)
+  }
+}
+
+test "the ways, the help and a win's words and buttons fit, and take no room from the stage" {
+  set_time_limit(120s)
+  tab = on_a_small_phone(each("bell", "both", "finale"))
+  stage = tab.bounding_box(css(".stage"))
+  screen = BoundingBox { x: 0.0, y: 0.0, width: 360.0, height: 640.0 }
+  for key in "hhhhhhgf".chars {
+    tab.press("{key}")
+    expect tab.bounding_box(css(".stage")) == stage
+    boxes = tab.bounding_boxes(css("button, h1, h2, .note, .stage, .report"))
+    expect boxes.all(box => holds(screen, box))
+    expect_apart(boxes)
+  }
+}
