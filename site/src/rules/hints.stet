@@ -5,7 +5,7 @@ import ./board { Board, Place, is_like }
 import ./design { Design }
 import ./puzzle { Puzzle }
 import ./search
-import ./way { Way, way_of }
+import ./way { Way, avoids, way_of }
 
 pub type Kind = added | moved | removed
 
@@ -33,7 +33,12 @@ pub fn for_board(dealt: Design, board: Board, found: [Way] = []) -> Hint? {
   // There's a hint for every board that isn't a goal yet, and it's a move toward one that is.
   claim (result is none) == is_goal(dealt, board, found)
   claim if result is some(hint) {
-    dealt.puzzle.is_solved_by(win) and is_goal(dealt, win, found) and leads_toward(hint, board, win)
+    dealt.puzzle.is_solved_by(win) and leads_toward(hint, board, win)
+  }
+
+  // While the level has a way that isn't found, no hint heads for one that is.
+  claim if result is not none and any other in dealt.wins { avoids(other, found) } {
+    avoids(win, found)
   }
 
   // Nothing in the frame is disturbed if the search can finish the arrangement as it is.
@@ -48,6 +53,10 @@ pub fn for_board(dealt: Design, board: Board, found: [Way] = []) -> Hint? {
   // A board that had the goal's beads would have been one already.
   prove if hint is none { identical(board.beads(), goal.beads()) } by {
     flat_map_same(board.pieces, piece => piece.beads, goal.pieces, piece => piece.beads)
+  }
+
+  prove if hint is none and way_of(board) returns own and way_of(goal) returns wanted {
+    own == wanted
   }
 
   hint
@@ -106,7 +115,7 @@ fn next_to_move(board: Board, goal: Board) -> Size? {
 fn nearest_answer(dealt: Design, board: Board, found: [Way]) -> Board {
   proved require dealt.puzzle.owns(board)
   spec shunned = ways_to_avoid(dealt, found)
-  claim dealt.puzzle.is_solved_by(result) and not shunned.has(way_of(result))
+  claim dealt.puzzle.is_solved_by(result) and avoids(result, shunned)
   claim if search.finish(dealt.puzzle, board, avoided: shunned) is not none {
     result.builds_on(board)
   }
@@ -142,7 +151,7 @@ fn nearest_answer(dealt: Design, board: Board, found: [Way]) -> Board {
 
 // A win to head for if none of the player's clusters can stay.
 fn any_answer(dealt: Design, avoided: [Way]) -> Board {
-  claim dealt.puzzle.is_solved_by(result) and not avoided.has(way_of(result))
+  claim dealt.puzzle.is_solved_by(result) and avoids(result, avoided)
 
   if not avoided.has(way_of(dealt.answer)) { return dealt.answer }
   dealt.wins.first_where(win => not avoided.has(way_of(win)))

@@ -16,12 +16,7 @@ pub table Chapter | title: Str {
 // A level's id is its address, and the key of its saved progress, so it mustn't change.
 pub data Level { key id: Text, chapter: Chapter, title: Text, note: Text, design: Design }
 
-// Listing the ways of all three chapters is too much work for the build to do in one constant.
-const curve_levels = curves.in_order()
-const layer_levels = layers.in_order()
-const tipping_levels = tipping.in_order()
-
-pub const all: List<Level> = curve_levels + layer_levels + tipping_levels
+pub const all: List<Level> = curves.in_order() + layers.in_order() + tipping.in_order()
 
 pub fn find(id: Str) -> Level? { all.first_where(level => level.id == id) }
 

@@ -3,7 +3,7 @@
 import ./board { Board }
 import ./cluster { Bead, Cell, Color, Pose, Turn }
 import ./puzzle { Puzzle }
-import ./way { Way, way_of }
+import ./way { Way, avoids, way_of }
 
 // The search gives up after this many steps, so that the page never hangs.
 const step_limit = 40_000
@@ -21,7 +21,7 @@ data Vacancies { bins: List<List<Color?>> }
 pub fn finish(puzzle: Puzzle, board: Board, avoided: [Way] = []) -> Board? {
   proved require puzzle.owns(board)
   claim if result is some(finished) { puzzle.is_solved_by(finished) and finished.builds_on(board) }
-  claim if result is some(finished) { not avoided.has(way_of(finished)) }
+  claim if result is some(finished) { avoids(finished, avoided) }
 
   vacancies = try Vacancies { bins: puzzle.bins.map(bin => bin.slots) }.after(board.beads(), 0)
   var search = Search {
@@ -91,9 +91,7 @@ type Search {
 
 // Some cluster has to begin at the first bin that's still short, since those before it are full.
 fn Search.choose_columns(edit self, vacancies: Vacancies) -> Bool {
-  claim if result {
-    @puzzle.is_solved_by(@board) and not @avoided.has(way_of(@board))
-  }
+  claim if result { @puzzle.is_solved_by(@board) and avoids(@board, @avoided) }
 
   first_short = vacancies.bins.find_where(slots => not slots.is_empty()) else return @try_plan()
   for at in 0..@shapes.size {
@@ -116,9 +114,7 @@ fn Search.choose_columns(edit self, vacancies: Vacancies) -> Bool {
 
 // Rows don't change a way, so if the first that win give an avoided one, no others are tried.
 fn Search.try_plan(edit self) -> Bool {
-  claim if result {
-    @puzzle.is_solved_by(@board) and not @avoided.has(way_of(@board))
-  }
+  claim if result { @puzzle.is_solved_by(@board) and avoids(@board, @avoided) }
 
   if not @choose_rows(0) { return false }
   if not @avoided.has(way_of(@board)) { return true }

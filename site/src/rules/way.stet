@@ -4,6 +4,10 @@ import ./board { Board }
 // For each cluster, how many beads it drops into each upright bin.
 pub data Way { drops: List<List<Int>> }
 
+pub spec fn avoids(board: Board, avoided: [Way]) -> Bool {
+  way_of(board) returns _ and not avoided.has(way_of(board))
+}
+
 pub fn way_of(board: Board) -> Way {
   claim result.drops.size == board.pieces.size
   claim every index, drops in result.drops {
