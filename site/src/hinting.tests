@@ -71,3 +71,10 @@ test "an arrangement that wins by a found way gets hints toward one that isn't f
   pour(tab)
   expect score(tab) == "2 of 2 ways 1 star"
 }
+
+test "once its way is found, an arrangement isn't still said to have nothing to change" {
+  tab = open_quiet_tab("mine")
+  player.win_by_hints(tab)
+  tab.click("Undo")
+  expect message(tab) == "Every bin matches. Release the beads!"
+}

@@ -50,6 +50,17 @@ test "only a forecast of a win says whether its way has been found" {
   expect message(tab) == "The frame has 19 beads, and the bins want 19." and news(tab) == ""
 }
 
+test "the forecast knows a found way while its last cluster is being steered" {
+  tab = open_quiet_tab("mine")
+  build(tab, bell_a)
+  pour(tab)
+  for _ in 0..2 { tab.click("Undo") }
+  player.steer(tab, 4, 3, 4)
+  expect news(tab) == "You've found this way already."
+  tab.press("right")
+  expect news(tab) == ""
+}
+
 test "the forecast knows a found way while its last cluster is still being dragged" {
   tab = open_tab("/")
   build(tab, bell_a)

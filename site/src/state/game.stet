@@ -136,6 +136,9 @@ pub fn judge() {
   if @round.phase == :won {
     @reward = progress.note_win(@round)
     sound.cheer()
+
+    // There may have been nothing to change before, but hints now head for another way.
+    dismiss_notice()
   }
 }
 

@@ -83,16 +83,13 @@ fn message() -> Text {
   }
 }
 
-// What the win in the message, or the one that it forecasts, means for the level's ways.
+// What a win, or one that the bins forecast, means for the level's ways.
 fn news() -> Str? {
   if release.phase == :won {
     return game.reward.map(reward => wording.reward(reward.is_new, reward.star))
   }
 
-  is_forecasting = release.phase == :arranging
-    and game.notice is none
-    and not hand.is_steering
-    and settings.shows_forecast
+  is_forecasting = release.phase == :arranging and settings.shows_forecast
   if not (is_forecasting and game.has_ways and game.puzzle.is_won_by(hand.preview.beads())) {
     return none
   }
