@@ -191,3 +191,16 @@ test "a level that was solved earlier has no ways yet, and its arrangement earns
   pour(tab)
   expect score(tab) == "1 of 6 ways 0 stars"
 }
+
+test "when nothing can be saved, ways and help are kept until the page is closed" {
+  tab = open_quiet_tab("mine")
+  tab.set_storage_full(true)
+  player.build_the_bell(tab)
+  pour(tab)
+  for key in ["f", "h"] { tab.press(key) }
+  player.choose_level(tab, "Two Dice")
+  tab.back()
+  expect is_helped(tab)
+  player.win_by_hints(tab)
+  expect score(tab) == "2 of 6 ways 1 star"
+}

@@ -1,6 +1,6 @@
 // Tabs share the browser's storage, so several that have one level open are all playing one game.
 import random
-import test_tabs { BrowserTab, open_tab, wait }
+import test_tabs { BrowserTab, css, open_tab, wait }
 import ./player { build_the_bell, cluster, message, open_quiet_tab, place, tallies, whereabouts }
 
 with test_tabs
@@ -82,4 +82,74 @@ test "an arrangement that can't be saved isn't put back to the one that was" {
 
   one.show()
   expect tallies(one) == "3/1 2/2 0/4 0/5 1/4 2/2 1/1"
+}
+
+test "two tabs that pour at the same time both keep their ways and stars" {
+  (one, other) = (open_quiet_tab("shared"), open_quiet_tab("shared"))
+  is_one_level = each(false, true)
+  build_the_bell(one)
+  if not is_one_level {
+    other.visit("/?level=dice")
+    player.hint_until_it_matches(other)
+  }
+
+  for tab in [one, other] { tab.click("Release") }
+  wait(3s)
+  for tab in [one, other] {
+    tab.click("Levels")
+    expect player.totals(tab)
+      == if is_one_level {
+        "1 of 15 solved, 1 of 34 ways, 1 star"
+      } else {
+        "2 of 15 solved, 2 of 34 ways, 1 star"
+      }
+  }
+}
+
+fn count_found(tab: BrowserTab) -> Int {
+  player.score(tab).first_bytes(1).to_int() else panic("no count")
+}
+
+test "whoever never places a cluster by hand earns no star and loses none, whatever two tabs do" {
+  set_time_limit(120s)
+  tabs = [open_quiet_tab("shared"), open_quiet_tab("shared")]
+  for tab in tabs { tab.set_frame_rate(4) }
+  build_the_bell(tabs[0])
+  player.pour(tabs[0])
+  tabs[0].press("f")
+
+  // The arrangement that was built by hand mustn't be there to undo.
+  for tab in tabs { tab.reload() }
+  var rng = random.new(each(1, 2)), found = 1
+  for _ in 0..60 {
+    tab = tabs[rng.below(2)]
+    match rng.below(12) {
+      0 => tab.reload()
+      1 => for level in ["dice", "bell"] { tab.visit("/?level={level}") }
+      2 => if tab.count(cluster(1)) > 0 { tab.press_in(cluster(rng.between(1, 4)), "delete") }
+      3 => {
+        tab.click(css("button.ways"))
+        tab.click(
+          if tab.is_visible("None can be chosen until the pour is over.") {
+            "Close"
+          } else {
+            "Way 1, with a star"
+          }
+        )
+      }
+      4 | 5 => if tab.is_visible("Release") {
+        for key in "hhhhgg".chars { tab.press("{key}") }
+      }
+      else => tab.press(["h", "e", "f", "ctrl+z", "ctrl+z", "ctrl+shift+z"][rng.below(6)])
+    }
+
+    expect count_found(tab) >= found
+    found = count_found(tab)
+    for either in tabs {
+      expect player.score(either) == "{found} of 6 ways 1 star"
+      expect player.is_helped(either) == (either.count(css(".forecast")) > 0)
+    }
+  }
+
+  expect found > 2
 }
