@@ -69,6 +69,16 @@ test "in a tray that's beside the frame, no cluster or count touches another, at
   }
 }
 
+test "the buttons stay on the very smallest screens, upright or on their side" {
+  tab = on_a_small_phone("both")
+  tab.resize(568, 320)
+  for box in tab.bounding_boxes(css("button")) { expect box.y + box.height <= 320.0 }
+  tab.resize(320, 580)
+  for key in "hhhhg".chars { tab.press("{key}") }
+  expect tab.is_visible("Find another way")
+  for box in tab.bounding_boxes(css("button")) { expect box.y + box.height <= 580.0 }
+}
+
 test "the ways, the help and a win's words and buttons fit, and take no room from the stage" {
   set_time_limit(120s)
   tab = on_a_small_phone(each("bell", "both", "finale"))

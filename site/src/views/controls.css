@@ -69,7 +69,15 @@
 }
 
 @media (orientation: landscape) and (height < 32rem) {
-  .report { min-height: 6.15rem; }
   .buttons .icon { min-height: 2.25rem; }
   .buttons :is(.primary, .another) { min-height: 2.5rem; }
+}
+
+/* Any lower, and this much room would push the buttons off the screen. */
+@media (orientation: landscape) and (22rem < height < 32rem) {
+  .report { min-height: 6.15rem; }
+}
+
+@media (width < 22rem) {
+  .report { font-size: 0.78rem; }
 }
