@@ -3,9 +3,10 @@
 A puzzle in a web page. Beads come glued into crooked clusters. You fit the clusters into a frame,
 then dissolve the glue, and the beads have to drop into just the shape that the bins ask for.
 
-There are fifteen levels: five of plain curves, five with colored layers, and five in which the frame
-also tips sideways for a second pour. In the workshop you can draw a curve of your own, have
-clusters cut for it, and send the link to a friend.
+There are fifteen levels: five of plain curves, five with colored layers, and five in which the
+frame also tips sideways for a second pour. In the workshop you can draw a curve of your own, have
+clusters cut for it, and send the link to a friend. Most levels can be won in several ways, which
+you can collect, with a star for each one that you win without help.
 
 Drag a cluster into the frame, tap or click it to turn it, and press **Release**. The bulb gives a
 hint, which builds on your own arrangement where it can. It can all be played by the keyboard too.
@@ -74,11 +75,13 @@ The brief left these open, and the page decides them:
 - An Undo or Redo that goes back to a step that was left while helped brings the help back.
 - Help that begins or ends in another tab ends a pour or a verdict, as a move there does.
 - While a level has unfound ways, hints head only for those, and a win offers **Find another way**.
-  That glues the beads and empties the frame, as one move.
-- A level's ways are listed in the order found, each with the arrangement that first won by it.
-  Choosing one puts that in the frame, glued, as one move. None can be chosen during a pour.
+  That, or F, glues the beads and empties the frame, as one move.
+- A level's count of ways is a button, which lists them in the order found, each with the
+  arrangement that first won by it. Choosing one puts that in the frame, glued, as one move. If it's
+  there already, there's no move to undo. None can be chosen during a pour.
 - A level that was solved before there were ways stays solved, with none found. An arrangement that
-  was left in a frame then counts as helped.
+  was left in a frame then counts as helped. So do all of them, after a save by a tab that still has
+  that version open, but such a tab can't touch the ways or the stars.
 
 ## What's proved
 
@@ -115,14 +118,32 @@ These hold for every input, in every call that returns.
 - Noting an arrangement replaces just that level's, and noting a visit or a win changes none. That a
   level opens again as it was left is only tested.
 
+**Ways, stars and help**
+
+- A win's way is how many beads each cluster has over each bin, and nothing else.
+- Every way in a level's total can be won, and none is in it twice. That none is left out is only
+  tested. A workshop puzzle has none.
+- A winning verdict finds its way on that level, and stars it just when the round wasn't helped.
+  Nothing else finds a way or gives a star, and no way is listed twice.
+- Noting a win never takes away a way or a star, or changes a way's picture or its place in the
+  list, and nothing else changes them. As with solved levels, this stops at the browser's storage.
+  That the page adds them up and shows them rightly is only tested.
+- A hint that moves a cluster makes the round helped, unless it empties the frame. No move, Undo or
+  Redo ends help unless it empties the frame, and an empty frame is never helped. Help can't change
+  from a release until it's glued again.
+- Noting an arrangement notes its help, and changes no other level's. That the page reads it back,
+  after a reload or in another tab, is only tested. So is that choosing a way is help, and that Undo
+  and Redo bring help back.
+
 **Hints**
 
-- Every board that doesn't win has a hint. It's a move that has room, toward an arrangement that
-  wins. When it adds a cluster, everything else in the frame can stay. The words that the page
-  shows for each kind of hint are only tested.
-- A hint heads for a win that keeps as many of your clusters in place as the search could manage:
-  for every larger choice of them, it found no win. That the search finds a win when there is one
-  is only tested.
+- A board has a hint unless it wins by an unfound way, or wins when none is left to find. The hint
+  is a move that has room, toward an arrangement that wins, and by an unfound way if there is one.
+  When it adds a cluster, everything else in the frame can stay. That the page tells the hints which
+  ways are found, and the words that it shows for each kind of hint, are only tested.
+- A hint heads for such a win that keeps as many of your clusters in place as the search could
+  manage: for every larger choice of them, it found none. That the search finds one when there is
+  one is only tested.
 
 **The workshop**
 
@@ -146,17 +167,23 @@ These hold for every input, in every call that returns.
   is also pinned on the page itself.
 - That the workshop accepts every curve that its shapes can add up to. A script tries them all. Its
   speed was measured by hand, and the slowest answer found took about 0.12 s in Chromium.
+- That a level's total leaves out no way. All fifteen are compared with trying every arrangement.
 - That clusters are crooked and in one piece, for every level and every shape that the cutter has.
 - That hints reach a win, and move as few of your clusters as can be. They're compared with trying
-  every arrangement, on all fifteen levels and on a workshop puzzle of each kind. The search has a
-  limit, so on a large workshop puzzle a hint may move a cluster that could have stayed, and nothing
-  proves that hints can't go round in a circle there.
-- That undo and redo bring back the right arrangements, which are compared with a plain list.
+  every arrangement, on all fifteen levels with every choice of found ways, and on a workshop puzzle
+  of each kind. The search has a limit, so on a large workshop puzzle a hint may move a cluster that
+  could have stayed, and nothing proves that hints can't go round in a circle there.
+- That undo and redo bring back the right arrangements and help, which are compared with a plain
+  list.
+- That two tabs which take hints, choose ways, undo and reload at random earn no star and lose none.
+- That at 360 by 640 no level's tray beads are smaller than when every tray was above its frame, and
+  that nothing in a tray beside the frame overlaps.
 - That a release pours what the bins were counting, with clusters steered and dragged at random.
 - That the animation drops beads straight down, in order, to the places that the rules gave them.
 - After every event of every page test, that nothing is in hand during a pour, and that there's no
-  verdict before the pour has ended. Also that the board on show is the one that's saved, so that no
-  tab saves over another's work. Two tabs that save within a few milliseconds can still lose a move.
+  verdict before the pour has ended. Also that the board on show and its help are what's saved, so
+  that no tab saves over another's work. A browser has no lock on its storage, so two tabs that move
+  within a few milliseconds can still lose a move, and two whose wins end that close can lose one.
 - That a whole game sounds its notes with Sound on, and none with it off. The compiler checks that
   only state/sound.stet can reach the browser's audio. No test hears what the notes sound like.
 - The page itself: dragging, touch, keys, links, saving, several tabs, the workshop's drawing, and
@@ -167,11 +194,14 @@ These hold for every input, in every call that returns.
 
 | In site/src | What it has |
 |-|-|
-| rules/ | Clusters, the board, the pour, a round of play and what's saved, with the claims. Also levels, hints and the workshop's cutter |
+| rules/ | Clusters, the board, the pour, a round of play, the ways and what's saved, with the claims. Also levels, hints and the workshop's cutter |
 | geometry/ | Where things are on the stage, where a drop snaps to, and the timing of a pour |
 | state/ | The open round, the cluster in hand, the pour's clock, and the browser's storage |
 | views/ | The HTML and SVG, each with its style sheet |
 | *.tests | The page tests, which play as a person would |
+
+The levels' ways are listed as the site is built, so `stet` notes that `levels.all` is slow to work
+out. It takes under a second.
 
 The two scripts in test/ try every curve and other keyboard layouts. The second needs Python 3.10.
 
