@@ -113,7 +113,7 @@ These hold for every input, in every call that returns.
   in hand first is only tested.
 - A level is marked solved only by a winning verdict on that level, and noting a move, a visit or
   another win never takes a mark away. This stops at the browser's storage: what's read from there
-  is believed. The compiler checks that only six one-line functions write to it. That the page
+  is believed. The compiler checks that only six short functions write to it. That the page
   notes each win, and shows the right marks, is only tested.
 - Noting an arrangement replaces just that level's, and noting a visit or a win changes none. That a
   level opens again as it was left is only tested.
