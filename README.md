@@ -6,7 +6,8 @@ then dissolve the glue, and the beads have to drop into just the shape that the 
 There are fifteen levels: five of plain curves, five with colored layers, and five in which the
 frame also tips sideways for a second pour. In the workshop you can draw a curve of your own, have
 clusters cut for it, and send the link to a friend. Most levels can be won in several ways, which
-you can collect, with a star for each one that you win without help.
+you can collect, with a star for each one that you win without help. **Share arrangement** copies a
+link to your clusters as they stand, to show a friend or to carry on from another device.
 
 Drag a cluster into the frame, tap or click it to turn it, and press **Release**. The bulb gives a
 hint, which builds on your own arrangement where it can. It can all be played by the keyboard too.
@@ -19,6 +20,12 @@ hint, which builds on your own arrangement where it can. It can all be played by
 
 It's written in Stet and drawn in HTML and SVG. Stet's pages are experimental, and this one has been
 tried only in Chromium.
+
+## An open question
+
+Should an arrangement from a link be able to earn a star? The ticket for links doesn't say. Here it
+counts as help, since a link may hold a friend's answer, or one that hints built. The price is that
+carrying on from your own link, on another device, earns no star until you empty the frame.
 
 ## The rules
 
@@ -70,8 +77,9 @@ The brief left these open, and the page decides them:
   without help, then or later. Nothing on the page takes either away.
 - The verdict says whether the way is new, and whether it earned a star. When the forecast says that
   every bin matches, it also says whether that way has been found.
-- Help is a hint that moves a cluster, or choosing a found way, even the one that's in the frame
-  already. It lasts until the frame is next empty, through reloads, other levels and other tabs.
+- Help is a hint that moves a cluster, a link that changes the arrangement, or choosing a found way,
+  even the one that's in the frame already. It lasts until the frame is next empty, through reloads,
+  other levels and other tabs.
 - An Undo or Redo that goes back to a step that was left while helped brings the help back.
 - Help that begins or ends in another tab ends a pour or a verdict, as a move there does.
 - While a level has unfound ways, hints head only for those, and a win offers **Find another way**.
@@ -82,6 +90,20 @@ The brief left these open, and the page decides them:
 - A level that was solved before there were ways stays solved, with none found. An arrangement that
   was left in a frame then counts as helped. So do all of them, after a save by a tab that still has
   that version open, but such a tab can't touch the ways or the stars.
+
+### Sharing an arrangement
+
+- **Share arrangement** is in the bar along the top. It works whenever the frame has a cluster in
+  it, except during a pour. A cluster in hand goes back first. It copies a link and says so, or shows
+  the link if the browser won't copy. The workshop's **Copy link** gives the puzzle alone.
+- The link opens its puzzle with every cluster placed and turned as it was, in the tray too, and the
+  page says that it came from a link. That's one move. If it's just what was there, it adds no move
+  and no help.
+- What a link replaced is kept until the next move on that puzzle. So Undo still brings it back after
+  a reload, a visit to another level, or a second link.
+- The arrangement is put in once, and the address then becomes the puzzle's plain one.
+- An arrangement that's cut short, or doesn't fit its puzzle, isn't used at all. The puzzle opens as
+  it was left, and the page says so. Nor is one used if the link doesn't name a puzzle.
 
 ## What's proved
 
