@@ -19,6 +19,11 @@ pub fn whereabouts(tab: BrowserTab, number: Int) -> Text { tab.name_of(cluster(n
 
 pub fn tallies(tab: BrowserTab) -> Text { tab.texts(css(".tally")).join(" ") }
 
+// How many beads each bin has, without how many it wants.
+pub fn counts(tab: BrowserTab) -> Text {
+  tab.texts(css(".tally")).map(tally => Text(tally.cut('/').0)).join(" ")
+}
+
 pub fn message(tab: BrowserTab) -> Text { tab.texts(css(".message")).join(" ") }
 
 pub fn news(tab: BrowserTab) -> Text { tab.texts(css(".news")).join("") }
@@ -82,6 +87,15 @@ pub fn place(tab: BrowserTab, number: Int, column: Int, row: Int, turns: Int = 0
   steer(tab, number, column, row, turns: turns)
   tab.press("enter")
 }
+
+// Two of the first level's clusters in the frame, and one turned in the tray.
+pub fn get_stuck(tab: BrowserTab) {
+  place(tab, 1, 1, 5, turns: 1)
+  place(tab, 4, 3, 4)
+  tab.press_in(cluster(2), "r")
+}
+
+pub const stuck_link = "/?level=bell&a=125100000045"
 
 // This isn't the answer that the first level was made from.
 pub fn build_the_bell(tab: BrowserTab) {

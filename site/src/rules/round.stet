@@ -39,7 +39,7 @@ pub type Round {
     any piece in @board.pieces { piece.is_in_frame() }
   }
   // Nothing else counts as help.
-  claim every method except [take_hint, rearrange, undo, redo] {
+  claim every method except [take_hint, rearrange, receive, undo, redo] {
     if @is_helped { old @is_helped }
   }
   // The only way to a verdict is by a release, and then a pour.
@@ -98,6 +98,20 @@ pub fn Round.rearrange(edit self, places: [Place], is_helped: Bool) {
   @board = arranged(@level, places)
   @is_helped = is_helped and not @board.is_empty()
   @note_step(before)
+}
+
+// Takes up an arrangement that came from a link. That's help, since it may be a friend's answer or
+// one that hints built. Returns false, and changes nothing, if it's just what's here already or the
+// beads have been released.
+pub fn Round.receive(edit self, shared: Board) -> Bool {
+  proved require @level.design.puzzle.owns(shared)
+
+  if @phase != :arranging or shared == @board { return false }
+  before = @snapshot()
+  @board = shared
+  @is_helped = not @board.is_empty()
+  @note_step(before)
+  true
 }
 
 fn Round.snapshot(self) -> Snapshot { Snapshot { places: @board.places(), is_helped: @is_helped } }

@@ -40,6 +40,8 @@ type Step =
   | to_tray(Index, Turn)
   | clear
   | rearrange(seed: u8, is_helped: Bool)
+  | receive(seed: u8)
+  | receive_the_same
   | hint
   | undo
   | redo
@@ -105,6 +107,15 @@ test "a round agrees with a plain list of its boards and their help" (steps: Lis
         model.change((edit board) => board = elsewhere)
         model.set_help(is_helped)
       }
+      :receive(seed) => {
+        shared = scattered(dealt.puzzle, seed)
+        _ = round.receive(shared)
+        if shared != model.boards[model.at] {
+          model.change((edit board) => board = shared)
+          model.set_help(true)
+        }
+      }
+      :receive_the_same => expect not round.receive(model.boards[model.at])
       :hint => {
         _ = round.take_hint([])
         if hints.for_board(dealt, model.boards[model.at]) is some(hint) {

@@ -1,4 +1,5 @@
-// The page's address says which level is open, so a level can be linked to, and Back works.
+// The page's address says which level is open, so a level can be linked to, and Back works. A
+// link may hold an arrangement too, as in "?level=bell&a=125100000045".
 import router
 import ../rules/levels
 import ../rules/recipe
@@ -13,7 +14,10 @@ pub fn go_to(id: Str) {
 task follow_address {
   restart on router.url
 
+  // Only this task replaces the address, and opening the level again would forget a link's move.
+  if router.arrival == :replaced { return }
   asked = router.query("level")
+  shared = router.query("a")
   id = asked else progress.last_level
   found = levels.find(id) else recipe.from_id(id)?.level()
   level = found else levels.all[0]
@@ -21,8 +25,12 @@ task follow_address {
   game.open(level)
   if asked is not none and found is none {
     game.say("That link doesn't lead to a puzzle, so here is the first one.")
+    return
   }
 
-  // Without this, going Back to the bare address would reopen the level that was just left.
-  if asked is none { router.replace("?level={level.id}") }
+  if asked is not none and shared is some(text) { game.receive(text) }
+
+  // Without this, going Back to the bare address would reopen the level that was just left, and a
+  // reload would put a link's arrangement in again.
+  if asked is none or shared is not none { router.replace("?level={level.id}") }
 }

@@ -5,6 +5,7 @@ import ../rules/collection { Find, Reward }
 import ../rules/hints
 import ../rules/levels { Level }
 import ../rules/round { Round }
+import ../rules/sharing
 import ./progress
 import ./sound
 
@@ -50,6 +51,17 @@ pub fn open(take opened: Level) {
   @round = Round(opened, progress.arrangement(opened.id), progress.is_helped(opened.id))
   dismiss_notice()
   progress.note_visit(@level.id)
+}
+
+// Puts in the arrangement that a link holds, or none of it.
+pub fn receive(text: Str) {
+  shared = sharing.read(text, @round.level.design.puzzle) else {
+    @notice = "The link's arrangement couldn't be read."
+    return
+  }
+
+  if @round.receive(shared) { progress.note_arrangement(@round) }
+  @notice = "This arrangement came from a link."
 }
 
 task follow_other_tabs {
