@@ -3,6 +3,7 @@ import widgets/shortcuts
 import widgets/toasts
 import widgets/tooltips
 import ./state/commands
+import ./state/copying { BrowserCopier, Copier }
 import ./state/drawing
 import ./state/game
 import ./state/progress
@@ -27,6 +28,7 @@ claim never uses Storage.set except [
 claim never uses Speaker except [sound.ring]
 
 with Speaker = WebAudio {}
+with Copier = BrowserCopier {}
 
 view Page() {
   var listener = shortcuts.Listener()

@@ -92,3 +92,26 @@ test "the ways, the help and a win's words and buttons fit, and take no room fro
     expect_apart(boxes)
   }
 }
+
+test "Share arrangement overlaps nothing, however narrow the bar along the top is" {
+  set_time_limit(120s)
+  tab = on_a_small_phone(each("both", "curve-3353124-2"))
+  for (width, height) in [(360, 640), (320, 580), (568, 320), (736, 900), (864, 900)] {
+    tab.resize(width, height)
+    screen = BoundingBox { x: 0.0, y: 0.0, width: F64(width), height: F64(height) }
+    expect tab.is_visible("Share arrangement")
+    boxes = tab.bounding_boxes(css("button, h1, h2, .note, .stage, .report"))
+    expect boxes.all(box => holds(screen, box))
+    expect_apart(boxes)
+  }
+}
+
+test "what's said of a link takes no room from the stage, even beside a way and help" {
+  tab = on_a_small_phone("bell")
+  stage = tab.bounding_box(css(".stage"))
+  for text in ["125065342045", "12506534204"] {
+    tab.visit("/?level=bell&a={text}")
+    expect player.news(tab) != "" and player.is_helped(tab)
+    expect tab.bounding_box(css(".stage")) == stage
+  }
+}

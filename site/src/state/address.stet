@@ -1,14 +1,21 @@
 // The page's address says which level is open, so a level can be linked to, and Back works. A
 // link may hold an arrangement too, as in "?level=bell&a=125100000045".
+import browser
 import router
 import ../rules/levels
 import ../rules/recipe
+import ../rules/sharing
 import ./game
 import ./hand
 import ./progress
 
 pub fn go_to(id: Str) {
   if id != game.level.id { router.push("?level={id}") }
+}
+
+pub fn link_to_arrangement() -> Text {
+  page = "{window.origin}{window.location.pathname}"
+  "{page}?level={game.level.id}&a={sharing.write(game.board)}"
 }
 
 task follow_address {

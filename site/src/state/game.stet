@@ -33,6 +33,7 @@ pub live finds = progress.finds(@level.id)
 pub live found_ways = @finds.map(find => find.way)
 pub live has_unfound = @level.design.has_unfound(@found_ways)
 pub live can_choose = @round.phase != :pouring
+pub live can_share = @has_beads_in_frame and @round.phase != :pouring
 
 live saved_places = progress.arrangement(@level.id)
 live saved_help = progress.is_helped(@level.id)
