@@ -44,6 +44,68 @@ test "a link replaces what I had, as one move to undo and redo" {
   expect counts(tab) == stuck
 }
 
+type Detour = reload | other_level | same_link | broken_link | new_tab | no_move
+
+test "until my next move, one Undo brings mine back, wherever I've been since the link" {
+  var tab = with_my_own()
+  tab.visit(stuck_link)
+  match Detour.all[each(0..Detour.all.size)] {
+    :reload => tab.reload()
+    :other_level => {
+      player.choose_level(tab, "Two Dice")
+      tab.press("h")
+      expect tab.is_enabled("Undo")
+      tab.back()
+    }
+    :same_link => tab.visit(stuck_link)
+    :broken_link => tab.visit("/?level=bell&a=1")
+    :new_tab => {
+      tab.close()
+      tab = open_quiet_tab("mine")
+    }
+    :no_move => {
+      for _ in 0..2 { tab.press_in(cluster(4), "enter") }
+      tab.reload()
+    }
+  }
+
+  expect counts(tab) == stuck
+  tab.click("Undo")
+  expect counts(tab) == own and tab.is_disabled("Undo") and is_helped(tab)
+  tab.reload()
+  expect counts(tab) == own and tab.is_disabled("Undo")
+}
+
+test "each of several links is one move, so mine is still there behind them" {
+  tab = with_my_own()
+  tab.visit(stuck_link)
+  tab.visit("/?level=bell&a=125065342045")
+  tab.reload()
+  for wanted in [stuck, own] {
+    tab.click("Undo")
+    expect counts(tab) == wanted
+  }
+
+  expect tab.is_disabled("Undo")
+}
+
+test "a link is a move in a new browser too, but opening it again leaves none to undo" {
+  tab = open_tab(stuck_link)
+  expect tab.is_enabled("Undo")
+  tab.visit(stuck_link)
+  expect counts(tab) == stuck and tab.is_disabled("Undo")
+}
+
+test "a link with an empty frame doesn't clear the help of what it replaced" {
+  tab = open_quiet_tab("mine")
+  player.hint_until_it_matches(tab)
+  tab.visit("/?level=bell&a=000000000000")
+  if each(false, true) { tab.reload() }
+  expect not is_helped(tab)
+  tab.click("Undo")
+  expect message(tab) == "Every bin matches. Release the beads!" and is_helped(tab)
+}
+
 test "a link to just what I had is no move, and neither begins nor ends help" {
   tab = open_quiet_tab("mine")
   player.get_stuck(tab)

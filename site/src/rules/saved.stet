@@ -2,6 +2,7 @@
 // private, so the page can only mark a level as solved by showing the round that won it.
 import json { Json }
 import ./board { Place }
+import ./levels { Level }
 import ./round { Round }
 
 pub type Saved {
@@ -9,12 +10,15 @@ pub type Saved {
   arrangements: Map<Text, List<Place>> = Map(),
   // An earlier version of the page leaves this out, so whatever it saves counts as helped.
   unhelped: Set<Text> = Set(),
+  // The arrangements that links have replaced since each level's latest move, oldest first.
+  displaced: Map<Text, List<List<Place>>> = Map(),
   pub readonly last_level: Text = "",
 }
   claim every method except [note_win] { @solved == old @solved }
   claim every method except [note_arrangement] {
     @arrangements == old @arrangements and @unhelped == old @unhelped
   }
+  claim every method except [note_arrangement] { @displaced == old @displaced }
 
 pub Saved is Json
 
@@ -30,15 +34,38 @@ pub fn Saved.arrangement(self, id: Str) -> List<Place> { @arrangements.get(id) e
 
 pub fn Saved.is_helped(self, id: Str) -> Bool { not @unhelped.has(id) }
 
+// Opens a level as it was left. What links have displaced is there to undo back to, since a reload
+// or a second link would otherwise lose it.
+pub fn Saved.reopen(self, take level: Level) -> Round {
+  (places, is_helped) = (@arrangement(level.id), @is_helped(level.id))
+  earlier = @displaced.get(level.id) else []
+  oldest = earlier.first() else return Round(level, places, is_helped)
+
+  // Undo doesn't end the help that a link began.
+  var round = Round(level, oldest, is_helped: true)
+  for later in earlier[1..] { round.rearrange(later, is_helped: true) }
+  round.rearrange(places, is_helped)
+  round
+}
+
 pub fn Saved.note_visit(edit self, id: Str) { @last_level = id }
 
-pub fn Saved.note_arrangement(edit self, round: Round) {
+pub fn Saved.note_arrangement(edit self, round: Round, is_from_link: Bool = false) {
   claim @arrangement(round.level.id) == round.board.places()
   claim @is_helped(round.level.id) == round.is_helped
   claim every other: Text {
     other == round.level.id
       or (@arrangement(other) == old @arrangement(other)
         and @is_helped(other) == old @is_helped(other))
+  }
+
+  had = @arrangement(round.level.id)
+  if had != round.board.places() {
+    if not is_from_link {
+      @displaced.swap_remove(round.level.id)
+    } else if had.any(place => place != :tray(0)) {
+      @displaced.get_or_insert(round.level.id, []).push(had)
+    }
   }
 
   @arrangements[round.level.id] = round.board.places()

@@ -49,7 +49,7 @@ fn is_as_saved(shown: Round, places: [Place], is_helped: Bool) -> Bool {
 
 // Opens a level as it was left.
 pub fn open(take opened: Level) {
-  @round = Round(opened, progress.arrangement(opened.id), progress.is_helped(opened.id))
+  @round = progress.reopen(opened)
   dismiss_notice()
   progress.note_visit(@level.id)
 }
@@ -61,7 +61,7 @@ pub fn receive(text: Str) {
     return
   }
 
-  if @round.receive(shared) { progress.note_arrangement(@round) }
+  if @round.receive(shared) { progress.note_arrangement(@round, is_from_link: true) }
   @notice = "This arrangement came from a link."
 }
 

@@ -22,6 +22,8 @@ pub fn arrangement(id: Str) -> List<Place> { @store.value.arrangement(id) }
 
 pub fn is_helped(id: Str) -> Bool { @store.value.is_helped(id) }
 
+pub fn reopen(take level: Level) -> Round { @store.value.reopen(level) }
+
 pub fn finds(id: Str) -> List<Find> { @collection.value.finds(id) }
 
 pub fn score(level: Level) -> Score { @collection.value.score([level]) }
@@ -34,7 +36,9 @@ pub fn next_unsolved(after: Str) -> Level? {
 
 pub fn note_visit(id: Str) { @store.change(saved => saved.note_visit(id)) }
 
-pub fn note_arrangement(round: Round) { @store.change(saved => saved.note_arrangement(round)) }
+pub fn note_arrangement(round: Round, is_from_link: Bool = false) {
+  @store.change(saved => saved.note_arrangement(round, is_from_link: is_from_link))
+}
 
 pub fn note_win(round: Round) -> Reward? {
   @store.change(saved => saved.note_win(round))
