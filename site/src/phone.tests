@@ -93,6 +93,21 @@ test "the ways, the help and a win's words and buttons fit, and take no room fro
   }
 }
 
+test "on every level, the count of solved levels is at least 12 pixels high, and fits the tray" {
+  set_time_limit(120s)
+  tab = on_a_small_phone("bell")
+  for index, level in levels.all {
+    tab.visit("/?level={level.id}")
+    player.hint_until_it_matches(tab)
+    tab.press("g")
+    expect tab.texts(css(".plaque text")) == ["Exact!", "{index + 1} of 15 levels solved"]
+    expect tab.bounding_boxes(css(".solved tspan")).all(line => line.height >= 12.0)
+    (tray, texts) = (tab.bounding_box(css("#tray > rect")), tab.bounding_boxes(css(".plaque text")))
+    expect texts.all(box => holds(tray, box))
+    expect_apart(texts)
+  }
+}
+
 test "Share arrangement overlaps nothing, however narrow the bar along the top is" {
   set_time_limit(120s)
   tab = on_a_small_phone(each("both", "curve-3353124-2"))

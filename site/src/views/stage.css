@@ -32,6 +32,10 @@
   text-anchor: middle;
 }
 
+@media (orientation: portrait) and (width < 32rem) {
+  .solved { font-size: 28px; }
+}
+
 .cheer {
   fill: var(--brass);
   font: italic 58px var(--font-heading);
