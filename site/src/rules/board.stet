@@ -33,6 +33,9 @@ pub type Piece {
     :frame(pose) => @beads == @cluster.posed(pose)
   }
   claim are_in_separate_cells(@beads)
+  claim if @place is :frame(pose) {
+    any bead in @beads { bead.cell == pose.pivot }
+  }
 
 fn Piece.new(cluster: Cluster, place: Place) -> Piece {
   beads = match place {
@@ -137,8 +140,23 @@ pub fn Board.places(self) -> List<Place> { @pieces.map(piece => piece.place) }
 // Puts the clusters at places that were saved, which may have come from anywhere. One that has no
 // room is left where it is.
 pub fn Board.restore(edit self, places: [Place]) {
+  // On an empty board, the places of any arrangement give just that arrangement.
+  claim every saved: Board {
+    if (old self).is_empty() and is_like(saved, old self) and saved.places() == places {
+      self == saved
+    }
+  }
+
   if places.size != @pieces.size { return }
   for index, place in places {
+    invariant every saved: Board {
+      if (old self).is_empty() and is_like(saved, old self) and saved.places() == places {
+        every at, piece in @pieces {
+          if at < index { piece == saved.pieces[at] } else { piece.beads.is_empty() }
+        }
+      }
+    }
+
     if place is :frame(pose) and not @frame.holds(pose.pivot) { continue }
     @move(index, place)
   }

@@ -52,6 +52,8 @@ pub spec fn are_in_separate_cells(beads: [Bead]) -> Bool {
 // Each bead's cell is its offset from the pivot.
 pub type Cluster { pub readonly beads: List<Bead> }
   claim are_in_separate_cells(@beads)
+  // The pivot is a bead, so it's in the frame whenever the cluster is.
+  claim any bead in @beads { bead.cell == Cell { x: 0, y: 0 } }
 
 // Glues beads together. The one nearest to their middle becomes the pivot, so that the cluster
 // turns on the spot. Returns the cluster, and the pose that puts its beads back where they were.

@@ -5,6 +5,7 @@ import extra/undo as history
 import ./board { Board, Place }
 import ./hints { Hint }
 import ./levels { Level }
+import ./sharing
 import ./way { Way }
 
 pub type Phase = arranging | pouring | won | missed
@@ -23,6 +24,8 @@ pub type Round {
   claim @level.design.puzzle.owns(@board)
   claim if @phase == :won { @level.design.puzzle.is_solved_by(@board) }
   claim if @phase == :missed { not @level.design.puzzle.is_won_by(@board.beads()) }
+  // The latest move can always be undone.
+  claim @steps.max_steps > 0
   // An empty frame is never poured.
   claim @phase == :arranging or any piece in @board.pieces { piece.is_in_frame() }
   claim every method { @level == old @level }
@@ -59,6 +62,9 @@ pub fn Round.new(take level: Level, places: [Place], is_helped: Bool) -> Round {
 // The level's board with its clusters at places that were saved.
 pub fn arranged(level: Level, places: [Place]) -> Board {
   claim level.design.puzzle.owns(result)
+  claim every saved: Board {
+    if level.design.puzzle.owns(saved) and saved.places() == places { result == saved }
+  }
 
   var board = level.design.puzzle.empty_board()
   board.restore(places)
@@ -100,18 +106,38 @@ pub fn Round.rearrange(edit self, places: [Place], is_helped: Bool) {
   @note_step(before)
 }
 
-// Takes up an arrangement that came from a link. That's help, since it may be a friend's answer or
-// one that hints built. Returns false, and changes nothing, if it's just what's here already or the
-// beads have been released.
-pub fn Round.receive(edit self, shared: Board) -> Bool {
-  proved require @level.design.puzzle.owns(shared)
+// Takes up the arrangement that a link holds. If that changes anything it's help, since it may be a
+// friend's answer or one that hints built. Returns false, and changes nothing, if it can't be read
+// or the beads have been released.
+pub fn Round.receive(edit self, text: Str) -> Bool {
+  claim result
+    == (old @phase == :arranging and sharing.read(text, @level.design.puzzle) is not none)
+  claim if result { sharing.read(text, @level.design.puzzle) == @board }
+  claim if result and @board != old @board {
+    @is_helped == not @board.is_empty()
+  } else {
+    identical(self, old self)
+  }
 
-  if @phase != :arranging or shared == @board { return false }
+  if @phase != :arranging { return false }
+  shared = sharing.read(text, @level.design.puzzle) else return false
+  if shared == @board { return true }
   before = @snapshot()
   @board = shared
   @is_helped = not @board.is_empty()
   @note_step(before)
   true
+}
+
+// No link costs anyone their arrangement: either it's still there, or one Undo brings it back.
+pub proof fn a_link_can_be_undone(before: Round, text: Str) {
+  claim if received_and_undone(before, text) returns after { after == before.board }
+}
+
+fn received_and_undone(take round: Round, text: Str) -> Board {
+  own = round.board
+  if round.receive(text) and round.board != own { round.undo() }
+  round.board
 }
 
 fn Round.snapshot(self) -> Snapshot { Snapshot { places: @board.places(), is_helped: @is_helped } }

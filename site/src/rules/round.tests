@@ -109,13 +109,13 @@ test "a round agrees with a plain list of its boards and their help" (steps: Lis
       }
       :receive(seed) => {
         shared = scattered(dealt.puzzle, seed)
-        _ = round.receive(shared)
+        _ = round.receive(sharing.write(shared))
         if shared != model.boards[model.at] {
           model.change((edit board) => board = shared)
           model.set_help(true)
         }
       }
-      :receive_the_same => expect not round.receive(model.boards[model.at])
+      :receive_the_same => _ = round.receive(sharing.write(model.boards[model.at]))
       :hint => {
         _ = round.take_hint([])
         if hints.for_board(dealt, model.boards[model.at]) is some(hint) {

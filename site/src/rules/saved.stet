@@ -37,6 +37,9 @@ pub fn Saved.is_helped(self, id: Str) -> Bool { not @unhelped.has(id) }
 // Opens a level as it was left. What links have displaced is there to undo back to, since a reload
 // or a second link would otherwise lose it.
 pub fn Saved.reopen(self, take level: Level) -> Round {
+  claim result.level == old level and result.phase == :arranging
+  claim result.is_helped == (@is_helped(result.level.id) and not result.board.is_empty())
+
   (places, is_helped) = (@arrangement(level.id), @is_helped(level.id))
   earlier = @displaced.get(level.id) else []
   oldest = earlier.first() else return Round(level, places, is_helped)

@@ -5,7 +5,6 @@ import ../rules/collection { Find, Reward }
 import ../rules/hints
 import ../rules/levels { Level }
 import ../rules/round { Round }
-import ../rules/sharing
 import ./progress
 import ./sound
 
@@ -56,13 +55,12 @@ pub fn open(take opened: Level) {
 
 // Puts in the arrangement that a link holds, or none of it.
 pub fn receive(text: Str) {
-  shared = sharing.read(text, @round.level.design.puzzle) else {
+  if @round.receive(text) {
+    progress.note_arrangement(@round, is_from_link: true)
+    @notice = "This arrangement came from a link."
+  } else {
     @notice = "The link's arrangement couldn't be read."
-    return
   }
-
-  if @round.receive(shared) { progress.note_arrangement(@round, is_from_link: true) }
-  @notice = "This arrangement came from a link."
 }
 
 task follow_other_tabs {

@@ -8,6 +8,12 @@ pub view Uncopied(link: Str, on.close) {
     subtitle="This browser wouldn't copy the link, so copy it from here."
     on.close={on.close()}
   >
-    <textarea aria-label="Link" readonly autofocus value={link} on.mount={element.select()}></textarea>
+    <textarea
+      aria-label="Link"
+      readonly
+      autofocus
+      value={link}
+      on.mount={element.select()}
+    ></textarea>
   </Sheet>
 }
