@@ -100,7 +100,8 @@ The brief left these open, and the page decides them:
   page says that it came from a link. That's one move. If it's just what was there, it adds no move
   and no help.
 - What a link replaced is kept until the next move on that puzzle. So Undo still brings it back after
-  a reload, a visit to another level, or a second link.
+  a reload, a visit to another level, or a second link. A save by a tab that still has an earlier
+  version open forgets it. As with a hint, that Undo doesn't end the help unless it empties the frame.
 - The arrangement is put in once, and the address then becomes the puzzle's plain one.
 - An arrangement that's cut short, or doesn't fit its puzzle, isn't used at all. The puzzle opens as
   it was left, and the page says so. Nor is one used if the link doesn't name a puzzle.
@@ -157,6 +158,18 @@ These hold for every input, in every call that returns.
   after a reload or in another tab, is only tested. So is that choosing a way is help, and that Undo
   and Redo bring help back.
 
+**Sharing an arrangement**
+
+- The text that's written for an arrangement is read back, on its puzzle, as that very arrangement,
+  turns in the tray included. That's for frames of up to nine columns and rows. That every frame is
+  that small, and that the page joins the text to the right puzzle's address, are only tested.
+- A text gives an arrangement only if it has the place of every cluster and nothing more, and they
+  all fit. One that's cut short gives none, and one that gives none changes nothing.
+- After a link is taken up, either the arrangement from before is still there, or one Undo brings it
+  back. That this still holds after a reload or a second link is only tested.
+- A link that changes the arrangement makes the round helped, unless it empties the frame. A link to
+  just what's there changes nothing, so it adds no move and no help.
+
 **Hints**
 
 - A board has a hint unless it wins by an unfound way, or wins when none is left to find. The hint
@@ -187,6 +200,8 @@ These hold for every input, in every call that returns.
 - That a link goes on giving the very same puzzle. About four hundred links of every kind are
   pinned, with their beads, colors, order and both profiles, and so are the fifteen levels. One link
   is also pinned on the page itself.
+- That a link's arrangement is put in only once, and when **Share arrangement** works. One such link
+  is pinned. A browser's refusal to copy is faked, through the port in state/copying.stet.
 - That the workshop accepts every curve that its shapes can add up to. A script tries them all. Its
   speed was measured by hand, and the slowest answer found took about 0.12 s in Chromium.
 - That a level's total leaves out no way. All fifteen are compared with trying every arrangement.
@@ -199,7 +214,8 @@ These hold for every input, in every call that returns.
   list.
 - That two tabs which take hints, choose ways, undo and reload at random earn no star and lose none.
 - That at 360 by 640 no level's tray beads are smaller than when every tray was above its frame, and
-  that nothing in a tray beside the frame overlaps.
+  that nothing in a tray beside the frame overlaps. At that size **Share arrangement** overlaps
+  nothing either, and the count of solved levels under "Exact!" is at least 12 pixels high.
 - That a release pours what the bins were counting, with clusters steered and dragged at random.
 - That the animation drops beads straight down, in order, to the places that the rules gave them.
 - After every event of every page test, that nothing is in hand during a pour, and that there's no
@@ -216,9 +232,9 @@ These hold for every input, in every call that returns.
 
 | In site/src | What it has |
 |-|-|
-| rules/ | Clusters, the board, the pour, a round of play, the ways and what's saved, with the claims. Also levels, hints and the workshop's cutter |
+| rules/ | Clusters, the board, the pour, a round of play, the ways and what's saved, with the claims. Also levels, hints, an arrangement's text and the workshop's cutter |
 | geometry/ | Where things are on the stage, where a drop snaps to, and the timing of a pour |
-| state/ | The open round, the cluster in hand, the pour's clock, and the browser's storage |
+| state/ | The open round, the cluster in hand, the pour's clock, and the browser's address, clipboard and storage |
 | views/ | The HTML and SVG, each with its style sheet |
 | *.tests | The page tests, which play as a person would |
 
