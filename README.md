@@ -100,8 +100,9 @@ The brief left these open, and the page decides them:
   page says that it came from a link. That's one move. If it's just what was there, it adds no move
   and no help.
 - What a link replaced is kept until the next move on that puzzle. So Undo still brings it back after
-  a reload, a visit to another level, or a second link. A save by a tab that still has an earlier
-  version open forgets it. As with a hint, that Undo doesn't end the help unless it empties the frame.
+  a reload, a visit to another level, or a second link. As with a hint, that Undo doesn't end the
+  help unless it empties the frame. A save by a tab that still has an earlier version open forgets
+  what was kept.
 - The arrangement is put in once, and the address then becomes the puzzle's plain one.
 - An arrangement that's cut short, or doesn't fit its puzzle, isn't used at all. The puzzle opens as
   it was left, and the page says so. Nor is one used if the link doesn't name a puzzle.
