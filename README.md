@@ -109,15 +109,19 @@ The brief left these open, and the page decides them:
 
 ## What's proved
 
-These hold for every input, in every call that returns.
+These hold for every input, in every call that returns. They're about the game's rules, and stop at
+the page and the browser. So it's only tested that the page hands the rules the right things, shows
+their answers, saves each move and win, and reads them back after a reload or in another tab. What's
+read from the browser's storage is believed, though the compiler checks that only six short
+functions write there.
 
 **Clusters and the frame**
 
 - No position or turn changes the distances within a cluster, or mirrors it.
-- No board has two beads in one cell, or a bead outside the frame. A move is refused just when it
-  would break that, and a move changes only its own cluster. Nothing adds, loses or reshapes one.
-- A turn or a drop only proposes a place that has room, at the turn that was asked for. That it's
-  the nearest place is only tested.
+- No two beads share a cell, and none is outside the frame. A move is refused just when it would
+  break that, and a move changes only its own cluster. Nothing adds, loses or reshapes one.
+- A cluster that's turned or dropped only goes to a place that has room, at the turn that was asked
+  for. That it's the nearest place is only tested.
 
 **The pour and the verdict**
 
@@ -129,65 +133,62 @@ These hold for every input, in every call that returns.
 
 **Playing a level**
 
-- The board always has the open level's own frame and clusters, even after an undo or a reload.
+- You always have the open level's own frame and clusters, even after an Undo or a reload.
 - The arrangement can't change from its release until it's glued again. A verdict only follows a
-  release, and is the right one for that arrangement and that level. Opening a level drops a pour
-  that's under way, and it gets no verdict.
+  release, and is the right one for that arrangement and that level. A level always opens glued, so
+  a pour that was left gets no verdict.
 - A glued arrangement can be released just when it has a cluster in the frame. Putting down the one
   in hand first is only tested.
-- A level is marked solved only by a winning verdict on that level, and noting a move, a visit or
-  another win never takes a mark away. This stops at the browser's storage: what's read from there
-  is believed. The compiler checks that only six short functions write to it. That the page
-  notes each win, and shows the right marks, is only tested.
-- Noting an arrangement replaces just that level's, and noting a visit or a win changes none. That a
-  level opens again as it was left is only tested.
+- A level is marked solved only by a winning verdict on that level. Saving a move, a visit or
+  another win never takes a mark away.
+- Saving an arrangement replaces just that level's arrangement and help. Saving a visit or a win
+  changes neither.
 
 **Ways, stars and help**
 
 - A win's way is how many beads each cluster has over each bin, and nothing else.
 - Every way in a level's total can be won, and none is in it twice. That none is left out is only
   tested. A workshop puzzle has none.
-- A winning verdict finds its way on that level, and stars it just when the round wasn't helped.
-  Nothing else finds a way or gives a star, and no way is listed twice.
-- Noting a win never takes away a way or a star, or changes a way's picture or its place in the
-  list, and nothing else changes them. As with solved levels, this stops at the browser's storage.
-  That the page adds them up and shows them rightly is only tested.
-- A hint that moves a cluster makes the round helped, unless it empties the frame. No move, Undo or
-  Redo ends help unless it empties the frame, and an empty frame is never helped. Help can't change
-  from a release until it's glued again.
-- Noting an arrangement notes its help, and changes no other level's. That the page reads it back,
-  after a reload or in another tab, is only tested. So is that choosing a way is help, and that Undo
-  and Redo bring help back.
+- A winning verdict finds its way on that level, and stars it just when you weren't helped. Nothing
+  else finds a way or gives a star, and no way is listed twice.
+- Nothing takes away a way or a star, or changes a way's picture or its place in the list.
+- A hint that moves a cluster counts as help, unless it empties the frame. No move, Undo or Redo
+  ends help unless it empties the frame, and an empty frame is never helped. Help can't change from
+  a release until it's glued again. That choosing a way is help, and that Undo and Redo bring help
+  back, are only tested.
 
 **Sharing an arrangement**
 
-- The text that's written for an arrangement is read back, on its puzzle, as that very arrangement,
-  turns in the tray included. That's for frames of up to nine columns and rows. That every frame is
-  that small, and that the page joins the text to the right puzzle's address, are only tested.
-- A text gives an arrangement only if it has the place of every cluster and nothing more, and they
-  all fit. One that's cut short gives none, and one that gives none changes nothing.
-- After a link is taken up, either the arrangement from before is still there, or one Undo brings it
-  back. That this still holds after a reload or a second link is only tested.
-- A link that changes the arrangement makes the round helped, unless it empties the frame. A link to
-  just what's there changes nothing, so it adds no move and no help.
+- The part of a link that holds an arrangement is read back, on its puzzle, as that very
+  arrangement, turns in the tray included. That's for frames of up to nine columns and rows. That
+  every frame is that small, and that the link names the right puzzle, are only tested.
+- That part is used only if it has the place of every cluster and nothing more, and they all fit.
+  If it's cut short or doesn't fit, nothing changes. This doesn't cover a link that's cut earlier,
+  inside a workshop puzzle's name, which can open another puzzle with no warning.
+- Straight after a link is opened, either your clusters are where they were, or one Undo puts them
+  back. Keeping them through a reload, another level or a second link is only tested, and it fails
+  if you've used Undo or Redo in between (see REVIEWS.md). Each further link takes one more Undo.
+- A link that changes the arrangement counts as help, unless it empties the frame, and undoing the
+  link doesn't end that help unless the frame is then empty. A link to just what's there adds no
+  move and no help.
 
 **Hints**
 
-- A board has a hint unless it wins by an unfound way, or wins when none is left to find. The hint
-  is a move that has room, toward an arrangement that wins, and by an unfound way if there is one.
-  When it adds a cluster, everything else in the frame can stay. That the page tells the hints which
-  ways are found, and the words that it shows for each kind of hint, are only tested.
-- A hint heads for such a win that keeps as many of your clusters in place as the search could
-  manage: for every larger choice of them, it found none. That the search finds one when there is
-  one is only tested.
+- There's always a hint, unless the arrangement already wins by an unfound way, or wins and every
+  way has been found.
+- A hint is a move that has room, toward an arrangement that wins, and by an unfound way if there is
+  one. When it adds a cluster, everything else in the frame can stay. That hint after hint reaches a
+  win is only tested.
+- A hint heads for the win that keeps the most of your clusters in place, of those that its search
+  finds. The search has a limit, so it can miss a better one. That it seldom does is only tested.
 
 **The workshop**
 
 - A link's puzzle asks for the heights in the link, and tips just when the link says so. Reading and
   writing the link's text, and the colors of its layers, are only tested.
-- The seed has no say in whether the workshop accepts a curve, and what it offers is the puzzle of a
-  link with the same curve and switches. That the switches have no say, and which curves it accepts,
-  are only tested.
+- Luck has no say in whether the workshop accepts a curve, and the puzzle that it offers has the
+  curve and switches that you chose. That the switches have no say either, and which curves it
+  accepts, are only tested.
 
 ## What's checked on every call
 
