@@ -12,6 +12,8 @@ const unread = "The link's arrangement couldn't be read."
 const stuck = "1 2 3 3 1 0 0"
 const own = "0 0 0 0 1 2 1"
 
+const winning_link = "/?level=bell&a=125065342045"
+
 fn with_my_own() -> BrowserTab {
   tab = open_quiet_tab("mine")
   place(tab, 2, 5, 1)
@@ -49,6 +51,10 @@ type Detour = reload | other_level | same_link | broken_link | new_tab | no_move
 test "until my next move, one Undo brings mine back, wherever I've been since the link" {
   var tab = with_my_own()
   tab.visit(stuck_link)
+  if each(false, true) {
+    for look in ["Undo", "Redo"] { tab.click(look) }
+  }
+
   match Detour.all[each(0..Detour.all.size)] {
     :reload => tab.reload()
     :other_level => {
@@ -79,7 +85,7 @@ test "until my next move, one Undo brings mine back, wherever I've been since th
 test "each of several links is one move, so mine is still there behind them" {
   tab = with_my_own()
   tab.visit(stuck_link)
-  tab.visit("/?level=bell&a=125065342045")
+  tab.visit(winning_link)
   tab.reload()
   for wanted in [stuck, own] {
     tab.click("Undo")
@@ -87,6 +93,17 @@ test "each of several links is one move, so mine is still there behind them" {
   }
 
   expect tab.is_disabled("Undo")
+}
+
+test "undoing the second of two links leaves mine behind the first, through a reload" {
+  tab = with_my_own()
+  tab.visit(stuck_link)
+  tab.visit(winning_link)
+  tab.click("Undo")
+  tab.reload()
+  expect counts(tab) == stuck
+  tab.click("Undo")
+  expect counts(tab) == own and tab.is_disabled("Undo")
 }
 
 test "a link is a move in a new browser too, but opening it again leaves none to undo" {
@@ -177,7 +194,7 @@ test "a link with no arrangement opens its puzzle as it was left, whatever else 
 
 test "a win from a link finds its way, but earns no star" {
   tab = open_quiet_tab("mine")
-  tab.visit("/?level=bell&a=125065342045")
+  tab.visit(winning_link)
   if each(false, true) { tab.reload() }
   expect is_helped(tab) and news(tab) == "You haven't found this way yet."
   player.pour(tab)
