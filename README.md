@@ -21,12 +21,6 @@ hint, which builds on your own arrangement where it can. It can all be played by
 It's written in Stet and drawn in HTML and SVG. Stet's pages are experimental, and this one has been
 tried only in Chromium.
 
-## An open question
-
-Should an arrangement from a link be able to earn a star? The ticket for links doesn't say. Here it
-counts as help, since a link may hold a friend's answer, or one that hints built. The price is that
-carrying on from your own link, on another device, earns no star until you empty the frame.
-
 ## The rules
 
 - A cluster is rigid. It moves by whole cells and quarter turns, and is never mirrored.
@@ -99,10 +93,14 @@ The brief left these open, and the page decides them:
 - The link opens its puzzle with every cluster placed and turned as it was, in the tray too, and the
   page says that it came from a link. That's one move. If it's just what was there, it adds no move
   and no help.
-- What a link replaced is kept until the next move on that puzzle. So Undo still brings it back after
-  a reload, a visit to another level, or a second link. As with a hint, that Undo doesn't end the
-  help unless it empties the frame. A save by a tab that still has an earlier version open forgets
-  what was kept.
+- A link that changes the arrangement is help and earns no star, even your own link from another
+  device. As with a hint, undoing it doesn't end the help unless that empties the frame.
+- What a link replaced is kept, so Undo still leads back to it after a reload, a visit to another
+  level, or more links. Undoing or redoing a link, in any tab, doesn't end that. Any other change to
+  that puzzle's arrangement does, even if it's then undone. Redo doesn't outlast a reload. A save by
+  a tab that still has an earlier version open may forget what was kept.
+- A tab that has slept through several changes, with a link among them, may wake as if it had been
+  reloaded. Undo then leads back only to what the links replaced.
 - The arrangement is put in once, and the address then becomes the puzzle's plain one.
 - An arrangement that's cut short, or doesn't fit its puzzle, isn't used at all. The puzzle opens as
   it was left, and the page says so. Nor is one used if the link doesn't name a puzzle.
@@ -141,8 +139,8 @@ functions write there.
   in hand first is only tested.
 - A level is marked solved only by a winning verdict on that level. Saving a move, a visit or
   another win never takes a mark away.
-- Saving an arrangement replaces just that level's arrangement and help. Saving a visit or a win
-  changes neither.
+- Saving an arrangement replaces just that level's arrangement, its help and what its links
+  replaced. Saving a visit or a win changes none of those.
 
 **Ways, stars and help**
 
@@ -166,8 +164,11 @@ functions write there.
   If it's cut short or doesn't fit, nothing changes. This doesn't cover a link that's cut earlier,
   inside a workshop puzzle's name, which can open another puzzle with no warning.
 - Straight after a link is opened, either your clusters are where they were, or one Undo puts them
-  back. Keeping them through a reload, another level or a second link is only tested, and it fails
-  if you've used Undo or Redo in between (see REVIEWS.md). Each further link takes one more Undo.
+  back. Each further link takes one more Undo.
+- Opening or redoing a link keeps the arrangement that the first link replaced, unless that had
+  nothing moved or turned. Undoing a link leaves it kept, or puts it back in the frame. A move or a
+  hint ends the keeping. What's kept is saved, and a level reopens with just that. That Undo then
+  leads back to it, and that a tab tells another tab's links from its moves, are only tested.
 - A link that changes the arrangement counts as help, unless it empties the frame, and undoing the
   link doesn't end that help unless the frame is then empty. A link to just what's there adds no
   move and no help.
@@ -213,7 +214,10 @@ functions write there.
   of each kind. The search has a limit, so on a large workshop puzzle a hint may move a cluster that
   could have stayed, and nothing proves that hints can't go round in a circle there.
 - That undo and redo bring back the right arrangements and help, which are compared with a plain
-  list.
+  list. So is what a reload keeps after links, moves, Undos and Redos at random. Undo goes back at
+  most 1,000 steps.
+- That two tabs which open, undo and redo links at random never lose your own arrangement, however
+  much either has slept through.
 - That two tabs which take hints, choose ways, undo and reload at random earn no star and lose none.
 - That at 360 by 640 no level's tray beads are smaller than when every tray was above its frame, and
   that nothing in a tray beside the frame overlaps. At that size **Share arrangement** overlaps
@@ -221,9 +225,10 @@ functions write there.
 - That a release pours what the bins were counting, with clusters steered and dragged at random.
 - That the animation drops beads straight down, in order, to the places that the rules gave them.
 - After every event of every page test, that nothing is in hand during a pour, and that there's no
-  verdict before the pour has ended. Also that the board on show and its help are what's saved, so
-  that no tab saves over another's work. A browser has no lock on its storage, so two tabs that move
-  within a few milliseconds can still lose a move, and two whose wins end that close can lose one.
+  verdict before the pour has ended. Also that the board on show, its help and what links
+  replaced are what's saved, so that no tab saves over another's work. A browser has no lock on its
+  storage, so two tabs that move within a few milliseconds can still lose a move, and two whose wins
+  end that close can lose one.
 - That a whole game sounds its notes with Sound on, and none with it off. The compiler checks that
   only state/sound.stet can reach the browser's audio. No test hears what the notes sound like.
 - The page itself: dragging, touch, keys, links, saving, several tabs, the workshop's drawing, and

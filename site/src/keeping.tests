@@ -1,7 +1,12 @@
-// What a reload keeps of the arrangements that links replaced, with steps that are drawn at random.
+// What a reload keeps of the arrangements that links replaced.
+import json
 import random
 import test_tabs { BrowserTab }
-import ./player { cluster, open_quiet_tab, picture, place, stuck_link }
+import ./player { cluster, open_quiet_tab, place, stuck_link }
+import ./rules/board { Place }
+import ./rules/helpers { undo_all }
+import ./rules/levels
+import ./rules/saved { Saved }
 
 with test_tabs
 
@@ -13,30 +18,24 @@ const links: List<Text> = [
   "/?level=bell&a=000000000000",
 ]
 
-type Picture = List<Text>
-
-// The arrangements that Undo would go through after a reload, oldest first and ending with the one
-// in the frame. It looks in a browser of its own, so that the tab is left as it is.
-fn kept_by(tab: BrowserTab, onlooker: BrowserTab) -> List<Picture> {
-  onlooker.store(:local, "bell-curve", tab.stored(:local, "bell-curve"), is_heard: false)
-  onlooker.reload()
-  var seen: List<Picture> = [picture(onlooker)]
-  while onlooker.is_enabled("Undo") {
-    onlooker.click("Undo")
-    seen.push(picture(onlooker))
-  }
-
-  seen.reversed()
+fn saved_by(tab: BrowserTab) -> Saved {
+  json.decode<Saved>(tab.stored(:local, "bell-curve") else panic("no level is open"))
 }
 
-data Entry { picture: Picture, is_by_link: Bool }
+// It's checked after every event that this is the arrangement on show.
+fn places(tab: BrowserTab) -> List<Place> { saved_by(tab).arrangement("bell") }
+
+// What Undo would lead back through after a reload, oldest first and ending with what's on show.
+fn kept_by(tab: BrowserTab) -> List<List<Place>> { undo_all(saved_by(tab).reopen(levels.all[0])) }
+
+data Entry { places: List<Place>, is_by_link: Bool }
 
 // Every arrangement that Undo and Redo can reach. `own` is the one that I last made, other than by
-// opening, undoing or redoing a link, and `untouched` isn't worth keeping.
-data Model { untouched: Picture, entries: List<Entry>, at: Size = 0, own: Size = 0 }
+// opening, undoing or redoing a link.
+data Model { entries: List<Entry>, at: Size = 0, own: Size = 0 }
 
 fn Model.add(edit self, entry: Entry) {
-  if entry.picture == @entries[@at].picture { return }
+  if entry.places == @entries[@at].places { return }
   @entries.truncate(@at + 1)
   @entries.push(entry)
   @at += 1
@@ -50,9 +49,9 @@ fn Model.go_to(edit self, at: Int) {
 }
 
 fn Model.reloaded(self) -> Model {
-  var next = Model { untouched: @untouched, entries: [] }
+  var next = Model { entries: [] }
   for at in @own..=@at {
-    if at < @at and @entries[at].picture == @untouched { continue }
+    if at < @at and @entries[at].places.all(place => place == :tray(0)) { continue }
     if next.entries.is_empty() { next.entries.push(@entries[at]) } else { next.add(@entries[at]) }
   }
 
@@ -61,22 +60,21 @@ fn Model.reloaded(self) -> Model {
 
 test "a reload keeps all that links replaced, back to the last change of any other kind" {
   set_time_limit(120s)
-  (tab, onlooker) = (open_quiet_tab("mine"), open_quiet_tab("onlooker"))
-  untouched = picture(tab)
+  tab = open_quiet_tab("mine")
   place(tab, 2, 5, 1)
   tab.reload()
-  var model = Model { untouched, entries: [Entry { picture: picture(tab), is_by_link: false }] }
+  var model = Model { entries: [Entry { places: places(tab), is_by_link: false }] }
   var rng = random.new(each(1, 2, 3))
   for _ in 0..50 {
     match rng.below(12) {
       0..=2 => {
         tab.visit(links[rng.below(links.size)])
         model = model.reloaded()
-        model.add(Entry { picture: picture(tab), is_by_link: true })
+        model.add(Entry { places: places(tab), is_by_link: true })
       }
       3 => {
         tab.press_in(cluster(rng.between(1, 4)), ["r", "delete", "h", "e"][rng.below(4)])
-        model.add(Entry { picture: picture(tab), is_by_link: false })
+        model.add(Entry { places: places(tab), is_by_link: false })
       }
       4 => {
         for level in ["dice", "bell"] { tab.visit("/?level={level}") }
@@ -92,17 +90,16 @@ test "a reload keeps all that links replaced, back to the last change of any oth
       }
     }
 
-    expect picture(tab) == model.entries[model.at].picture
-    expect kept_by(tab, onlooker) == model.reloaded().entries.map(entry => entry.picture)
+    expect places(tab) == model.entries[model.at].places
+    expect kept_by(tab) == model.reloaded().entries.map(entry => entry.places)
   }
 }
 
 test "whoever only opens, undoes and redoes links never loses their own, whatever two tabs do" {
   set_time_limit(120s)
   tabs = [open_quiet_tab("shared"), open_quiet_tab("shared")]
-  onlooker = open_quiet_tab("onlooker")
   place(tabs[0], 2, 5, 1)
-  mine = picture(tabs[0])
+  mine = places(tabs[0])
 
   // Undoing my own move would be a change of another kind.
   for tab in tabs { tab.reload() }
@@ -116,6 +113,30 @@ test "whoever only opens, undoes and redoes links never loses their own, whateve
       else => tab.press("ctrl+shift+z")
     }
 
-    expect kept_by(tab, onlooker)[0] == mine
+    expect kept_by(tab)[0] == mine
   }
+}
+
+test "a tab that slept through my move and a link over it still leads back to that move" {
+  (asleep, elsewhere) = (open_quiet_tab("shared"), open_quiet_tab("elsewhere"))
+  place(asleep, 1, 1, 1)
+  place(elsewhere, 2, 5, 1)
+  elsewhere.visit(stuck_link)
+  asleep.hide()
+  asleep.store(:local, "bell-curve", elsewhere.stored(:local, "bell-curve"), is_heard: false)
+  asleep.show()
+  asleep.click("Undo")
+  expect player.counts(asleep) == "0 0 0 0 1 2 1"
+}
+
+test "another tab's link leaves my earlier moves there to undo, and is kept when it's redone" {
+  tab = open_quiet_tab("shared")
+  place(tab, 2, 5, 1)
+  open_quiet_tab("shared").visit(stuck_link)
+  for _ in 0..2 { tab.click("Undo") }
+  expect player.counts(tab) == "0 0 0 0 0 0 0"
+  for _ in 0..2 { tab.click("Redo") }
+  tab.reload()
+  tab.click("Undo")
+  expect player.counts(tab) == "0 0 0 0 1 2 1"
 }

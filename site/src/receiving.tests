@@ -106,6 +106,14 @@ test "undoing the second of two links leaves mine behind the first, through a re
   expect counts(tab) == own and tab.is_disabled("Undo")
 }
 
+test "any other change ends the keeping of mine, even one that's undone" {
+  tab = with_my_own()
+  tab.visit(stuck_link)
+  for key in [each("r", "h", "e"), "ctrl+z"] { tab.press_in(cluster(3), key) }
+  tab.reload()
+  expect counts(tab) == stuck and tab.is_disabled("Undo")
+}
+
 test "a link is a move in a new browser too, but opening it again leaves none to undo" {
   tab = open_tab(stuck_link)
   expect tab.is_enabled("Undo")

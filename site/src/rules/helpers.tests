@@ -4,6 +4,7 @@ import ./cluster { Cell, Cluster, Pose }
 import ./design { Design }
 import ./hints
 import ./puzzle { Puzzle }
+import ./round { Round }
 
 // The board with each cluster at its place, all of which have to have room.
 pub fn arranged(puzzle: Puzzle, places: [Place]) -> Board {
@@ -52,4 +53,15 @@ pub fn expect_hints_win(dealt: Design, take board: Board) {
   }
 
   expect dealt.puzzle.is_won_by(board.beads())
+}
+
+// The arrangements that Undo leads back through, oldest first and ending with the one on show.
+pub fn undo_all(take round: Round) -> List<List<Place>> {
+  var seen: List<List<Place>> = [round.board.places()]
+  while round.can_undo() {
+    round.undo()
+    seen.push(round.board.places())
+  }
+
+  seen.reversed()
 }

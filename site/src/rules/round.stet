@@ -10,14 +10,27 @@ import ./way { Way }
 
 pub type Phase = arranging | pouring | won | missed
 
+// What kind of step led to an arrangement. `undone` is the kind of step that takes it back.
+table Cause   | undone: Cause {
+  move        | :move
+  link        | :link_undone
+  link_undone | :link
+}
+
 // An arrangement that Undo or Redo can bring back, and whether it was left while helped.
-data Snapshot { places: List<Place>, is_helped: Bool }
+data Snapshot { places: List<Place>, is_helped: Bool, cause: Cause }
+
+// The arrangements that links have replaced since the latest change of any other kind, oldest
+// first.
+pub type Displaced = List<List<Place>>
 
 pub type Round {
   pub readonly level: Level,
   pub readonly board: Board,
   pub readonly phase: Phase = :arranging,
   pub readonly is_helped: Bool,
+  pub readonly displaced: Displaced = [],
+  cause: Cause = :move,
   steps: history.History<Snapshot> = history.History<Snapshot>.new(),
 }
   // The board has this level's own frame and clusters, and the verdict is the right one for it.
@@ -35,15 +48,19 @@ pub type Round {
       or (old @phase == :arranging and @phase == :arranging)
   }
   // Help lasts until the frame is next empty, and no longer. Another tab may have emptied it.
-  claim every method except [rearrange] {
+  claim every method except [rearrange, follow] {
     if old @is_helped and not @board.is_empty() { @is_helped }
   }
   claim if @is_helped {
     any piece in @board.pieces { piece.is_in_frame() }
   }
   // Nothing else counts as help.
-  claim every method except [take_hint, rearrange, receive, undo, redo] {
+  claim every method except [take_hint, rearrange, follow, receive, undo, redo] {
     if @is_helped { old @is_helped }
+  }
+  // Any move or hint ends the keeping of what links displaced, and nothing less does.
+  claim every method except [rearrange, follow, receive, undo, redo, note_step] {
+    if @board == old @board { @displaced == old @displaced } else { @displaced.is_empty() }
   }
   // The only way to a verdict is by a release, and then a pour.
   claim every method except [release] {
@@ -57,6 +74,22 @@ pub fn Round.new(take level: Level, places: [Place], is_helped: Bool) -> Round {
 
   board = arranged(level, places)
   Round { is_helped: is_helped and not board.is_empty(), board, level }
+}
+
+// The same, with a step to undo for each arrangement that a link displaced.
+pub fn resume(take level: Level, displaced: Displaced, places: [Place], is_helped: Bool) -> Round {
+  claim result.level == old level and result.phase == :arranging
+  claim result.is_helped == (is_helped and not result.board.is_empty())
+  claim result.displaced == displaced
+
+  oldest = displaced.first() else return Round(level, places, is_helped)
+
+  // Undo doesn't end the help that a link began.
+  var round = Round(level, oldest, is_helped: true)
+  for later in displaced[1..] { round.rearrange(later, is_helped: true, cause: :link) }
+  round.rearrange(places, is_helped, cause: :link)
+  round.displaced = displaced
+  round
 }
 
 // The level's board with its clusters at places that were saved.
@@ -96,14 +129,34 @@ pub fn Round.clear(edit self) {
 }
 
 // Takes up an arrangement that was made somewhere else: in another tab, or by an earlier win.
-pub fn Round.rearrange(edit self, places: [Place], is_helped: Bool) {
+pub fn Round.rearrange(edit self, places: [Place], is_helped: Bool, cause: Cause = :move) {
   claim if @phase == :arranging { @is_helped == (is_helped and not @board.is_empty()) }
 
   if @phase != :arranging { return }
   before = @snapshot()
   @board = arranged(@level, places)
   @is_helped = is_helped and not @board.is_empty()
-  @note_step(before)
+  @note_step(before, cause: cause)
+}
+
+// Takes up what another tab has saved, as one step. Returns false if that isn't enough, because
+// this round has missed several steps with a link among them, and so has to be resumed afresh.
+pub fn Round.follow(edit self, displaced: Displaced, places: [Place], is_helped: Bool) -> Bool {
+  claim if result { @displaced == displaced }
+  claim if result and @phase == :arranging { @is_helped == (is_helped and not @board.is_empty()) }
+
+  here = @board.places()
+  if displaced == displaced_after(@displaced, :link, here, places) {
+    @rearrange(places, is_helped, cause: :link)
+  } else if @displaced == displaced_after(displaced, :link, places, here) {
+    @rearrange(places, is_helped, cause: :link_undone)
+  } else if not @displaced.has(places) {
+    @rearrange(places, is_helped)
+  } else {
+    return false
+  }
+
+  @displaced == displaced
 }
 
 // Takes up the arrangement that a link holds. If that changes anything it's help, since it may be a
@@ -114,10 +167,12 @@ pub fn Round.receive(edit self, text: Str) -> Bool {
     == (old @phase == :arranging and sharing.read(text, @level.design.puzzle) is not none)
   claim if result { sharing.read(text, @level.design.puzzle) == @board }
   claim if result and @board != old @board {
-    @is_helped == not @board.is_empty()
+    @is_helped == not @board.is_empty() and @cause == :link
   } else {
     identical(self, old self)
   }
+
+  claim if not is_untouched(old @own()) { @own() == old @own() }
 
   if @phase != :arranging { return false }
   shared = sharing.read(text, @level.design.puzzle) else return false
@@ -125,7 +180,7 @@ pub fn Round.receive(edit self, text: Str) -> Bool {
   before = @snapshot()
   @board = shared
   @is_helped = not @board.is_empty()
-  @note_step(before)
+  @note_step(before, cause: :link)
   true
 }
 
@@ -140,12 +195,41 @@ fn received_and_undone(take round: Round, text: Str) -> Board {
   round.board
 }
 
-fn Round.snapshot(self) -> Snapshot { Snapshot { places: @board.places(), is_helped: @is_helped } }
+// The arrangement that links were opened over, or the one in the frame if there have been none.
+spec fn Round.own(self) -> [Place] { @displaced.first() else @board.places() }
+
+fn Round.snapshot(self) -> Snapshot {
+  Snapshot { places: @board.places(), is_helped: @is_helped, cause: @cause }
+}
 
 // Each change to the arrangement is one step that can be undone.
-fn Round.note_step(edit self, take before: Snapshot) {
-  if before.places != @board.places() { @steps.record(before) }
+fn Round.note_step(edit self, take before: Snapshot, cause: Cause = :move) {
+  if before.places == @board.places() { return }
+  @displaced = displaced_after(@displaced, cause, before.places, @board.places())
+  @cause = cause
+  @steps.record(before)
 }
+
+// What's displaced after a step from one arrangement to another.
+fn displaced_after(
+  take displaced: Displaced,
+  cause: Cause,
+  from: [Place],
+  to: [Place],
+) -> Displaced {
+  match cause {
+    :move => displaced.clear()
+    :link => if not is_untouched(from) { displaced.push(from) }
+    :link_undone => if displaced.find_last_where(kept => kept == to) is some(at) {
+      displaced.truncate(at)
+    }
+  }
+
+  displaced
+}
+
+// An arrangement with nothing moved or turned is nobody's work.
+fn is_untouched(places: [Place]) -> Bool { places.all(place => place == :tray(0)) }
 
 // Makes the move that a hint suggests, and returns it. That's help, unless there's nothing to
 // change.
@@ -168,16 +252,28 @@ pub fn Round.can_undo(self) -> Bool { @steps.can_undo() }
 pub fn Round.can_redo(self) -> Bool { @steps.can_redo() }
 
 pub fn Round.undo(edit self) {
+  // Undoing a link leaves my own arrangement kept, or puts it back in the frame.
+  claim if old @cause != :move and not (old @displaced).is_empty() { @own() == old @own() }
+
   var wanted = @snapshot()
   if @phase == :arranging and @steps.undo(edit wanted) {
+    left = @board.places()
     (@board, @is_helped) = brought_back(@level, wanted, @is_helped)
+    @displaced = displaced_after(@displaced, @cause.undone, left, @board.places())
+    @cause = wanted.cause
   }
 }
 
 pub fn Round.redo(edit self) {
+  // Redoing a link keeps it too.
+  claim if @cause == :link and not is_untouched(old @own()) { @own() == old @own() }
+
   var wanted = @snapshot()
   if @phase == :arranging and @steps.redo(edit wanted) {
+    left = @board.places()
     (@board, @is_helped) = brought_back(@level, wanted, @is_helped)
+    @displaced = displaced_after(@displaced, wanted.cause, left, @board.places())
+    @cause = wanted.cause
   }
 }
 

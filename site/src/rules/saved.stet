@@ -3,15 +3,14 @@
 import json { Json }
 import ./board { Place }
 import ./levels { Level }
-import ./round { Round }
+import ./round { Displaced, Round, resume }
 
 pub type Saved {
   solved: List<Text> = [],
   arrangements: Map<Text, List<Place>> = Map(),
   // An earlier version of the page leaves this out, so whatever it saves counts as helped.
   unhelped: Set<Text> = Set(),
-  // The arrangements that links have replaced since each level's latest move, oldest first.
-  displaced: Map<Text, List<List<Place>>> = Map(),
+  displaced: Map<Text, Displaced> = Map(),
   pub readonly last_level: Text = "",
 }
   claim every method except [note_win] { @solved == old @solved }
@@ -34,41 +33,35 @@ pub fn Saved.arrangement(self, id: Str) -> List<Place> { @arrangements.get(id) e
 
 pub fn Saved.is_helped(self, id: Str) -> Bool { not @unhelped.has(id) }
 
+pub fn Saved.displaced_on(self, id: Str) -> Displaced { @displaced.get(id) else [] }
+
 // Opens a level as it was left. What links have displaced is there to undo back to, since a reload
 // or a second link would otherwise lose it.
 pub fn Saved.reopen(self, take level: Level) -> Round {
   claim result.level == old level and result.phase == :arranging
   claim result.is_helped == (@is_helped(result.level.id) and not result.board.is_empty())
+  claim result.displaced == @displaced_on(result.level.id)
 
-  (places, is_helped) = (@arrangement(level.id), @is_helped(level.id))
-  earlier = @displaced.get(level.id) else []
-  oldest = earlier.first() else return Round(level, places, is_helped)
-
-  // Undo doesn't end the help that a link began.
-  var round = Round(level, oldest, is_helped: true)
-  for later in earlier[1..] { round.rearrange(later, is_helped: true) }
-  round.rearrange(places, is_helped)
-  round
+  resume(level, @displaced_on(level.id), @arrangement(level.id), @is_helped(level.id))
 }
 
 pub fn Saved.note_visit(edit self, id: Str) { @last_level = id }
 
-pub fn Saved.note_arrangement(edit self, round: Round, is_from_link: Bool = false) {
+pub fn Saved.note_arrangement(edit self, round: Round) {
   claim @arrangement(round.level.id) == round.board.places()
   claim @is_helped(round.level.id) == round.is_helped
+  claim @displaced_on(round.level.id) == round.displaced
   claim every other: Text {
     other == round.level.id
       or (@arrangement(other) == old @arrangement(other)
-        and @is_helped(other) == old @is_helped(other))
+        and @is_helped(other) == old @is_helped(other)
+        and @displaced_on(other) == old @displaced_on(other))
   }
 
-  had = @arrangement(round.level.id)
-  if had != round.board.places() {
-    if not is_from_link {
-      @displaced.swap_remove(round.level.id)
-    } else if had.any(place => place != :tray(0)) {
-      @displaced.get_or_insert(round.level.id, []).push(had)
-    }
+  if round.displaced.is_empty() {
+    @displaced.swap_remove(round.level.id)
+  } else {
+    @displaced[round.level.id] = round.displaced
   }
 
   @arrangements[round.level.id] = round.board.places()

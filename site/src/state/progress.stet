@@ -3,7 +3,7 @@ import storage
 import ../rules/board { Place }
 import ../rules/collection { Collection, Find, Reward, Score }
 import ../rules/levels { Level }
-import ../rules/round { Round }
+import ../rules/round { Displaced, Round }
 import ../rules/saved { Saved }
 
 live store = storage.slot("bell-curve", Saved())
@@ -22,6 +22,8 @@ pub fn arrangement(id: Str) -> List<Place> { @store.value.arrangement(id) }
 
 pub fn is_helped(id: Str) -> Bool { @store.value.is_helped(id) }
 
+pub fn displaced_on(id: Str) -> Displaced { @store.value.displaced_on(id) }
+
 pub fn reopen(take level: Level) -> Round { @store.value.reopen(level) }
 
 pub fn finds(id: Str) -> List<Find> { @collection.value.finds(id) }
@@ -36,9 +38,7 @@ pub fn next_unsolved(after: Str) -> Level? {
 
 pub fn note_visit(id: Str) { @store.change(saved => saved.note_visit(id)) }
 
-pub fn note_arrangement(round: Round, is_from_link: Bool = false) {
-  @store.change(saved => saved.note_arrangement(round, is_from_link: is_from_link))
-}
+pub fn note_arrangement(round: Round) { @store.change(saved => saved.note_arrangement(round)) }
 
 pub fn note_win(round: Round) -> Reward? {
   @store.change(saved => saved.note_win(round))
