@@ -3,102 +3,7 @@
 
 A page test can't do this, since its keys always sit where they do on a US keyboard.
 """
-import contextlib
-import functools
-import http.server
-import json
-import os
-import shutil
-import subprocess
-import sys
-import tempfile
-import threading
-
-
-class Page:
-    """One tab, driven by the DevTools protocol."""
-
-    def __init__(self, chromium, address):
-        self.chromium, self.address = chromium, address
-        self.unread, self.last_id, self.session = b"", 0, {}
-        target = self.call("Target.createTarget", url="about:blank")
-        self.session = self.call("Target.attachToTarget", flatten=True, **target)
-        self.call("Page.enable")
-
-    def receive(self, is_wanted):
-        while True:
-            while b"\0" not in self.unread:
-                self.unread += self.chromium.stdout.read1() or sys.exit("Chromium has stopped.")
-            line, self.unread = self.unread.split(b"\0", 1)
-            if is_wanted(message := json.loads(line)):
-                return message
-
-    def send(self, method, **params):
-        self.last_id += 1
-        message = {"id": self.last_id, "method": method, "params": params, **self.session}
-        self.chromium.stdin.write(json.dumps(message).encode() + b"\0")
-        self.chromium.stdin.flush()
-
-    def call(self, method, **params):
-        self.send(method, **params)
-        return self.receive(lambda message: message.get("id") == self.last_id)["result"]
-
-    def read(self, expression):
-        """The value of some JavaScript, once the page has been drawn."""
-        drawn = f"new Promise(requestAnimationFrame).then(() => {expression})"
-        answer = self.call("Runtime.evaluate", expression=drawn, awaitPromise=True)
-        assert "exceptionDetails" not in answer, answer
-        return answer["result"].get("value")
-
-    def start_afresh(self):
-        """Opens the first level with nothing saved, and the focus on cluster 1."""
-        self.call("Storage.clearDataForOrigin", origin=self.address, storageTypes="local_storage")
-        self.send("Page.navigate", url=self.address)
-        self.receive(lambda message: message.get("method") == "Page.loadEventFired")
-        while not self.read("location.search"):
-            pass
-        self.read("document.querySelector('#cluster-1').focus()")
-
-    def press(self, typed, position, shift=False):
-        """Presses the key that's where `position` is on a US keyboard."""
-        for kind in ["keyDown", "keyUp"]:
-            self.call(
-                "Input.dispatchKeyEvent",
-                type=kind, key=typed, code=f"Key{position}", modifiers=8 if shift else 0,
-            )
-
-    def first_cluster(self):
-        return self.read("document.querySelector('#cluster-1')?.ariaLabel")
-
-    def message(self):
-        return self.read("document.querySelector('.message').textContent")
-
-
-class QuietFiles(http.server.SimpleHTTPRequestHandler):
-    def log_message(self, *_):
-        pass
-
-
-@contextlib.contextmanager
-def open_page(program):
-    files = functools.partial(QuietFiles, directory=os.environ["SITE"])
-    server = http.server.ThreadingHTTPServer(("127.0.0.1", 0), files)
-    threading.Thread(target=server.serve_forever, daemon=True).start()
-    with tempfile.TemporaryDirectory(ignore_cleanup_errors=True) as profile:
-        flags = ["--headless", "--remote-debugging-pipe", f"--user-data-dir={profile}"]
-        if os.geteuid() == 0:
-            flags.append("--no-sandbox")  # Chromium won't start as root without it.
-
-        # Chromium reads descriptor 3 and writes to 4, and quits when the first is closed.
-        command = ["sh", "-c", 'exec "$@" 3<&0 4>&1 </dev/null >/dev/null 2>&1', "sh", program]
-        with subprocess.Popen(command + flags, stdin=subprocess.PIPE, stdout=subprocess.PIPE) as run:
-            yield Page(run, f"http://127.0.0.1:{server.server_port}")
-
-
-def expect(found, wanted, step):
-    if found != wanted:
-        sys.exit(f"After {step}, the page has {found!r} and not {wanted!r}.")
-
+from chromium import expect, open_page
 
 UNTOUCHED = "Drag a cluster into the frame. Tap or click one to turn it."
 HINTED = "This one can go here, and everything else in the frame can stay."
@@ -168,7 +73,6 @@ def every_layout_plays_as_a_us_one_does(page):
     expect(play(page, "rRheg", moved), played, "the same letters on Dvorak")
 
 
-names = [os.environ.get("CHROME_PATH", "chromium"), "chromium-browser", "google-chrome"]
-with open_page(next(filter(shutil.which, names), None) or sys.exit("Chromium is needed.")) as page:
+with open_page() as page:
     every_layout_plays_as_a_us_one_does(page)
     russian_goes_by_position_and_dvorak_by_letter(page)
