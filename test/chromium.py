@@ -42,7 +42,7 @@ class Page:
     def read(self, expression):
         """The value of some JavaScript, once the page has been drawn."""
         drawn = f"new Promise(requestAnimationFrame).then(() => {expression})"
-        answer = self.call("Runtime.evaluate", expression=drawn, awaitPromise=True)
+        answer = self.call("Runtime.evaluate", expression=drawn, awaitPromise=True, returnByValue=True)
         assert "exceptionDetails" not in answer, answer
         return answer["result"].get("value")
 
@@ -65,6 +65,28 @@ class Page:
                 "Input.dispatchKeyEvent",
                 type=kind, key=typed, code=f"Key{position}", modifiers=8 if shift else 0,
             )
+
+    def resize(self, width, height):
+        self.call(
+            "Emulation.setDeviceMetricsOverride",
+            width=width, height=height, deviceScaleFactor=1, mobile=False,
+        )
+
+    def emulate(self, media):
+        features = [{"name": name, "value": value} for name, value in media.items()]
+        self.call("Emulation.setEmulatedMedia", features=features)
+
+    def activate(self, selector):
+        """Presses a button with no pointer, as a screen reader can."""
+        self.read(f"document.querySelector({json.dumps(selector)}).click()")
+
+    def each(self, selector, expression):
+        """The value of some JavaScript for each element that matches, which it calls `it`."""
+        matches = f"[...document.querySelectorAll({json.dumps(selector)})]"
+        return self.read(f"{matches}.map(it => ({expression}))")
+
+    def boxes(self, selector):
+        return self.each(selector, "it.getBoundingClientRect().toJSON()")
 
     def first_cluster(self):
         return self.read("document.querySelector('#cluster-1')?.ariaLabel")
