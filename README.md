@@ -40,6 +40,8 @@ The brief left these open, and the page decides them:
 - A release pours exactly the arrangement that the bins were counting. So it first puts down a
   cluster that's in hand, as one move. If that has no room it goes back, and nothing is poured. An
   empty frame is never poured. Escape, Tab and the other commands put a held cluster back.
+- A double click or double tap that closes or opens a dialog does just what a single one does. The
+  browser says what a double click is. A double tap is two within half a second and 40 pixels.
 - R, G, H, E and F go by the letter that a key types, or by its position if that letter isn't Latin.
 - With Sound switched off, the page makes no sound.
 - On layered levels each color has a mark too. A slot shows the mark that it wants, beside the mark
@@ -223,6 +225,8 @@ functions write there.
   that nothing in a tray beside the frame overlaps. At that size **Share arrangement** overlaps
   nothing either, and the count of solved levels under "Exact!" is at least 12 pixels high.
 - That a release pours what the bins were counting, with clusters steered and dragged at random.
+- That the second press of a double click or tap does nothing once the first has closed a dialog. A
+  script tries it over every cluster and button, by mouse on a laptop and by finger on a phone.
 - That the animation drops beads straight down, in order, to the places that the rules gave them.
 - After every event of every page test, that nothing is in hand during a pour, and that there's no
   verdict before the pour has ended. Also that the board on show, its help and what links
@@ -241,14 +245,15 @@ functions write there.
 |-|-|
 | rules/ | Clusters, the board, the pour, a round of play, the ways and what's saved, with the claims. Also levels, hints, an arrangement's text and the workshop's cutter |
 | geometry/ | Where things are on the stage, where a drop snaps to, and the timing of a pour |
-| state/ | The open round, the cluster in hand, the pour's clock, and the browser's address, clipboard and storage |
+| state/ | The open round, the cluster in hand, the pour's clock, stray presses, and the browser's address, clipboard and storage |
 | views/ | The HTML and SVG, each with its style sheet |
 | *.tests | The page tests, which play as a person would |
 
 The levels' ways are listed as the site is built, so `stet` notes that `levels.all` is slow to work
 out. It takes under a second.
 
-The two scripts in test/ try every curve and other keyboard layouts. The second needs Python 3.10.
+The scripts in test/ try every curve, other keyboard layouts and double presses. All but the first
+need Python 3.10, and drive Chromium through test/chromium.py.
 
 The page uses Stet's look, icons, dialog, tooltips, toasts, shortcuts and extra/undo. It leaves
 extra/gestures, which pans and zooms a whole picture, where this page carries one piece and turns it

@@ -67,9 +67,10 @@ class Page:
             )
 
     def resize(self, width, height):
+        """An upright window is a phone's, which has no scroll bars to take up room."""
         self.call(
             "Emulation.setDeviceMetricsOverride",
-            width=width, height=height, deviceScaleFactor=1, mobile=False,
+            width=width, height=height, deviceScaleFactor=1, mobile=width < height,
         )
 
     def emulate(self, media):

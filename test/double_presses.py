@@ -7,6 +7,9 @@ import time
 
 from chromium import expect, open_page
 
+OPENERS = ["[aria-label=Levels]", "[aria-label=Workshop]", "[aria-label='How to play']", ".ways"]
+WON = "1 2 4 5 4 2 1"
+
 
 class Mouse:
     def __init__(self, page):
@@ -55,7 +58,7 @@ def a_double_tap_on_a_way_puts_just_that_way_in_the_frame(page):
     finger, way = Finger(page), middle(page.boxes(".way")[1])
     for count in [1, 2]:
         finger.press(*way, count)
-    expect(counts(page), "1 2 4 5 4 2 1", "two taps on Way 2")
+    expect(counts(page), WON, "two taps on Way 2")
 
 
 def all_that_shows(page):
@@ -74,41 +77,41 @@ def has_dialog(page):
     return bool(page.boxes("dialog"))
 
 
-def set_the_scene(page):
+def set_the_scene(page, opener=None):
     """Leaves the first level with clusters in the frame and the tray, and every button enabled."""
+    page.read("localStorage.removeItem('bell-curve-drawing')")
     page.visit("?level=bell&a=125100000045")
     for letter in "hh":
         page.press(letter, "H")
     page.activate("[aria-label=Undo]")
-
-
-OPENERS = ["[aria-label=Levels]", "[aria-label=Workshop]", "[aria-label='How to play']", ".ways"]
+    if opener:
+        page.activate(opener)
 
 
 def no_second_press_reaches_what_a_dialog_covered(page, pointer, width, height):
-    """Presses each dialog over each cluster and button, and twice if the first press closes it."""
+    """Presses a dialog's own buttons, and then over each cluster and button that's behind it."""
     page.resize(width, height)
     set_the_scene(page)
     covered = page.boxes(".cluster .turned .turned:nth-child(3) .marble, button")
     for opener in OPENERS:
-        closings = 0
-        set_the_scene(page)
-        page.activate(opener)
-        for spot in map(middle, covered + page.boxes("[aria-label=Close], dialog .primary")):
-            set_the_scene(page)
-            page.activate(opener)
-            before = arrangement(page)
-            is_on_a_way = page.read(f"!!document.elementFromPoint{spot}.closest('.way')")
-            pointer.press(*spot, 1)
-            if not is_on_a_way:
-                expect(arrangement(page), before, f"a press at {spot}, with {opener} open")
+        set_the_scene(page, opener)
+        closers = page.boxes("[aria-label=Close], dialog .primary")
+
+        # The dialogs all have the same backdrop, so those with no cards have nothing more to try.
+        for box in closers + (covered if page.boxes(".level, .way") else []):
+            if not has_dialog(page):
+                set_the_scene(page, opener)
+            (x, y), before = middle(box), arrangement(page)
+            step = f"press at {x:.0f}, {y:.0f}, with {opener} open"
+            pointer.press(x, y, 1)
+            if opener != ".ways" or counts(page) != WON:
+                expect(arrangement(page), before, f"a {step}")
             if has_dialog(page):
+                expect(box in closers, False, f"a {step}, which should have closed it")
                 continue
-            closings += 1
             single = all_that_shows(page)
-            pointer.press(spot[0] + 2, spot[1] + 1, 2)
-            expect(all_that_shows(page), single, f"a second press at {spot}, with {opener} open")
-        expect(closings > 0, True, f"looking for what closes {opener}")
+            pointer.press(x + 2, y + 1, 2)
+            expect(all_that_shows(page), single, f"a second {step}")
 
 
 def no_second_press_reaches_a_dialog_that_the_first_opened(page, pointer):
@@ -124,6 +127,24 @@ def no_second_press_reaches_a_dialog_that_the_first_opened(page, pointer):
         expect(all_that_shows(page), single, f"a second press on {opener}")
 
 
+def taps_that_are_meant_for_a_cluster_still_turn_it(page):
+    page.resize(360, 640)
+    page.start_afresh()
+    finger, bead = Finger(page), middle(page.boxes("#cluster-1 .marble")[0])
+    page.activate("[aria-label=Levels]")
+    finger.press(*middle(page.boxes("[aria-label=Close]")[0]), 1)
+    finger.press(*bead, 2)
+    expect(page.first_cluster(), "Cluster 1, columns of 1, 2, 2, in the tray", "a tap far off")
+
+    page.start_afresh()
+    page.activate("[aria-label=Levels]")
+    is_covered = page.read(f"!!document.elementFromPoint{bead}.closest('[aria-current]')")
+    expect(is_covered, True, "putting the open level's card over cluster 1")
+    for count in [1, 1, 2]:
+        finger.press(*bead, count)
+    expect(page.first_cluster(), "Cluster 1, columns of 2, 3, in the tray", "a pause and two taps")
+
+
 with open_page() as page:
     page.emulate({"prefers-reduced-motion": "reduce"})
     a_double_tap_on_a_way_puts_just_that_way_in_the_frame(page)
@@ -131,3 +152,4 @@ with open_page() as page:
     no_second_press_reaches_what_a_dialog_covered(page, Finger(page), 360, 640)
     for pointer in [Mouse(page), Finger(page)]:
         no_second_press_reaches_a_dialog_that_the_first_opened(page, pointer)
+    taps_that_are_meant_for_a_cluster_still_turn_it(page)

@@ -6,6 +6,7 @@ import ./state/commands
 import ./state/copying { BrowserCopier, Copier }
 import ./state/drawing
 import ./state/game
+import ./state/presses
 import ./state/progress
 import ./state/settings
 import ./state/sound { Speaker, WebAudio }
@@ -39,7 +40,7 @@ view Page() {
     if not key.repeat or command is :undo | :redo { commands.run(command) }
   }
 
-  <div class="page dark" on.keydown={hear(event)}>
+  <div class="page dark" on.keydown={hear(event)} on.mount={presses.stop_stray_ones()}>
     <title>"{game.level.title} · Build the Bell Curve"</title>
     <Masthead/>
     <main>
