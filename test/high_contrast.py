@@ -29,24 +29,53 @@ MEASURE = """async (png, boxes) => {
     })
 }"""
 
+# Each piece of text that's in front, with its box. A disabled button's is meant to be faint.
+WORDS = """{
+    const front = document.querySelector("dialog") ?? document.querySelector(".page")
+    const walker = document.createTreeWalker(front, NodeFilter.SHOW_TEXT), words = []
+    while (walker.nextNode()) {
+        const node = walker.currentNode, range = new Range()
+        range.selectNode(node)
+        const box = range.getBoundingClientRect().toJSON()
+        if (node.data.trim() && box.width > 1 && !node.parentElement.closest(":disabled, .sr-only"))
+            words.push([node.data, box])
+    }
+    return words
+}"""
+
 
 def contrasts(page, boxes):
     png = page.call("Page.captureScreenshot")["data"]
     return page.read(f"({MEASURE})('{png}', {json.dumps(boxes)})")
 
 
-def expect_clear(page, selector, least, step):
-    boxes = page.boxes(selector)
-    expect(len(boxes) > 0, True, f"looking for {selector}")
-    faint = [round(contrast, 1) for contrast in contrasts(page, boxes) if contrast < least]
-    expect(faint, [], f"{step}, as the contrast of each {selector} that's too faint")
+def expect_clear(page, things, least, step):
+    """Each of the things is a name and a box."""
+    expect(len(things) > 0, True, f"{step}, as whether there's anything to look at")
+    measured = contrasts(page, [box for _, box in things])
+    faint = [name for (name, _), contrast in zip(things, measured) if contrast < least]
+    expect(faint, [], f"{step}, as what's too faint")
 
 
-def the_counts_and_the_open_level_can_be_read(page, theme):
-    page.start_afresh("?level=bell&a=125100000045")
-    expect_clear(page, ".message, .tally text, .counts text", FOR_TEXT, f"a link in {theme}")
-    page.activate("[aria-label=Levels]")
-    expect_clear(page, ".level .name", FOR_TEXT, f"Levels in {theme}")
+def expect_all_clear(page, step):
+    """Every word has to be readable, and so does the height of every bin."""
+    expect_clear(page, page.read(WORDS), FOR_TEXT, step)
+    shapes = ".profiles circle, .spot" if page.boxes("dialog") else ".slot"
+    if boxes := page.boxes(shapes):
+        expect_clear(page, [(shapes, box) for box in boxes], FOR_SHAPES, step)
+
+
+def every_screen_can_be_read(page, theme):
+    for level in ["bell&a=125100000045", "finale", "curve-3353124-layers-tips-2"]:
+        page.start_afresh(f"?level={level}")
+        for keys in ["", "hg", "g" + "h" * 8 + "g"]:
+            for letter in keys:
+                page.press(letter, letter.upper())
+            expect_all_clear(page, f"{keys!r} on {level} in {theme}")
+        for opener in page.each("nav button + button, .ways", "it.ariaLabel"):
+            page.activate(f"[aria-label='{opener}']")
+            expect_all_clear(page, f"opening {opener} on {level} in {theme}")
+            page.activate("[aria-label=Close]")
 
 
 def the_workshop_shows_its_heights(page, theme):
@@ -67,7 +96,7 @@ def the_workshop_shows_its_heights(page, theme):
 
 
 with open_page() as page:
-    page.resize(1600, 1000)
+    page.resize(1920, 1200)
     for theme in ["light", "dark"]:
         page.emulate({
             "forced-colors": "active",
@@ -75,4 +104,4 @@ with open_page() as page:
             "prefers-reduced-motion": "reduce",
         })
         the_workshop_shows_its_heights(page, theme)
-        the_counts_and_the_open_level_can_be_read(page, theme)
+        every_screen_can_be_read(page, theme)
