@@ -46,6 +46,9 @@ The brief left these open, and the page decides them:
 - With Sound switched off, the page makes no sound.
 - On layered levels each color has a mark too. A slot shows the mark that it wants, beside the mark
   of the bead that would land in it, and each cluster's glue has a tint of its own.
+- With forced colors, as in a high contrast theme, the stage's words and curve take the theme's
+  color. Beads keep their own, so the workshop's drawing and the profiles in Levels are on a dark
+  ground, as the frame is.
 - The tray counts each cluster's beads by column, and on levels that tip, by row too.
 - Every level is open from the start, and a win with hints still solves it. Wins, arrangements, ways
   and stars are kept in the browser.
@@ -227,6 +230,8 @@ functions write there.
 - That a release pours what the bins were counting, with clusters steered and dragged at random.
 - That the second press of a double click or tap does nothing once the first has closed a dialog. A
   script tries it over every cluster and button, by mouse on a laptop and by finger on a phone.
+- That with forced colors, light or dark, every word and every bin's height stands out from what's
+  behind it. A script measures screenshots of the stage and the dialogs, in Chromium's emulation.
 - That the animation drops beads straight down, in order, to the places that the rules gave them.
 - After every event of every page test, that nothing is in hand during a pour, and that there's no
   verdict before the pour has ended. Also that the board on show, its help and what links
@@ -252,8 +257,8 @@ functions write there.
 The levels' ways are listed as the site is built, so `stet` notes that `levels.all` is slow to work
 out. It takes under a second.
 
-The scripts in test/ try every curve, other keyboard layouts and double presses. All but the first
-need Python 3.10, and drive Chromium through test/chromium.py.
+The scripts in test/ try every curve, other keyboard layouts, double presses and high contrast. All
+but the first need Python 3.10, and drive Chromium through test/chromium.py.
 
 The page uses Stet's look, icons, dialog, tooltips, toasts, shortcuts and extra/undo. It leaves
 extra/gestures, which pans and zooms a whole picture, where this page carries one piece and turns it

@@ -49,6 +49,11 @@ def contrasts(page, boxes):
     return page.read(f"({MEASURE})('{png}', {json.dumps(boxes)})")
 
 
+def around(box):
+    """A shape can fill its own box, so this takes in some of what's behind it."""
+    return {"x": box["x"] - 1, "y": box["y"] - 1, "width": box["width"] + 3, "height": box["height"] + 3}
+
+
 def expect_clear(page, things, least, step):
     """Each of the things is a name and a box."""
     expect(len(things) > 0, True, f"{step}, as whether there's anything to look at")
@@ -62,7 +67,7 @@ def expect_all_clear(page, step):
     expect_clear(page, page.read(WORDS), FOR_TEXT, step)
     shapes = ".profiles circle, .spot" if page.boxes("dialog") else ".slot"
     if boxes := page.boxes(shapes):
-        expect_clear(page, [(shapes, box) for box in boxes], FOR_SHAPES, step)
+        expect_clear(page, [(shapes, around(box)) for box in boxes], FOR_SHAPES, step)
 
 
 def every_screen_can_be_read(page, theme):
@@ -86,13 +91,22 @@ def the_workshop_shows_its_heights(page, theme):
     spots = page.boxes(".spot")
     pitch = page.boxes(".column")[0]["width"]
     middles = [(box["x"] + box["width"] / 2, box["y"] + box["height"] / 2) for box in spots]
-    across = [{"x": x, "y": y, "width": pitch * 0.48, "height": 1} for x, y in middles]
-    rims = [{"x": x + pitch * 0.25, "y": y, "width": pitch * 0.24, "height": 1} for x, y in middles]
+    across = [{"x": x, "y": y, "width": pitch * 0.53, "height": 1} for x, y in middles]
+    rims = [{"x": x + pitch * 0.25, "y": y, "width": pitch * 0.28, "height": 1} for x, y in middles]
     shown = sum(contrast >= FOR_SHAPES for contrast in contrasts(page, across))
     expect(shown, 19 + 16, f"Workshop in {theme}, as the beads and dots that show")
     is_bead = [contrast >= FOR_SHAPES for contrast in contrasts(page, rims)]
     heights = [sum(is_bead[top : top + 5]) for top in range(0, 35, 5)]
     expect(heights, [1, 2, 4, 5, 4, 2, 1], f"Workshop in {theme}")
+
+
+def the_focus_shows_in_the_tray(page, theme):
+    """It's looked for just above a cluster's top bead, where there's otherwise nothing."""
+    page.start_afresh()
+    page.press("r", "R")
+    bead = min(page.boxes("#cluster-1 .marble"), key=lambda box: box["y"])
+    above = {**bead, "y": bead["y"] - 12, "height": 10}
+    expect_clear(page, [("the focus", above)], FOR_SHAPES, f"a key in {theme}")
 
 
 with open_page() as page:
@@ -105,3 +119,4 @@ with open_page() as page:
         })
         the_workshop_shows_its_heights(page, theme)
         every_screen_can_be_read(page, theme)
+        the_focus_shows_in_the_tray(page, theme)

@@ -50,3 +50,8 @@ text {
   .glued,
   .turned { transition: none; }
 }
+
+/* Forced colors replace what's behind a drawing, but none of the drawing's own colors. */
+@media (forced-colors: active) {
+  text { fill: CanvasText; }
+}

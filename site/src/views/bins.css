@@ -48,3 +48,9 @@
 
 .judged.filled .curve { stroke: #fff1c9; stroke-width: 0.09; }
 .judged.filled .under-curve { fill: #e8b65947; transition: fill 0.6s; }
+
+@media (forced-colors: active) {
+  .slot:not([data-color]) circle,
+  .curve,
+  .judged.filled .curve { stroke: CanvasText; }
+}

@@ -36,3 +36,9 @@
   stroke: #ffffff8c;
   stroke-width: 0.03;
 }
+
+/* White glue is lost on a light theme's tray. This blue shows there, and in the dark frame too. */
+@media (forced-colors: active) {
+  .cluster:focus-visible :global(.glue),
+  .in-hand :global(.glue) { fill: #1a6bff; stroke: #1a6bff; stroke-width: 0.2; }
+}

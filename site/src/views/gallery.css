@@ -41,3 +41,17 @@ li { margin: 0; }
 .profiles { width: 86%; }
 circle { fill: none; stroke: currentColor; stroke-width: 1px; vector-effect: non-scaling-stroke; opacity: 0.65; }
 .solved circle { fill: currentColor; opacity: 1; }
+
+@media (forced-colors: active) {
+  /* Stet's look exempts what's current from forced colors, for a background that this card hasn't. */
+  .level[aria-current] {
+    forced-color-adjust: auto;
+    padding: calc(0.6rem - 2px) calc(0.3rem - 2px);
+    border: 3px solid Highlight;
+    color: ButtonText;
+  }
+
+  /* The beads' colors need a dark ground. */
+  .profiles { forced-color-adjust: none; border-radius: 4px; background: var(--well); }
+  circle { opacity: 1; }
+}

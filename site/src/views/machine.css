@@ -27,3 +27,7 @@
   25% { transform: translateY(-0.35px); }
   50% { transform: none; }
 }
+
+@media (forced-colors: active) {
+  .tip-sign { color: CanvasText; opacity: 1; }
+}

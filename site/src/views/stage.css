@@ -48,3 +48,8 @@
 @keyframes arrive {
   from { opacity: 0; transform: scale(0.5); }
 }
+
+@media (forced-colors: active) {
+  .plaque,
+  .cheer { fill: CanvasText; }
+}

@@ -69,3 +69,9 @@
 @media (width < 40rem) {
   .summary { min-height: 2lh; }
 }
+
+/* The beads and dots are backgrounds, which forced colors would blank. */
+@media (forced-colors: active) {
+  .drawing { forced-color-adjust: none; }
+  .spot:not([data-color]) { background: var(--chalk); scale: 0.2; }
+}
