@@ -34,6 +34,24 @@ test "a cluster can't be put down on another, and can be steered on from there" 
   expect tallies(tab) == "3/1 2/2 1/4 2/5 1/4 0/2 0/1"
 }
 
+test "a steered cluster's name and the message say where it's held, and that it has no room" {
+  tab = open_tab("/")
+  place(tab, 1, 1, 1)
+  tab.focus(cluster(2))
+  for (key, column) in [("enter", 1), ("right", 2)] {
+    tab.press(key)
+    expect whereabouts(tab, 2)
+      == "Cluster 2, columns of 1, 2, 1, from column {column} and row 1, with no room"
+    expect message(tab) == "No room here. The arrows move it, and R turns it."
+    expect player.counts(tab) == "3 2 0 0 0 0 0"
+  }
+
+  tab.press("right")
+  expect whereabouts(tab, 2) == "Cluster 2, columns of 1, 2, 1, from column 3 and row 1"
+  expect message(tab) == "The arrows move it, R turns it, and Enter puts it down."
+  expect player.counts(tab) == "3 2 1 2 1 0 0"
+}
+
 test "a cluster that has no room to turn goes to the tray, and the page says why" {
   tab = open_tab("/?level=stairs")
   for _ in 0..3 { tab.press("h") }
