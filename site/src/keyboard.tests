@@ -1,3 +1,4 @@
+import random
 import test_tabs { css, open_tab }
 import ./player { cluster, message, place, tallies, whereabouts }
 
@@ -50,6 +51,30 @@ test "a steered cluster's name and the message say where it's held, and that it 
   expect whereabouts(tab, 2) == "Cluster 2, columns of 1, 2, 1, from column 3 and row 1"
   expect message(tab) == "The arrows move it, R turns it, and Enter puts it down."
   expect player.counts(tab) == "3 2 1 2 1 0 0"
+}
+
+test "wherever it's steered, a cluster has the name that it would have there in an empty frame" {
+  set_time_limit(120s)
+  (level, number) = each(("bell", 2), ("finale", 4))
+  (crowded, empty) = (player.open_quiet_tab("crowded"), player.open_quiet_tab("empty"))
+  for tab in [crowded, empty] { tab.visit("/?level={level}") }
+  place(crowded, 1, 2, 2)
+  others = player.counts(crowded)
+  for tab in [crowded, empty] { tab.press_in(cluster(number), "enter") }
+  var rng = random.new(number), blocked = 0
+  for _ in 0..40 {
+    key = ["left", "right", "right", "up", "down", "r"][rng.below(6)]
+    for tab in [crowded, empty] { tab.press(key) }
+
+    // The bins count it just when it has room.
+    has_room = player.counts(crowded) != others
+    expect whereabouts(crowded, number)
+      == "{whereabouts(empty, number)}{if has_room { "" } else { ", with no room" }}"
+    expect (message(crowded) == message(empty)) == has_room
+    if not has_room { blocked += 1 }
+  }
+
+  expect 0 < blocked < 40
 }
 
 test "a cluster that has no room to turn goes to the tray, and the page says why" {
