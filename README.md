@@ -42,6 +42,9 @@ The brief left these open, and the page decides them:
   empty frame is never poured. Escape, Tab and the other commands put a held cluster back.
 - A double click or double tap that closes or opens a dialog does just what a single one does. The
   browser says what a double click is. A double tap is two within half a second and 40 pixels.
+- A cluster that the keys are steering is named, for a screen reader, by its turn and place as it's
+  held. If it has no room there, its name and the message say so, and the bins don't count it. Enter
+  then says why it can't be put down, until it's steered on.
 - R, G, H, E and F go by the letter that a key types, or by its position if that letter isn't Latin.
 - With Sound switched off, the page makes no sound.
 - On layered levels each color has a mark too. A slot shows the mark that it wants, beside the mark
@@ -232,6 +235,7 @@ functions write there.
   script tries it over every cluster and button, by mouse on a laptop and by finger on a phone.
 - That with forced colors, light or dark, every word and every bin's height stands out from what's
   behind it. A script measures screenshots of the stage and the dialogs, in Chromium's emulation.
+- That a steered cluster's name says where it's held and whether it has room, with keys at random.
 - That the animation drops beads straight down, in order, to the places that the rules gave them.
 - After every event of every page test, that nothing is in hand during a pour, and that there's no
   verdict before the pour has ended. Also that the board on show, its help and what links

@@ -40,6 +40,12 @@ pub live carried: Carried? = match @hand {
 
 pub live is_steering = @hand is :steering(_, _)
 
+// Where the keys are holding a cluster, if it has no room there.
+pub live blocked_pose: Pose? = match @hand {
+  :steering(_, pose) if @carried?.destination is none => pose
+  else => none
+}
+
 // The board as it would be with the carried cluster put down, for the bins to count.
 pub live preview = with_put_down(game.board, @carried)
 

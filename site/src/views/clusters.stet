@@ -45,6 +45,11 @@ pub view Clusters() {
 view Handle(index: Size, piece: Piece) {
   carried = if hand.carried?.index == index { hand.carried } else { none }
   stance = carried?.stance else screen.stage.stance(index, piece.cluster, piece.place)
+  name = if carried is not none and hand.blocked_pose is some(pose) {
+    "{describe(index, piece.cluster, :frame(pose))}, with no room"
+  } else {
+    describe(index, piece.cluster, carried?.destination else piece.place)
+  }
 
   <g
     id="cluster-{index + 1}"
@@ -53,7 +58,7 @@ view Handle(index: Size, piece: Piece) {
     class.hinted={game.hinted == index}
     role="button"
     tabindex="0"
-    aria-label={describe(index, piece.cluster, carried?.destination else piece.place)}
+    aria-label={name}
     on.keydown={if commands.press_on_cluster(index, event) { event.prevent_default() }}
     on.blur={hand.lose_focus()}
     on.pointerdown={hand.press(index, event)}
