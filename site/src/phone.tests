@@ -130,3 +130,14 @@ test "what's said of a link takes no room from the stage, even beside a way and 
     expect tab.bounding_box(css(".stage")) == stage
   }
 }
+
+test "on a narrow phone, all of Try a new curve and of the message is on the screen" {
+  tab = on_a_small_phone("curve-3353124-2")
+  tab.resize(320, 568)
+  player.hint_until_it_matches(tab)
+  tab.press("g")
+  screen = BoundingBox { x: 0.0, y: 0.0, width: 320.0, height: 568.0 }
+  expect holds(screen, tab.bounding_box("Try a new curve"))
+  expect holds(screen, tab.bounding_box(css(".report")))
+  expect not tab.overflows_horizontally(css("html, .buttons .primary"))
+}
