@@ -1,5 +1,5 @@
 // How the page uses a small phone's screen.
-import test_tabs { BoundingBox, BrowserTab, css, open_blank_tab, wait }
+import test_tabs { BoundingBox, BrowserTab, css, open_blank_tab, open_tab, wait }
 import ./player { cluster }
 import ./rules/levels
 
@@ -140,4 +140,40 @@ test "on a narrow phone, all of Try a new curve and of the message is on the scr
   expect holds(screen, tab.bounding_box("Try a new curve"))
   expect holds(screen, tab.bounding_box(css(".report")))
   expect not tab.overflows_horizontally(css("html, .buttons .primary"))
+}
+
+// It's tried at each width at which the style sheets or the buttons' room change.
+fn expect_main_button_fits(tab: BrowserTab, label: Str) {
+  for (width, height) in [(320, 568), (340, 600), (352, 640), (360, 640), (375, 667), (480, 320)] {
+    tab.resize(width, height)
+    expect tab.texts(css(".buttons .primary")) == [label]
+    expect not tab.overflows_horizontally(css("html, .controls, .report, .buttons button"))
+    screen = BoundingBox { x: 0.0, y: 0.0, width: F64(width), height: F64(height) }
+    boxes = tab.bounding_boxes(css(".report, .buttons button"))
+    expect boxes.all(box => holds(screen, box))
+    expect_apart(boxes)
+
+    // If it grew taller, it would take its room from the beads.
+    expect tab.bounding_box(css(".buttons .primary")).height <= 44.0
+  }
+}
+
+test "from 320 pixels wide, the main button fits whatever it says, and nothing scrolls sideways" {
+  set_time_limit(120s)
+  (level, after_a_win) = each(
+    ("both", "Next level"),
+    ("finale", "Next level"),
+    ("curve-3353124-layers-tips-2", "Try a new curve"),
+  )
+  tab = open_tab("/?level={level}")
+  tab.set_frame_rate(4)
+  tab.press("h")
+  for label in ["Release", "Skip", "Glue again"] {
+    expect_main_button_fits(tab, label)
+    tab.press("g")
+  }
+
+  player.hint_until_it_matches(tab)
+  for _ in 0..2 { tab.press("g") }
+  expect_main_button_fits(tab, after_a_win)
 }
