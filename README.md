@@ -70,6 +70,8 @@ The brief left these open, and the page decides them:
   beads are going back up.
 - On an upright screen, the tray is beside the frame if nothing has to be drawn smaller for that.
   Otherwise it's above.
+- From 320 pixels wide, the page doesn't scroll sideways. The main button's words take two lines if
+  they have to.
 
 ### Ways and stars
 
@@ -230,6 +232,7 @@ functions write there.
 - That at 360 by 640 no level's tray beads are smaller than when every tray was above its frame, and
   that nothing in a tray beside the frame overlaps. At that size **Share arrangement** overlaps
   nothing either, and the count of solved levels under "Exact!" is at least 12 pixels high.
+- That each of the main button's labels fits, at six sizes from 320 pixels wide.
 - That a release pours what the bins were counting, with clusters steered and dragged at random.
 - That the second press of a double click or tap does nothing once the first has closed a dialog. A
   script tries it over every cluster and button, by mouse on a laptop and by finger on a phone.

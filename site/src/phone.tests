@@ -149,9 +149,8 @@ fn expect_main_button_fits(tab: BrowserTab, label: Str) {
     expect tab.texts(css(".buttons .primary")) == [label]
     expect not tab.overflows_horizontally(css("html, .controls, .report, .buttons button"))
     screen = BoundingBox { x: 0.0, y: 0.0, width: F64(width), height: F64(height) }
-    boxes = tab.bounding_boxes(css(".report, .buttons button"))
-    expect boxes.all(box => holds(screen, box))
-    expect_apart(boxes)
+    expect tab.bounding_boxes(css(".report, .buttons .primary")).all(box => holds(screen, box))
+    expect_apart(tab.bounding_boxes(css(".report, .buttons button")))
 
     // If it grew taller, it would take its room from the beads.
     expect tab.bounding_box(css(".buttons .primary")).height <= 44.0

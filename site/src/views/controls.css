@@ -38,13 +38,9 @@
 .buttons .icon { width: auto; font-size: 1.1rem; }
 .buttons .primary { grid-column: span 4; min-height: 3.25rem; font-size: 1.1rem; font-weight: 600; }
 
-.with-another :is(.primary, .another) {
-  grid-column: span 2;
-  padding: 0 0.4rem;
-  font-size: 0.95rem;
-  line-height: 1.1;
-  white-space: normal;
-}
+/* Words that don't fit take a second line, which the button's height has room for. */
+.buttons :is(.primary, .another) { padding: 0 0.4rem; line-height: 1.1; white-space: normal; }
+.with-another :is(.primary, .another) { grid-column: span 2; font-size: 0.95rem; }
 
 @media (orientation: portrait), (height < 32rem) {
   .buttons { gap: 0.35rem; }
