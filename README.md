@@ -39,7 +39,8 @@ The brief left these open, and the page decides them:
   near. One that's dropped where there's no room goes back to where it came from.
 - A release pours exactly the arrangement that the bins were counting. So it first puts down a
   cluster that's in hand, as one move. If that has no room it goes back, and nothing is poured. An
-  empty frame is never poured. Escape, Tab and the other commands put a held cluster back.
+  empty frame is never poured. Escape and the other commands put a held cluster back. So does Tab,
+  but not yet for one that's being dragged (see REVIEWS.md).
 - A double click or double tap that closes or opens a dialog does just what a single one does. The
   browser says what a double click is. A double tap is two within half a second and 40 pixels.
 - A cluster that the keys are steering is named, for a screen reader, by its turn and place as it's
@@ -60,7 +61,8 @@ The brief left these open, and the page decides them:
 - Tabs that have the same level open play one game. A move in one shows in the others, where it can
   be undone, and where it ends a pour or a verdict.
 - The workshop keeps a drawing until it's played. With none waiting, it starts from the open
-  workshop puzzle's curve, or else from the bell.
+  workshop puzzle's curve, or else from the bell. **Surprise me**, or a curve that's played in
+  another tab, may replace an unplayed drawing.
 - Whether the workshop accepts a curve depends only on the curve, though its clusters vary from one
   play to the next. Its search is limited to seven fixed seeds, with 1,500 tries each. That cuts all
   of the 78,125 curves but the 8,141 that its shapes can't add up to.
@@ -178,7 +180,8 @@ functions write there.
 - Opening or redoing a link keeps the arrangement that the first link replaced, unless that had
   nothing moved or turned. Undoing a link leaves it kept, or puts it back in the frame. A move or a
   hint ends the keeping. What's kept is saved, and a level reopens with just that. That Undo then
-  leads back to it, and that a tab tells another tab's links from its moves, are only tested.
+  leads back to it is only tested. So is that an earlier step, or another tab's, is rightly taken
+  for a link or a move.
 - A link that changes the arrangement counts as help, unless it empties the frame, and undoing the
   link doesn't end that help unless the frame is then empty. A link to just what's there adds no
   move and no help.

@@ -1,5 +1,9 @@
 # Reviews
 
+Two of the bugs below are still open: Tab doesn't put back a cluster that's being dragged, and the
+ways button covers Share arrangement in a small wide window. The others are fixed, and the owner has
+settled the questions.
+
 ## 2027-01-09, at 51ae9fc
 
 Played the built site in Chromium. Below, *mine* is The Bell Curve in a new browser with cluster 2
