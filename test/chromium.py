@@ -42,7 +42,9 @@ class Page:
     def read(self, expression):
         """The value of some JavaScript, once the page has been drawn."""
         drawn = f"new Promise(requestAnimationFrame).then(() => {expression})"
-        answer = self.call("Runtime.evaluate", expression=drawn, awaitPromise=True, returnByValue=True)
+        answer = self.call(
+            "Runtime.evaluate", expression=drawn, awaitPromise=True, returnByValue=True
+        )
         assert "exceptionDetails" not in answer, answer
         return answer["result"].get("value")
 

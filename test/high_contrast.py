@@ -12,7 +12,8 @@ FOR_TEXT, FOR_SHAPES = 7, 3
 
 # WCAG's contrast between the lightest and darkest pixels in each of some boxes of a screenshot.
 MEASURE = """async (png, boxes) => {
-    const bitmap = await createImageBitmap(new Blob([Uint8Array.from(atob(png), c => c.charCodeAt())]))
+    const bytes = Uint8Array.from(atob(png), letter => letter.charCodeAt())
+    const bitmap = await createImageBitmap(new Blob([bytes]))
     const pen = new OffscreenCanvas(bitmap.width, bitmap.height).getContext("2d")
     pen.drawImage(bitmap, 0, 0)
     const linear = byte => byte <= 10 ? byte / 3294.6 : ((byte / 255 + 0.055) / 1.055) ** 2.4
@@ -51,7 +52,7 @@ def contrasts(page, boxes):
 
 def around(box):
     """A shape can fill its own box, so this takes in some of what's behind it."""
-    return {"x": box["x"] - 1, "y": box["y"] - 1, "width": box["width"] + 3, "height": box["height"] + 3}
+    return dict(x=box["x"] - 1, y=box["y"] - 1, width=box["width"] + 3, height=box["height"] + 3)
 
 
 def expect_clear(page, things, least, step):

@@ -38,7 +38,8 @@ fn hear_pointer_down(event: browser.PointerEvent) {
   hear_press(event, is_repeat)
 }
 
-// It counts a mouse's clicks by the person's own settings, but only once a cluster has been pressed.
+// The browser counts a mouse's clicks by the person's own settings. But that comes after the
+// pointer's event, so a cluster may have been pressed already, and has to be let go.
 fn hear_mouse_down(event: MouseEvent) {
   if not @is_mouse { return }
   hear_press(event, event.detail > 1)
