@@ -1,8 +1,8 @@
 // Going on from a win to look for another way.
 import test_tabs { css, open_tab, wait }
 import ./player {
-  bell_a, bell_b, bell_c, build, cluster, hint_until_it_matches, is_helped, message, news,
-  open_quiet_tab, picture, picture_of, pour, score, totals,
+  bell_other_way, bell_same_way, bell_win, build, cluster, hint_until_it_matches, is_helped,
+  message, news, open_quiet_tab, picture, picture_of, pour, score, totals,
 }
 
 with test_tabs
@@ -11,7 +11,7 @@ const another = "Find another way"
 
 test "each way counts once, and Find another way empties the frame as one move" {
   tab = open_quiet_tab("mine")
-  build(tab, bell_a)
+  build(tab, bell_win)
   expect score(tab) == "0 of 6 ways 0 stars" and not tab.is_visible(another)
   pour(tab)
   expect news(tab) == "It's a new way, and it earns a star!" and score(tab) == "1 of 6 ways 1 star"
@@ -19,14 +19,14 @@ test "each way counts once, and Find another way empties the frame as one move" 
   tab.click(another)
   expect picture(tab).count(label => label.ends_with("in the tray")) == 4
   tab.click("Undo")
-  expect picture(tab) == picture_of("bell", bell_a)
+  expect picture(tab) == picture_of("bell", bell_win)
   tab.click("Empty the frame")
-  build(tab, bell_b)
+  build(tab, bell_same_way)
   expect news(tab) == "You've found this way already."
   pour(tab)
   expect message(tab).starts_with("Exact!") and score(tab) == "1 of 6 ways 1 star"
   tab.click(another)
-  build(tab, bell_c)
+  build(tab, bell_other_way)
   pour(tab)
   for _ in 0..2 {
     expect score(tab) == "2 of 6 ways 2 stars"
@@ -55,7 +55,7 @@ test "six rounds of hints find six ways and no star, which can still be earned b
   tab.press("h")
   expect message(tab) == "There's nothing to change. Release the beads!"
   tab.click("Empty the frame")
-  build(tab, bell_a)
+  build(tab, bell_win)
   pour(tab)
   expect news(tab) == "This way isn't new, but now it earns its star!"
   expect score(tab) == "6 of 6 ways 1 star"
@@ -77,7 +77,7 @@ test "the keyboard can find another way, but only after a win" {
 test "on a phone, a double click on Skip or on Find another way does just one thing" {
   tab = open_tab("/")
   tab.resize(360, 640)
-  build(tab, bell_a)
+  build(tab, bell_win)
   tab.click("Release")
   wait(1s)
   tab.double_click("Skip")

@@ -1,6 +1,8 @@
 // When the page counts the player as helped.
 import test_tabs { open_blank_tab, wait }
-import ./player { cluster, is_helped, message, open_quiet_tab, place, word_of_help }
+import ./player {
+  bell_win, build, cluster, is_helped, message, open_quiet_tab, place, word_of_help,
+}
 
 with test_tabs
 
@@ -47,7 +49,7 @@ test "Undo and Redo bring back the help that an arrangement was left with" {
 
 test "a hint that has nothing to change isn't help" {
   tab = open_quiet_tab("mine")
-  player.build_the_bell(tab)
+  build(tab, bell_win)
   tab.press("h")
   expect message(tab) == "There's nothing to change. Release the beads!" and not is_helped(tab)
 }

@@ -60,13 +60,13 @@ test "a hint takes a spare cluster out, and says so" {
 test "an arrangement that wins by a found way gets hints toward one that isn't found" {
   tab = open_quiet_tab("mine")
   tab.visit("/?level=tipping")
-  build(tab, player.tipping_d)
+  build(tab, player.tipping_win)
   pour(tab)
   tab.click("Undo")
   tab.press("h")
   expect tab.count(css(".hinted")) == 1 and message(tab).starts_with("This one")
   player.hint_until_it_matches(tab)
-  expect picture(tab) == picture_of("tipping", player.tipping_e)
+  expect picture(tab) == picture_of("tipping", player.tipping_other_way)
   expect news(tab) == "You haven't found this way yet."
   pour(tab)
   expect score(tab) == "2 of 2 ways 1 star"

@@ -1,7 +1,7 @@
 // A release with a cluster still in hand.
 import random
 import test_tabs { BrowserTab, css, open_blank_tab, open_tab, wait }
-import ./player { carry, cluster, message, place, steer, tallies, whereabouts }
+import ./player { bell_win, build, carry, cluster, message, place, steer, tallies, whereabouts }
 import ./rules/cluster as rules { Color }
 
 with test_tabs
@@ -12,9 +12,7 @@ type Finish = key | button | key_in_a_drag
 
 // Leaves the bell's last cluster in hand over its place, and releases.
 fn release_with_the_last_in_hand(tab: BrowserTab, finish: Finish) {
-  place(tab, 1, 1, 5, turns: 1)
-  place(tab, 2, 5, 4)
-  place(tab, 3, 3, 1, turns: 3)
+  build(tab, bell_win[..3])
   if finish == :key_in_a_drag { carry(tab, 4, 3.0, 5.0) } else { steer(tab, 4, 3, 4) }
   expect tallies(tab) == "1/1 2/2 4/4 5/5 4/4 2/2 1/1"
   if finish == :button { tab.click("Release") } else { tab.press("g") }

@@ -1,12 +1,10 @@
 // What a reload keeps of the arrangements that links replaced.
-import json
 import random
 import test_tabs { BrowserTab }
-import ./player { cluster, open_quiet_tab, place, stuck_link }
+import ./player { cluster, open_quiet_tab, place, saved_by, stuck_link }
 import ./rules/board { Place }
 import ./rules/helpers { undo_all }
 import ./rules/levels
-import ./rules/saved { Saved }
 
 with test_tabs
 
@@ -17,10 +15,6 @@ const links: List<Text> = [
   "/?level=bell&a=000062000000",
   "/?level=bell&a=000000000000",
 ]
-
-fn saved_by(tab: BrowserTab) -> Saved {
-  json.decode<Saved>(tab.stored(:local, "bell-curve") else panic("no level is open"))
-}
 
 // It's checked after every event that this is the arrangement on show.
 fn places(tab: BrowserTab) -> List<Place> { saved_by(tab).arrangement("bell") }

@@ -12,6 +12,11 @@ pub fn open_quiet_tab(browser: Str) -> BrowserTab {
   tab
 }
 
+pub fn saved_by(tab: BrowserTab) -> Saved {
+  text = tab.stored(:local, "bell-curve") else return Saved()
+  json.decode<Saved>(text)
+}
+
 // Clusters are numbered from 1, as they are on the page.
 pub fn cluster(number: Int) -> Text { css("#cluster-{number}") }
 
@@ -97,31 +102,24 @@ pub fn get_stuck(tab: BrowserTab) {
 
 pub const stuck_link = "/?level=bell&a=125100000045"
 
-// This isn't the answer that the first level was made from.
-pub fn build_the_bell(tab: BrowserTab) {
-  place(tab, 1, 1, 5, turns: 1)
-  place(tab, 2, 5, 4)
-  place(tab, 3, 3, 1, turns: 3)
-  place(tab, 4, 3, 4)
-}
-
 // Each cluster's turns from how it lies in a new browser, and the column and row of its edges.
 pub type Arrangement = List<(Int, Int, Int)>
 
-// The first two are the same way.
-pub const bell_a: Arrangement = [(1, 1, 5), (0, 5, 4), (3, 3, 1), (0, 3, 4)]
-pub const bell_b: Arrangement = [(1, 1, 1), (2, 5, 1), (3, 3, 2), (0, 3, 4)]
-pub const bell_c: Arrangement = [(1, 1, 1), (0, 3, 2), (1, 5, 1), (0, 3, 4)]
+// Three wins of the first level. `bell_win` isn't the answer that the level was made from.
+pub const bell_win: Arrangement = [(1, 1, 5), (0, 5, 4), (3, 3, 1), (0, 3, 4)]
+pub const bell_same_way: Arrangement = [(1, 1, 1), (2, 5, 1), (3, 3, 2), (0, 3, 4)]
+pub const bell_other_way: Arrangement = [(1, 1, 1), (0, 3, 2), (1, 5, 1), (0, 3, 4)]
 
-// The last of these has the first one's columns, but misses sideways.
-pub const tipping_d: Arrangement = [(1, 2, 2), (0, 1, 1), (3, 4, 2)]
-pub const tipping_e: Arrangement = [(1, 3, 1), (2, 3, 3), (1, 1, 1)]
-pub const tipping_f: Arrangement = [(1, 2, 2), (0, 1, 1), (3, 4, 1)]
+// Tipping Point's two ways, and a miss that has the first one's columns.
+pub const tipping_win: Arrangement = [(1, 2, 2), (0, 1, 1), (3, 4, 2)]
+pub const tipping_other_way: Arrangement = [(1, 3, 1), (2, 3, 3), (1, 1, 1)]
+pub const tipping_sideways_miss: Arrangement = [(1, 2, 2), (0, 1, 1), (3, 4, 1)]
 
 // Puts each cluster that's in the tray at its place, whichever turn it has been left at.
 pub fn build(tab: BrowserTab, wanted: Arrangement) {
-  kept = json.decode<Saved>(tab.stored(:local, "bell-curve") else panic("no level is open"))
-  places = kept.arrangement(kept.last_level)
+  address = tab.address()
+  level = address.strip_prefix("/?level=") else panic("no level is open")
+  places = saved_by(tab).arrangement(level)
   for index, (turns, column, row) in wanted {
     now = places.get(index) else :tray(0)
     :tray(turn) = now else continue
@@ -170,15 +168,19 @@ fn is_inside(inner: BoundingBox, outer: BoundingBox) -> Bool {
 }
 
 pub fn hint_until_it_matches(tab: BrowserTab) {
-  for _ in 0..12 {
-    if message(tab) == "Every bin matches. Release the beads!" { return }
+  matches = "Every bin matches. Release the beads!"
+  for _ in 0..8 {
+    if message(tab) == matches { return }
     tab.press("h")
   }
 
-  panic("the hints didn't lead to a win")
+  expect message(tab) == matches
 }
 
+// This asks for one hint too many, which has to leave the win alone.
 pub fn win_by_hints(tab: BrowserTab) {
-  for _ in 0..8 { tab.press("h") }
+  hint_until_it_matches(tab)
+  tab.press("h")
+  expect message(tab) == "There's nothing to change. Release the beads!"
   pour(tab)
 }

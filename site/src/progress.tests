@@ -1,5 +1,5 @@
 import test_tabs { BrowserTab, css, open_blank_tab, open_tab, wait }
-import ./player { build_the_bell, cluster, message, place, tallies, whereabouts }
+import ./player { bell_win, build, cluster, message, place, tallies, whereabouts }
 import ./rules/levels
 
 with test_tabs
@@ -7,7 +7,7 @@ with test_tabs
 fn title(tab: BrowserTab) -> Text { tab.texts(css(".brief h2")).join("") }
 
 fn win_the_bell(tab: BrowserTab) {
-  build_the_bell(tab)
+  build(tab, bell_win)
   tab.click("Release")
   wait(3s)
 }
@@ -29,7 +29,7 @@ test "a win leads to the next level, and is still marked after a reload" {
 
 test "neither a miss nor a full frame that's never released counts as solved" {
   tab = open_tab("/")
-  build_the_bell(tab)
+  build(tab, bell_win)
   tab.click("Undo")
   tab.click("Release")
   wait(3s)
@@ -61,7 +61,7 @@ test "each level keeps its own arrangement, through Back and a reload" {
 test "leaving a level in the middle of a pour, or with a cluster in hand, carries nothing over" {
   tab = open_tab("/?level=peaks")
   player.choose_level(tab, "The Bell Curve")
-  build_the_bell(tab)
+  build(tab, bell_win)
   tab.click("Release")
   wait(1s)
   tab.back()
@@ -143,7 +143,7 @@ test "a winning pour that's left before its verdict solves no level, until it's 
   tab.set_frame_rate(10)
   for _ in 0..4 { tab.press("h") }
   player.choose_level(tab, "The Bell Curve")
-  build_the_bell(tab)
+  build(tab, bell_win)
   tab.click("Release")
   wait(1s)
   if each(true, false) { tab.back() } else { tab.reload() }

@@ -1,5 +1,5 @@
 import test_tabs { css, open_blank_tab, open_tab, wait }
-import ./player { build_the_bell, carry, heaps, message, place, tallies }
+import ./player { bell_win, build, carry, heaps, message, place, tallies }
 
 with test_tabs
 
@@ -7,7 +7,7 @@ const won = "Exact! All 19 beads landed where they should."
 
 test "the beads pour into the bins below them in order, and an exact bell wins" {
   tab = open_tab("/")
-  build_the_bell(tab)
+  build(tab, bell_win)
   expect message(tab) == "Every bin matches. Release the beads!"
   tab.click("Release")
   expect tallies(tab) == "0/1 0/2 0/4 0/5 0/4 0/2 0/1"
@@ -45,7 +45,7 @@ test "an empty frame can't be released" {
 
 test "nothing can be moved or undone while the beads pour" {
   tab = open_tab("/")
-  build_the_bell(tab)
+  build(tab, bell_win)
   tab.press("g")
   wait(1s)
   for key in ["ctrl+z", "e", "r"] { tab.press(key) }
@@ -71,7 +71,7 @@ test "after a miss, there's no hint, redo or emptying until the clusters are glu
 
 test "a pour can be skipped, but not by a double click on Release" {
   tab = open_tab("/")
-  build_the_bell(tab)
+  build(tab, bell_win)
   tab.double_click("Release")
   wait(500ms)
   tab.click("Skip")
@@ -92,7 +92,7 @@ test "someone who has asked for less motion gets the result at once" {
   tab = open_blank_tab()
   tab.set_reduced_motion(true)
   tab.visit("/")
-  build_the_bell(tab)
+  build(tab, bell_win)
   tab.click("Release")
   expect message(tab) == won
 }

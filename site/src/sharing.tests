@@ -84,7 +84,7 @@ test "the button is disabled during a pour, and after a miss it gives the arrang
   tab = open_quiet_tab("mine")
   tab.set_frame_rate(10)
   tab.visit("/?level=tipping")
-  player.build(tab, player.tipping_f)
+  player.build(tab, player.tipping_sideways_miss)
   built = picture(tab)
   tab.click("Release")
   for _ in 0..6 {

@@ -1,8 +1,8 @@
 // Finding ways and earning their stars.
 import test_tabs { css, open_tab, wait }
 import ./player {
-  bell_a, bell_b, bell_c, build, carry, is_helped, message, news, open_quiet_tab, place, pour,
-  score, totals,
+  bell_other_way, bell_same_way, bell_win, build, carry, is_helped, message, news, open_quiet_tab,
+  place, pour, score, totals,
 }
 
 with test_tabs
@@ -11,16 +11,16 @@ test "a verdict says whether its way is new, and whether it earned a star" {
   tab = open_quiet_tab("mine")
   place(tab, 1, 1, 5, turns: 1)
   for key in ["h", "ctrl+z"] { tab.press(key) }
-  build(tab, bell_a)
+  build(tab, bell_win)
   pour(tab)
   expect news(tab) == "It's a new way, but help means no star."
   tab.click("Undo")
   pour(tab)
   expect news(tab) == "This way isn't new, and help means no star."
   for (arrangement, verdict) in [
-    (bell_b, "This way isn't new, but now it earns its star!"),
-    (bell_a, "This way isn't new, and has its star already."),
-    (bell_c, "It's a new way, and it earns a star!"),
+    (bell_same_way, "This way isn't new, but now it earns its star!"),
+    (bell_win, "This way isn't new, and has its star already."),
+    (bell_other_way, "It's a new way, and it earns a star!"),
   ] {
     for key in ["ctrl+z", "e"] { tab.press(key) }
     build(tab, arrangement)
@@ -31,7 +31,7 @@ test "a verdict says whether its way is new, and whether it earned a star" {
 
 test "only a forecast of a win says whether its way has been found" {
   tab = open_quiet_tab("mine")
-  build(tab, bell_a)
+  build(tab, bell_win)
   expect news(tab) == "You haven't found this way yet."
   tab.click("Release")
   expect news(tab) == ""
@@ -52,7 +52,7 @@ test "only a forecast of a win says whether its way has been found" {
 
 test "the forecast knows a found way while its last cluster is being steered" {
   tab = open_quiet_tab("mine")
-  build(tab, bell_a)
+  build(tab, bell_win)
   pour(tab)
   for _ in 0..2 { tab.click("Undo") }
   player.steer(tab, 4, 3, 4)
@@ -63,7 +63,7 @@ test "the forecast knows a found way while its last cluster is being steered" {
 
 test "the forecast knows a found way while its last cluster is still being dragged" {
   tab = open_tab("/")
-  build(tab, bell_a)
+  build(tab, bell_win)
   pour(tab)
   for _ in 0..2 { tab.click("Undo") }
   wait(300ms)
@@ -74,11 +74,11 @@ test "the forecast knows a found way while its last cluster is still being dragg
 
 test "a way and its star outlast a save by a tab that has the earlier version open" {
   tab = open_quiet_tab("mine")
-  build(tab, bell_a)
+  build(tab, bell_win)
   pour(tab)
   tab.store(:local, "bell-curve", `{"solved":["bell"],"arrangements":{},"last_level":"bell"}`)
   tab.reload()
-  build(tab, bell_a)
+  build(tab, bell_win)
   pour(tab)
   expect news(tab) == "This way isn't new, and has its star already."
 }
@@ -104,10 +104,10 @@ test "a new browser has none of the 34 ways, and a workshop puzzle adds none" {
 
 test "Levels has each level's ways and stars, for a screen reader too, and their totals" {
   tab = open_quiet_tab("mine")
-  build(tab, bell_a)
+  build(tab, bell_win)
   pour(tab)
   for key in ["ctrl+z", "e", "h", "e"] { tab.press(key) }
-  build(tab, bell_c)
+  build(tab, bell_other_way)
   pour(tab)
   tab.visit("/?level=sunrise")
   player.win_by_hints(tab)
@@ -126,7 +126,7 @@ test "a hint that's undone still costs the star, after a reload or in another ta
   expect is_helped(tab)
   tab.reload()
   finisher = if each(false, true) { other } else { tab }
-  build(finisher, bell_a)
+  build(finisher, bell_win)
   pour(finisher)
   for either in [tab, other] { expect score(either) == "1 of 6 ways 0 stars" }
 }
@@ -136,7 +136,7 @@ test "a hint in an empty frame costs nothing once it's undone" {
   tab.click("Hint")
   tab.click("Undo")
   expect tab.is_disabled("Empty the frame") and not is_helped(tab)
-  build(tab, bell_a)
+  build(tab, bell_win)
   pour(tab)
   expect score(tab) == "1 of 6 ways 1 star"
 }
@@ -156,7 +156,7 @@ test "neither a sideways miss nor a pour that's left finds a way" {
   tab = open_quiet_tab("mine")
   tab.set_frame_rate(10)
   tab.visit("/?level=tipping")
-  build(tab, player.tipping_f)
+  build(tab, player.tipping_sideways_miss)
   pour(tab)
   expect message(tab).starts_with("Not yet. Upright, every bin matches. Sideways, 1 bin is short")
   expect score(tab) == "0 of 2 ways 0 stars"
@@ -184,7 +184,7 @@ test "a level that was solved earlier has no ways yet, and its arrangement earns
   tab.store(:local, "bell-curve", earlier_progress)
   tab.reload()
   expect score(tab) == "0 of 6 ways 0 stars"
-  expect player.picture(tab) == player.picture_of("bell", bell_a)
+  expect player.picture(tab) == player.picture_of("bell", bell_win)
   tab.click("Levels")
   expect tab.is_visible("The Bell Curve, solved, 0 of 6 ways, 0 stars")
   tab.click("Close")
@@ -195,7 +195,7 @@ test "a level that was solved earlier has no ways yet, and its arrangement earns
 test "when nothing can be saved, ways and help are kept until the page is closed" {
   tab = open_quiet_tab("mine")
   tab.set_storage_full(true)
-  player.build_the_bell(tab)
+  build(tab, bell_win)
   pour(tab)
   for key in ["f", "h"] { tab.press(key) }
   player.choose_level(tab, "Two Dice")

@@ -1,13 +1,13 @@
 // Tabs share the browser's storage, so several that have one level open are all playing one game.
 import random
 import test_tabs { BrowserTab, css, open_tab, wait }
-import ./player { build_the_bell, cluster, message, open_quiet_tab, place, tallies, whereabouts }
+import ./player { bell_win, build, cluster, message, open_quiet_tab, place, tallies, whereabouts }
 
 with test_tabs
 
 test "a move in a tab that was left open doesn't erase what has been built in another" {
   (left_open, busy) = (open_tab("/"), open_tab("/"))
-  build_the_bell(busy)
+  build(busy, bell_win)
   left_open.press_in(cluster(2), "delete")
   busy.reload()
   expect tallies(busy) == "1/1 2/2 4/4 5/5 3/4 0/2 0/1"
@@ -45,7 +45,7 @@ test "another tab's move is one step to undo, and to redo" {
 
 test "a pour is only glued again by a tab that changes its arrangement" {
   (one, other) = (open_quiet_tab("shared"), open_quiet_tab("shared"))
-  build_the_bell(one)
+  build(one, bell_win)
   one.click("Release")
   other.visit("/?level=dice")
   place(other, 1, 1, 1)
@@ -62,7 +62,7 @@ test "a tab that slept through a change catches up as it wakes" {
   tab = open_quiet_tab("shared")
   place(tab, 1, 1, 1)
   elsewhere = open_quiet_tab("elsewhere")
-  build_the_bell(elsewhere)
+  build(elsewhere, bell_win)
   tab.hide()
   tab.store(:local, "bell-curve", elsewhere.stored(:local, "bell-curve"), is_heard: false)
   tab.show()
@@ -87,7 +87,7 @@ test "an arrangement that can't be saved isn't put back to the one that was" {
 test "two tabs that pour at the same time both keep their ways and stars" {
   (one, other) = (open_quiet_tab("shared"), open_quiet_tab("shared"))
   is_one_level = each(false, true)
-  build_the_bell(one)
+  build(one, bell_win)
   if not is_one_level {
     other.visit("/?level=dice")
     player.hint_until_it_matches(other)
@@ -114,7 +114,7 @@ test "whoever never places a cluster by hand earns no star and loses none, whate
   set_time_limit(120s)
   tabs = [open_quiet_tab("shared"), open_quiet_tab("shared")]
   for tab in tabs { tab.set_frame_rate(4) }
-  build_the_bell(tabs[0])
+  build(tabs[0], bell_win)
   player.pour(tabs[0])
   tabs[0].press("f")
 

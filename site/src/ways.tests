@@ -1,8 +1,8 @@
 // The list of a level's ways.
 import test_tabs { BrowserTab, css, open_tab, wait }
 import ./player {
-  Arrangement, bell_a, bell_b, bell_c, build, is_helped, open_quiet_tab, picture, picture_of, pour,
-  score, tipping_d, tipping_e,
+  Arrangement, bell_other_way, bell_same_way, bell_win, build, is_helped, open_quiet_tab, picture,
+  picture_of, pour, score, tipping_other_way, tipping_win,
 }
 
 with test_tabs
@@ -35,7 +35,7 @@ test "unfound ways are blanks that are all alike" {
 test "ways are listed in the order found, and choosing one is help and one move" {
   tab = open_quiet_tab("mine")
   tab.visit("/?level=tipping")
-  build(tab, tipping_d)
+  build(tab, tipping_win)
   pour(tab)
   for key in ["ctrl+z", "h"] { tab.press(key) }
   player.hint_until_it_matches(tab)
@@ -43,12 +43,12 @@ test "ways are listed in the order found, and choosing one is help and one move"
   tab.click(ways_button)
   expect listed(tab) == ["Way 1, with a star", "Way 2, with no star"]
   expect tab.count(css("li:first-child .star.lit")) == 1 and tab.count(css("li .star")) == 1
-  expect is_described_as(tab, "Way 1, with a star", "tipping", tipping_d)
-  expect is_described_as(tab, "Way 2, with no star", "tipping", tipping_e)
+  expect is_described_as(tab, "Way 1, with a star", "tipping", tipping_win)
+  expect is_described_as(tab, "Way 2, with no star", "tipping", tipping_other_way)
   tab.click("Way 1, with a star")
-  expect tab.count(css("dialog")) == 0 and picture(tab) == picture_of("tipping", tipping_d)
+  expect tab.count(css("dialog")) == 0 and picture(tab) == picture_of("tipping", tipping_win)
   tab.click("Undo")
-  expect picture(tab) == picture_of("tipping", tipping_e)
+  expect picture(tab) == picture_of("tipping", tipping_other_way)
   tab.click("Empty the frame")
   choose(tab, "Way 2, with no star")
   expect is_helped(tab)
@@ -75,7 +75,7 @@ fn drawn(tab: BrowserTab) -> List<Text> {
 
 test "a way's picture is the arrangement that first won by it" {
   tab = open_tab("/")
-  for arrangement in [bell_a, bell_b, bell_c] {
+  for arrangement in [bell_win, bell_same_way, bell_other_way] {
     build(tab, arrangement)
     pour(tab)
     tab.click("Find another way")
@@ -90,10 +90,10 @@ test "a way's picture is the arrangement that first won by it" {
 
 test "no way can be chosen until a pour is over" {
   tab = open_quiet_tab("mine")
-  build(tab, bell_a)
+  build(tab, bell_win)
   pour(tab)
   tab.press("f")
-  build(tab, bell_c)
+  build(tab, bell_other_way)
   tab.click("Release")
   tab.click(ways_button)
   expect tab.is_disabled("Way 1, with a star")
@@ -104,16 +104,16 @@ test "no way can be chosen until a pour is over" {
 
 test "the keyboard can open the ways and choose one" {
   tab = open_quiet_tab("mine")
-  build(tab, bell_a)
+  build(tab, bell_win)
   pour(tab)
   tab.press("f")
   for key in ["shift+tab", "enter", "tab", "enter"] { tab.press(key) }
-  expect picture(tab) == picture_of("bell", bell_a) and tab.is_focused(ways_button)
+  expect picture(tab) == picture_of("bell", bell_win) and tab.is_focused(ways_button)
 }
 
 test "choosing the way that's in the frame already is still help, and ends another tab's pour" {
   (tab, other) = (open_quiet_tab("shared"), open_quiet_tab("shared"))
-  build(tab, bell_a)
+  build(tab, bell_win)
   pour(tab)
   tab.click("Undo")
   tab.click("Release")
