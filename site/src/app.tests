@@ -1,5 +1,5 @@
 import test_tabs { css, open_tab, wait }
-import ./player { message, place, tallies }
+import ./player { message, nothing_placed, place, tallies }
 
 with test_tabs
 
@@ -19,7 +19,7 @@ test "with the forecast off, the bins stay empty until the release" {
   tab.press("escape")
   tab.reload()
   place(tab, 1, 1, 1)
-  expect tallies(tab) == "0/1 0/2 0/4 0/5 0/4 0/2 0/1" and tab.count(css(".forecast")) == 0
+  expect tallies(tab) == nothing_placed and tab.count(css(".forecast")) == 0
   expect message(tab) == "The frame has 5 beads, and the bins want 19."
   tab.click("Release")
   wait(3s)

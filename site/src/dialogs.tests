@@ -1,16 +1,9 @@
-// Double clicks on what closes a dialog. test/double_presses.py has the double taps.
+// Double clicks on what closes a dialog. These run in Chromium, where a second click lands on
+// whatever the first has uncovered. test/double_presses.py has the double taps.
 import test_tabs { BrowserTab, css, open_blank_tab, wait }
-import ./player { choose_level, cluster, counts, place, whereabouts }
+import ./player { choose_level, cluster, counts, open_still_tab, place, whereabouts }
 
 with test_tabs
-
-// This runs in Chromium, where a second click lands on whatever the first has uncovered.
-fn open_still_tab(address: Str) -> BrowserTab {
-  tab = open_blank_tab()
-  tab.set_reduced_motion(true)
-  tab.visit(address)
-  tab
-}
 
 test "a double click on a level opens it as it was left, with what a link replaced" {
   tab = open_still_tab("/?level=bathtub")

@@ -1,10 +1,10 @@
 import random
 import test_tabs { BrowserTab, css, open_blank_tab, open_tab, wait }
-import ./player { carry, cell_on_stage, cluster, drag, first_bead, message, tallies, whereabouts }
+import ./player {
+  carry, cell_on_stage, cluster, drag, first_bead, message, nothing_placed, tallies, whereabouts,
+}
 
 with test_tabs
-
-const nothing_placed = "0/1 0/2 0/4 0/5 0/4 0/2 0/1"
 
 test "a click turns a cluster clockwise, and four bring it round" {
   tab = open_tab("/")

@@ -1,6 +1,6 @@
 // These read the pictures back, by where their parts are on the screen.
 import test_tabs { BoundingBox, css, open_blank_tab, open_tab, wait }
-import ./player { cluster, place }
+import ./player { cluster, open_still_tab, place }
 
 with test_tabs
 
@@ -106,9 +106,7 @@ test "where the frame tips, nothing in the tray overlaps or sticks out, at any t
     "curve-5551555-tips-0",
     "curve-4555555-tips-27",
   )
-  tab = open_blank_tab()
-  tab.set_reduced_motion(true)
-  tab.visit("/?level={level}")
+  tab = open_still_tab("/?level={level}")
   expect tab.count(css(".row-counts")) == tab.count(css(".cluster"))
   for _ in 0..2 {
     for (width, height) in [(320, 568), (390, 800), (800, 380), (1280, 680)] {

@@ -1,7 +1,7 @@
 // When the page counts the player as helped.
 import test_tabs { open_blank_tab, wait }
 import ./player {
-  bell_win, build, cluster, is_helped, message, open_quiet_tab, place, word_of_help,
+  bell_win, build, cluster, is_helped, message, open_quiet_tab, place, sleep_through, word_of_help,
 }
 
 with test_tabs
@@ -79,9 +79,7 @@ test "a tab that slept through a hint and its Undo wakes up helped" {
   (tab, elsewhere) = (open_quiet_tab("mine"), open_quiet_tab("elsewhere"))
   for either in [tab, elsewhere] { place(either, 1, 1, 5, turns: 1) }
   for key in ["h", "ctrl+z"] { elsewhere.press(key) }
-  tab.hide()
-  tab.store(:local, "bell-curve", elsewhere.stored(:local, "bell-curve"), is_heard: false)
-  tab.show()
+  sleep_through(tab, elsewhere)
   expect is_helped(tab)
 }
 

@@ -1,7 +1,9 @@
 // A release with a cluster still in hand.
 import random
 import test_tabs { BrowserTab, css, open_blank_tab, open_tab, wait }
-import ./player { bell_win, build, carry, cluster, message, place, steer, tallies, whereabouts }
+import ./player {
+  bell_win, build, carry, cluster, message, open_still_tab, place, steer, tallies, whereabouts,
+}
 import ./rules/cluster as rules { Color }
 
 with test_tabs
@@ -86,9 +88,7 @@ fn counted(tab: BrowserTab) -> Text {
 test "whatever is in hand, a release pours just what the bins were counting, or nothing" {
   set_time_limit(120s)
   finish = Finish.all[each(0..Finish.all.size)]
-  tab = open_blank_tab()
-  tab.set_reduced_motion(true)
-  tab.visit("/")
+  tab = open_still_tab("/")
   var rng = random.new(Int(finish)), pours = 0, refusals = 0
   for _ in 0..16 {
     if rng.below(4) == 0 { tab.press("e") }

@@ -1,7 +1,7 @@
 // What a reload keeps of the arrangements that links replaced.
 import random
 import test_tabs { BrowserTab }
-import ./player { cluster, open_quiet_tab, place, saved_by, stuck_link }
+import ./player { cluster, open_quiet_tab, place, saved_by, sleep_through, stuck_link }
 import ./rules/board { Place }
 import ./rules/helpers { undo_all }
 import ./rules/levels
@@ -116,9 +116,7 @@ test "a tab that slept through my move and a link over it still leads back to th
   place(asleep, 1, 1, 1)
   place(elsewhere, 2, 5, 1)
   elsewhere.visit(stuck_link)
-  asleep.hide()
-  asleep.store(:local, "bell-curve", elsewhere.stored(:local, "bell-curve"), is_heard: false)
-  asleep.show()
+  sleep_through(asleep, elsewhere)
   asleep.click("Undo")
   expect player.counts(asleep) == "0 0 0 0 1 2 1"
 }

@@ -1,10 +1,8 @@
 import random
 import test_tabs { css, open_tab }
-import ./player { cluster, message, place, tallies, whereabouts }
+import ./player { cluster, message, nothing_placed, place, tallies, whereabouts }
 
 with test_tabs
-
-const nothing_placed = "0/1 0/2 0/4 0/5 0/4 0/2 0/1"
 
 test "the keys turn a cluster, steer it and put it down" {
   tab = open_tab("/")

@@ -1,16 +1,12 @@
 // How the page uses a small phone's screen.
 import test_tabs { BoundingBox, BrowserTab, css, open_blank_tab, open_tab, wait }
-import ./player { cluster }
+import ./player { cluster, open_still_tab }
 import ./rules/levels
 
 with test_tabs
 
 fn on_a_small_phone(level: Str) -> BrowserTab {
-  tab = open_blank_tab()
-  tab.set_reduced_motion(true)
-  tab.resize(360, 640)
-  tab.visit("/?level={level}")
-  tab
+  open_still_tab("/?level={level}", size: (360, 640))
 }
 
 fn tray_bead_width(tab: BrowserTab) -> F64 { tab.bounding_boxes(css(".cluster .marble"))[0].width }

@@ -12,6 +12,22 @@ pub fn open_quiet_tab(browser: Str) -> BrowserTab {
   tab
 }
 
+// With less motion, nothing slides and a pour ends at once. This runs in Chromium.
+pub fn open_still_tab(address: Str, size: (Int, Int)? = none) -> BrowserTab {
+  tab = open_blank_tab()
+  tab.set_reduced_motion(true)
+  if size is some((width, height)) { tab.resize(width, height) }
+  tab.visit(address)
+  tab
+}
+
+// Wakes a tab to what another browser has saved, as if that had been done while it slept.
+pub fn sleep_through(tab: BrowserTab, elsewhere: BrowserTab) {
+  tab.hide()
+  tab.store(:local, "bell-curve", elsewhere.stored(:local, "bell-curve"), is_heard: false)
+  tab.show()
+}
+
 pub fn saved_by(tab: BrowserTab) -> Saved {
   text = tab.stored(:local, "bell-curve") else return Saved()
   json.decode<Saved>(text)
@@ -22,7 +38,13 @@ pub fn cluster(number: Int) -> Text { css("#cluster-{number}") }
 
 pub fn whereabouts(tab: BrowserTab, number: Int) -> Text { tab.name_of(cluster(number)) }
 
-pub fn tallies(tab: BrowserTab) -> Text { tab.texts(css(".tally")).join(" ") }
+// How many beads each bin has, out of how many it wants.
+pub fn tallies(tab: BrowserTab, bins: Str = ".bins") -> Text {
+  tab.texts(css("{bins} .tally")).join(" ")
+}
+
+// The first level's tallies while its frame is empty.
+pub const nothing_placed = "0/1 0/2 0/4 0/5 0/4 0/2 0/1"
 
 // How many beads each bin has, without how many it wants.
 pub fn counts(tab: BrowserTab) -> Text {

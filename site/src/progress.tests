@@ -1,5 +1,5 @@
 import test_tabs { BrowserTab, css, open_blank_tab, open_tab, wait }
-import ./player { bell_win, build, cluster, message, place, tallies, whereabouts }
+import ./player { bell_win, build, cluster, message, nothing_placed, place, tallies, whereabouts }
 import ./rules/levels
 
 with test_tabs
@@ -117,7 +117,7 @@ test "saved progress that can't be read is passed over" {
   tab = open_blank_tab()
   tab.store(:local, "bell-curve", each("[1, 2", `{"solved": 3}`, `{"last_level": "gone"}`))
   tab.visit("/")
-  expect title(tab) == "The Bell Curve" and tallies(tab) == "0/1 0/2 0/4 0/5 0/4 0/2 0/1"
+  expect title(tab) == "The Bell Curve" and tallies(tab) == nothing_placed
 }
 
 // This is the layout that the first version of the page wrote.
@@ -179,7 +179,7 @@ test "undoing, redoing and emptying the frame are saved, as any other move is" {
   tab.click("Redo")
   expect tallies(open_tab("/")) == "3/1 2/2 0/4 0/5 1/4 2/2 1/1"
   tab.click("Empty the frame")
-  expect tallies(open_tab("/")) == "0/1 0/2 0/4 0/5 0/4 0/2 0/1"
+  expect tallies(open_tab("/")) == nothing_placed
 }
 
 test "after the last level, the next is the first that's still unsolved" {

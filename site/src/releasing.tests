@@ -1,5 +1,7 @@
 import test_tabs { css, open_blank_tab, open_tab, wait }
-import ./player { bell_win, build, carry, heaps, message, place, tallies }
+import ./player {
+  bell_win, build, carry, heaps, message, nothing_placed, open_still_tab, place, tallies,
+}
 
 with test_tabs
 
@@ -10,7 +12,7 @@ test "the beads pour into the bins below them in order, and an exact bell wins" 
   build(tab, bell_win)
   expect message(tab) == "Every bin matches. Release the beads!"
   tab.click("Release")
-  expect tallies(tab) == "0/1 0/2 0/4 0/5 0/4 0/2 0/1"
+  expect tallies(tab) == nothing_placed
   wait(3s)
   expect message(tab) == won
   expect tallies(tab) == "1/1 2/2 4/4 5/5 4/4 2/2 1/1"
@@ -89,9 +91,7 @@ test "a release in the middle of a drag pours that cluster too, from where it's 
 }
 
 test "someone who has asked for less motion gets the result at once" {
-  tab = open_blank_tab()
-  tab.set_reduced_motion(true)
-  tab.visit("/")
+  tab = open_still_tab("/")
   build(tab, bell_win)
   tab.click("Release")
   expect message(tab) == won

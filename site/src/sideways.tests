@@ -1,9 +1,7 @@
 import test_tabs { BrowserTab, css, open_tab, wait }
-import ./player { cluster, heaps, message, place, whereabouts }
+import ./player { cluster, heaps, message, place, tallies, whereabouts }
 
 with test_tabs
-
-fn tallies(tab: BrowserTab, way: Str) -> Text { tab.texts(css("#{way} .tally")).join(" ") }
 
 // This makes the picture below, where a is coral, b is sky and c is amber.
 //
@@ -31,7 +29,7 @@ test "one arrangement is poured upright, and then again with the frame on its si
     "amber sky coral coral",
     "amber amber coral coral coral",
   ]
-  expect tallies(tab, "sideways") == "0/2 0/3 0/5 0/3 0/2"
+  expect tallies(tab, bins: "#sideways") == "0/2 0/3 0/5 0/3 0/2"
   wait(2s)
   expect message(tab) == "Now the same arrangement, tipped on its side."
   wait(3s)
@@ -42,8 +40,8 @@ test "one arrangement is poured upright, and then again with the frame on its si
     "coral coral sky",
     "coral coral",
   ]
-  expect tallies(tab, "upright") == "1/1 2/2 3/3 4/4 5/5"
-  expect tallies(tab, "sideways") == "2/2 3/3 5/5 3/3 2/2"
+  expect tallies(tab, bins: "#upright") == "1/1 2/2 3/3 4/4 5/5"
+  expect tallies(tab, bins: "#sideways") == "2/2 3/3 5/5 3/3 2/2"
   expect message(tab) == "Exact! All 15 beads landed where they should."
   frame = tab.bounding_box(css("#frame"))
   expect tab.bounding_boxes(css("#sideways .tube")).all(tube => tube.y > frame.y + frame.height)
@@ -81,7 +79,7 @@ test "whenever the beads are flying back up, the page says so" {
 test "each side bin is level with the row that it counts" {
   tab = open_tab("/?level=stairs")
   place(tab, 3, 1, 4, turns: 1)
-  expect tallies(tab, "sideways") == "2/2 3/3 0/5 0/3 0/2"
+  expect tallies(tab, bins: "#sideways") == "2/2 3/3 0/5 0/3 0/2"
   frame = tab.bounding_box(css("#frame"))
   first = tab.bounding_boxes(css("#sideways .tube"))[0]
   expect first.x > frame.x + frame.width
@@ -93,7 +91,7 @@ test "the upright profile alone doesn't win" {
   place(tab, 1, 3, 1, turns: 1)
   place(tab, 2, 3, 3, turns: 2)
   place(tab, 3, 1, 2, turns: 1)
-  expect tallies(tab, "sideways") == "4/3 3/3 4/3 1/3"
+  expect tallies(tab, bins: "#sideways") == "4/3 3/3 4/3 1/3"
   expect message(tab) == "Bins that match: 6 of 9."
   tab.click("Release")
   wait(8s)

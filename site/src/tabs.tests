@@ -1,7 +1,9 @@
 // Tabs share the browser's storage, so several that have one level open are all playing one game.
 import random
 import test_tabs { BrowserTab, css, open_tab, wait }
-import ./player { bell_win, build, cluster, message, open_quiet_tab, place, tallies, whereabouts }
+import ./player {
+  bell_win, build, cluster, message, open_quiet_tab, picture, place, sleep_through, tallies,
+}
 
 with test_tabs
 
@@ -11,10 +13,6 @@ test "a move in a tab that was left open doesn't erase what has been built in an
   left_open.press_in(cluster(2), "delete")
   busy.reload()
   expect tallies(busy) == "1/1 2/2 4/4 5/5 3/4 0/2 0/1"
-}
-
-fn arrangement(tab: BrowserTab) -> List<Text> {
-  [1, 2, 3, 4].map(number => whereabouts(tab, number))
 }
 
 test "moves that are shared between two tabs build what they would in one" {
@@ -29,7 +27,7 @@ test "moves that are shared between two tabs build what they would in one" {
     (target, key) = (cluster(rng.between(1, 4)), keys[rng.below(keys.size)])
     tab.press_in(target, key)
     alone.press_in(target, key)
-    for shared in tabs { expect arrangement(shared) == arrangement(alone) }
+    for shared in tabs { expect picture(shared) == picture(alone) }
   }
 }
 
@@ -63,10 +61,8 @@ test "a tab that slept through a change catches up as it wakes" {
   place(tab, 1, 1, 1)
   elsewhere = open_quiet_tab("elsewhere")
   build(elsewhere, bell_win)
-  tab.hide()
-  tab.store(:local, "bell-curve", elsewhere.stored(:local, "bell-curve"), is_heard: false)
-  tab.show()
-  expect arrangement(tab) == arrangement(elsewhere)
+  sleep_through(tab, elsewhere)
+  expect picture(tab) == picture(elsewhere)
 }
 
 test "an arrangement that can't be saved isn't put back to the one that was" {

@@ -1,11 +1,10 @@
+import ./helpers { at }
 import ./sketch { cluster_from }
 
 // The hook's pivot is the middle of its upright, and the tee's is the middle of its bar.
 fn small_board() -> Board {
   Board(Frame { width: 4, height: 3 }, [cluster_from("o.\no.\noo"), cluster_from("ooo\n.o.")])
 }
-
-fn at(x: Int, y: Int, turn: Turn = 0) -> Place { :frame(Pose { pivot: Cell { x, y }, turn }) }
 
 test "a cluster can't stick out of any side of the frame" {
   var board = small_board()

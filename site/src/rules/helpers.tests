@@ -1,10 +1,13 @@
 import random
 import ./board { Board, Place }
-import ./cluster { Cell, Cluster, Pose }
+import ./cluster { Cell, Cluster, Pose, Turn }
 import ./design { Design }
 import ./hints
 import ./puzzle { Puzzle }
 import ./round { Round }
+
+// The place of a cluster whose pivot is in this cell.
+pub fn at(x: Int, y: Int, turn: Turn = 0) -> Place { :frame(Pose { pivot: Cell { x, y }, turn }) }
 
 // The board with each cluster at its place, all of which have to have room.
 pub fn arranged(puzzle: Puzzle, places: [Place]) -> Board {

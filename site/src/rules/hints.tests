@@ -1,5 +1,5 @@
 import ./cluster { Cell, Pose, Turn }
-import ./helpers { arranged, expect_hints_win, scattered }
+import ./helpers { arranged, at, expect_hints_win, scattered }
 import ./levels
 
 fn level_named(id: Str) -> Design { (levels.find(id) else panic("no such level")).design }
@@ -60,12 +60,15 @@ test "a hint leaves a cluster alone just when trying every arrangement can win w
   expect winnable == 4
 }
 
-fn at(x: Int, y: Int, turn: Turn) -> Place { :frame(Pose { pivot: Cell { x, y }, turn }) }
-
 test "a frame that's one move from a win is given that move" {
   dealt = level_named("sigma")
-  var board =
-    arranged(dealt.puzzle, [at(1, 4, 1), at(2, 5, 2), at(5, 2, 1), at(4, 3, 0), at(3, 0, 1)])
+  var board = arranged(dealt.puzzle, [
+    at(1, 4, turn: 1),
+    at(2, 5, turn: 2),
+    at(5, 2, turn: 1),
+    at(4, 3),
+    at(3, 0, turn: 1),
+  ])
   hint = for_board(dealt, board) else panic("it doesn't win yet")
   expect hint.index == 0 and board.move(hint.index, hint.place)
   expect dealt.puzzle.is_won_by(board.beads())

@@ -1,14 +1,12 @@
-import ./helpers { arranged, scattered }
+import ./helpers { arranged, at, scattered }
 import ./levels
 import ./recipe
 
 fn bell() -> Puzzle { levels.all[0].design.puzzle }
 
-fn at(x: Int, y: Int, turn: Turn) -> Place { :frame(Pose { pivot: Cell { x, y }, turn }) }
-
 // Links that have been sent can't be changed, so if this fails, mend the code.
 test "a text goes on giving the very same arrangement" {
-  board = arranged(bell(), [at(1, 4, 1), Place.tray(1), Place.tray(0), at(3, 4, 0)])
+  board = arranged(bell(), [at(1, 4, turn: 1), Place.tray(1), Place.tray(0), at(3, 4)])
   expect write(board) == "125100000045" and read("125100000045", bell()) == board
 }
 
