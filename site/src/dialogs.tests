@@ -1,6 +1,6 @@
 // Double clicks on what closes a dialog. These run in Chromium, where a second click lands on
 // whatever the first has uncovered. test/double_presses.py has the double taps.
-import test_tabs { BrowserTab, css, open_blank_tab, wait }
+import test_tabs { css, wait }
 import ./player { choose_level, cluster, counts, open_still_tab, place, whereabouts }
 
 with test_tabs

@@ -1,5 +1,5 @@
 // How the page uses a small phone's screen.
-import test_tabs { BoundingBox, BrowserTab, css, open_blank_tab, open_tab, wait }
+import test_tabs { BoundingBox, BrowserTab, css, open_tab, wait }
 import ./player { cluster, open_still_tab }
 import ./rules/levels
 

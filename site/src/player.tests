@@ -123,6 +123,18 @@ pub fn get_stuck(tab: BrowserTab) {
 }
 
 pub const stuck_link = "/?level=bell&a=125100000045"
+pub const stuck_counts = "1 2 3 3 1 0 0"
+
+pub const winning_link = "/?level=bell&a=125065342045"
+
+// A tab with some work of my own in the first level's frame, for a link to replace.
+pub fn with_my_own(browser: Str = "mine") -> BrowserTab {
+  tab = open_quiet_tab(browser)
+  place(tab, 2, 5, 1)
+  tab
+}
+
+pub const own_counts = "0 0 0 0 1 2 1"
 
 // Each cluster's turns from how it lies in a new browser, and the column and row of its edges.
 pub type Arrangement = List<(Int, Int, Int)>

@@ -1,24 +1,14 @@
-// Opening a link that holds an arrangement.
-import test_tabs { BrowserTab, css, open_tab }
+// Opening a link that holds an arrangement. replaced.tests has what becomes of the one before it.
+import test_tabs { css, open_tab }
 import ./player {
-  cluster, counts, is_helped, message, news, open_quiet_tab, picture, place, stuck_link,
+  cluster, counts, is_helped, message, news, open_quiet_tab, own_counts, picture, place,
+  stuck_counts, stuck_link, winning_link, with_my_own,
 }
 
 with test_tabs
 
 const came = "This arrangement came from a link."
 const unread = "The link's arrangement couldn't be read."
-
-const stuck = "1 2 3 3 1 0 0"
-const own = "0 0 0 0 1 2 1"
-
-const winning_link = "/?level=bell&a=125065342045"
-
-fn with_my_own() -> BrowserTab {
-  tab = open_quiet_tab("mine")
-  place(tab, 2, 5, 1)
-  tab
-}
 
 test "a link gives each cluster its place and turn, in the tray too, and the page says so" {
   tab = open_tab(stuck_link)
@@ -28,107 +18,10 @@ test "a link gives each cluster its place and turn, in the tray too, and the pag
     "Cluster 3, columns of 1, 3, 1, in the tray",
     "Cluster 4, columns of 1, 3, 1, from column 3 and row 4",
   ]
-  expect counts(tab) == stuck and message(tab) == came and tab.address() == "/?level=bell"
+  expect counts(tab) == stuck_counts and message(tab) == came and tab.address() == "/?level=bell"
   player.hint_until_it_matches(tab)
   player.pour(tab)
   expect message(tab) == "Exact! All 19 beads landed where they should."
-}
-
-test "a link replaces what I had, as one move to undo and redo" {
-  tab = with_my_own()
-  mine = picture(tab)
-  if each(false, true) { player.choose_level(tab, "Two Dice") }
-  tab.visit(stuck_link)
-  expect counts(tab) == stuck
-  tab.click("Undo")
-  expect counts(tab) == own and picture(tab) == mine and tab.is_disabled("Undo")
-  tab.click("Redo")
-  expect counts(tab) == stuck
-}
-
-type Detour = reload | other_level | same_link | broken_link | new_tab | no_move
-
-test "until my next move, one Undo brings mine back, wherever I've been since the link" {
-  var tab = with_my_own()
-  tab.visit(stuck_link)
-  if each(false, true) {
-    for look in ["Undo", "Redo"] { tab.click(look) }
-  }
-
-  match Detour.all[each(0..Detour.all.size)] {
-    :reload => tab.reload()
-    :other_level => {
-      player.choose_level(tab, "Two Dice")
-      tab.press("h")
-      expect tab.is_enabled("Undo")
-      tab.back()
-    }
-    :same_link => tab.visit(stuck_link)
-    :broken_link => tab.visit("/?level=bell&a=1")
-    :new_tab => {
-      tab.close()
-      tab = open_quiet_tab("mine")
-    }
-    :no_move => {
-      for _ in 0..2 { tab.press_in(cluster(4), "enter") }
-      tab.reload()
-    }
-  }
-
-  expect counts(tab) == stuck
-  tab.click("Undo")
-  expect counts(tab) == own and tab.is_disabled("Undo") and is_helped(tab)
-  tab.reload()
-  expect counts(tab) == own and tab.is_disabled("Undo")
-}
-
-test "each of several links is one move, so mine is still there behind them" {
-  tab = with_my_own()
-  tab.visit(stuck_link)
-  tab.visit(winning_link)
-  tab.reload()
-  for wanted in [stuck, own] {
-    tab.click("Undo")
-    expect counts(tab) == wanted
-  }
-
-  expect tab.is_disabled("Undo")
-}
-
-test "undoing the second of two links leaves mine behind the first, through a reload" {
-  tab = with_my_own()
-  tab.visit(stuck_link)
-  tab.visit(winning_link)
-  tab.click("Undo")
-  tab.reload()
-  expect counts(tab) == stuck
-  tab.click("Undo")
-  expect counts(tab) == own and tab.is_disabled("Undo")
-}
-
-test "any other change ends the keeping of mine, even one that's undone" {
-  tab = with_my_own()
-  tab.visit(stuck_link)
-  for key in [each("r", "h", "e"), "ctrl+z"] { tab.press_in(cluster(3), key) }
-  tab.reload()
-  expect counts(tab) == stuck and tab.is_disabled("Undo")
-}
-
-test "a link is a move in a new browser too, but opening it again leaves none to undo" {
-  tab = open_tab(stuck_link)
-  expect tab.is_enabled("Undo")
-  tab.visit(stuck_link)
-  expect counts(tab) == stuck and tab.is_disabled("Undo")
-}
-
-test "a link with an empty frame doesn't clear the help of what it replaced" {
-  tab = open_quiet_tab("mine")
-  player.hint_until_it_matches(tab)
-  tab.visit("/?level=bell&a=000000000000")
-  if each(false, true) { tab.reload() }
-  expect not is_helped(tab)
-  tab.click("Undo")
-  expect message(tab) == "Every bin matches. Release the beads!" and is_helped(tab)
 }
 
 test "a link to just what I had is no move, and neither begins nor ends help" {
@@ -172,7 +65,7 @@ test "none of an arrangement is used, wherever its link is cut short" {
   mine = picture(tab)
   for size in "/?level=bell&a".size..stuck_link.size {
     tab.visit(stuck_link.first_bytes(size))
-    expect message(tab) == unread and picture(tab) == mine and counts(tab) == own
+    expect message(tab) == unread and picture(tab) == mine and counts(tab) == own_counts
     expect tab.is_disabled("Undo") and not is_helped(tab) and tab.address() == "/?level=bell"
   }
 }
@@ -180,7 +73,7 @@ test "none of an arrangement is used, wherever its link is cut short" {
 test "none of an arrangement is used if it doesn't fit its puzzle" {
   tab = with_my_own()
   tab.visit("/?level=bell&a={each("125100000025", "125100000075", "125100000045000", "%ff%00")}")
-  expect message(tab) == unread and counts(tab) == own
+  expect message(tab) == unread and counts(tab) == own_counts
   tab.visit("/?level=tipping&a=125100000045")
   expect message(tab) == unread and tab.is_disabled("Release")
 }
@@ -189,15 +82,15 @@ test "an arrangement isn't put on a puzzle that its link doesn't name" {
   tab = with_my_own()
   tab.visit("/?level=bel&a=125100000045")
   expect message(tab) == "That link doesn't lead to a puzzle, so here is the first one."
-  expect counts(tab) == own
+  expect counts(tab) == own_counts
   tab.visit("/?a=125100000045")
-  expect counts(tab) == own and tab.address() == "/?level=bell"
+  expect counts(tab) == own_counts and tab.address() == "/?level=bell"
 }
 
 test "a link with no arrangement opens its puzzle as it was left, whatever else it has" {
   tab = with_my_own()
   tab.visit(each("/?level=bell", "/?from=mail&level=bell", "/?level=bell#top"))
-  expect counts(tab) == own and message(tab) == "Bins that match: 2 of 7."
+  expect counts(tab) == own_counts and message(tab) == "Bins that match: 2 of 7."
 }
 
 test "a win from a link finds its way, but earns no star" {
@@ -214,16 +107,18 @@ test "a link that's opened in a second tab is a move in the first, where it ends
   first = with_my_own()
   first.click("Release")
   second = open_tab(stuck_link, browser: "mine")
-  expect counts(first) == stuck and first.count(css(".loose")) == 0 and message(second) == came
+  expect counts(first) == stuck_counts
+    and first.count(css(".loose")) == 0
+    and message(second) == came
   (if each(true, false) { first } else { second }).click("Undo")
-  expect counts(first) == own and counts(second) == own
+  expect counts(first) == own_counts and counts(second) == own_counts
 }
 
 test "a link can be opened and undone when nothing can be saved" {
   tab = with_my_own()
   tab.set_storage_full(true)
   tab.visit(stuck_link)
-  expect counts(tab) == stuck
+  expect counts(tab) == stuck_counts
   tab.click("Undo")
-  expect counts(tab) == own
+  expect counts(tab) == own_counts
 }

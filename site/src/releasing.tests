@@ -1,4 +1,4 @@
-import test_tabs { css, open_blank_tab, open_tab, wait }
+import test_tabs { css, open_tab, wait }
 import ./player {
   bell_win, build, carry, heaps, message, nothing_placed, open_still_tab, place, tallies,
 }

@@ -1,6 +1,6 @@
 // The Share arrangement button, and the link that it gives.
-import test_tabs { BrowserTab, css, open_blank_tab, open_tab, wait }
-import ./player { cluster, counts, get_stuck, message, open_quiet_tab, picture, place, stuck_link }
+import test_tabs { BrowserTab, css, open_tab, wait }
+import ./player { cluster, counts, get_stuck, message, open_quiet_tab, picture, stuck_link }
 import ./rules/levels
 import ./state/copying { Copier }
 

@@ -25,7 +25,7 @@ test "a drawn curve becomes a puzzle, and its link gives a friend the same clust
   }
 }
 
-// rules/links.tests pins this link too, but those tests don't run the page's own JavaScript.
+// rules/pinned_puzzles.tests pins this link too, but doesn't run the page's own JavaScript.
 test "the page cuts the very clusters that a link has always given" {
   tab = open_tab("/?level=curve-4555555-layers-tips-27")
   for index, shape in [

@@ -1,6 +1,6 @@
 // Makes a puzzle backward from one of its answers, so that it's known to have one.
 import ./board { Board, Frame, Place }
-import ./cluster { Bead, Cell, Cluster, Color, Pose, Turn, after_turning, all_turns }
+import ./cluster { Bead, Cell, Cluster, Color, Pose, Turn, after_turning }
 import ./pour { Bin }
 import ./puzzle { Puzzle }
 import ./search
@@ -87,13 +87,4 @@ fn color_asked_for(cell: Cell, filled: [Cell], bins: [Bin]) -> Color? {
 fn tint(index: Size) -> Color {
   tints = [Color.coral, :sky, :amber, :jade, :violet, :rose, :lime, :pearl]
   tints[index % tints.size]
-}
-
-// Whether every quarter turn changes how many beads are over each bin. A square isn't crooked, and
-// nor is a straight line.
-pub fn is_crooked(cluster: Cluster) -> Bool {
-  all_turns.all(turn => {
-    counts = cluster.column_counts(turn)
-    counts.size > 1 and counts != cluster.column_counts(after_turning(turn, 1))
-  })
 }

@@ -1,6 +1,6 @@
 import random
 import ./board { Board, Place }
-import ./cluster { Cell, Cluster, Pose, Turn }
+import ./cluster { Cell, Cluster, Pose, Turn, after_turning, all_turns }
 import ./design { Design }
 import ./hints
 import ./puzzle { Puzzle }
@@ -14,6 +14,15 @@ pub fn arranged(puzzle: Puzzle, places: [Place]) -> Board {
   var board = puzzle.empty_board()
   for index, place in places { expect board.move(index, place) }
   board
+}
+
+// Whether every quarter turn changes how many beads are over each bin. A square isn't crooked, and
+// nor is a straight line.
+pub fn is_crooked(cluster: Cluster) -> Bool {
+  all_turns.all(turn => {
+    counts = cluster.column_counts(turn)
+    counts.size > 1 and counts != cluster.column_counts(after_turning(turn, 1))
+  })
 }
 
 pub fn is_in_one_piece(cluster: Cluster) -> Bool {
@@ -32,9 +41,7 @@ pub fn is_in_one_piece(cluster: Cluster) -> Bool {
 // What has to be true of every puzzle that someone is given.
 pub fn expect_fair(dealt: Design) {
   expect dealt.puzzle.is_won_by(arranged(dealt.puzzle, dealt.answer.places()).beads())
-  expect dealt.puzzle.clusters.all(
-    cluster => design.is_crooked(cluster) and is_in_one_piece(cluster)
-  )
+  expect dealt.puzzle.clusters.all(cluster => is_crooked(cluster) and is_in_one_piece(cluster))
 }
 
 // The board after some moves at random, which is about as muddled as a player could make it.

@@ -1,4 +1,4 @@
-import ./cluster { Cell, Pose, Turn }
+import ./cluster { Cell, Pose }
 import ./helpers { arranged, at, expect_hints_win, scattered }
 import ./levels
 

@@ -1,4 +1,4 @@
-import ./helpers { expect_fair }
+import ./helpers { expect_fair, is_crooked }
 import ./recipe
 
 test "every level can be won, and its clusters are crooked and in one piece" {
@@ -26,7 +26,7 @@ test "each id finds its own level, and none is also a workshop link" {
 
 test "lines, squares and even corners aren't crooked" {
   for picture in ["oooo", "oo\noo", "o.\noo"] {
-    expect not design.is_crooked(sketch.cluster_from(picture))
+    expect not is_crooked(sketch.cluster_from(picture))
   }
 }
 

@@ -82,12 +82,6 @@ test "hints win a surprise of each kind, and the fullest curve" {
   }
 }
 
-// The counts are what this link gave when it was first made. If they change, shared links do too.
-test "a link goes on giving the same clusters" {
-  clusters = from_id("curve-1245421-7")?.level()?.design.puzzle.clusters else []
-  expect clusters.map(glued => glued.column_counts(0)) == [[1, 3, 1], [1, 2, 1], [3, 2], [1, 3, 1]]
-}
-
 test "the layers follow the curve, counting down from its top" {
   bins = Recipe { ..bell, has_layers: true }.bins()
   expect bins[1].slots == [some(:amber), some(:coral)]

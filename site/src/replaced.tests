@@ -1,17 +1,117 @@
-// What a reload keeps of the arrangements that links replaced.
+// What a link replaced, and how long Undo leads back to it.
 import random
-import test_tabs { BrowserTab }
-import ./player { cluster, open_quiet_tab, place, saved_by, sleep_through, stuck_link }
+import test_tabs { BrowserTab, open_tab }
+import ./player {
+  cluster, counts, is_helped, message, open_quiet_tab, own_counts, picture, place, saved_by,
+  sleep_through, stuck_counts, stuck_link, winning_link, with_my_own,
+}
 import ./rules/board { Place }
 import ./rules/helpers { undo_all }
 import ./rules/levels
 
 with test_tabs
 
+test "a link replaces what I had, as one move to undo and redo" {
+  tab = with_my_own()
+  mine = picture(tab)
+  if each(false, true) { player.choose_level(tab, "Two Dice") }
+  tab.visit(stuck_link)
+  expect counts(tab) == stuck_counts
+  tab.click("Undo")
+  expect counts(tab) == own_counts and picture(tab) == mine and tab.is_disabled("Undo")
+  tab.click("Redo")
+  expect counts(tab) == stuck_counts
+}
+
+type Detour = reload | other_level | same_link | broken_link | new_tab | no_move
+
+test "until my next move, one Undo brings mine back, wherever I've been since the link" {
+  var tab = with_my_own()
+  tab.visit(stuck_link)
+  if each(false, true) {
+    for look in ["Undo", "Redo"] { tab.click(look) }
+  }
+
+  match Detour.all[each(0..Detour.all.size)] {
+    :reload => tab.reload()
+    :other_level => {
+      player.choose_level(tab, "Two Dice")
+      tab.press("h")
+      expect tab.is_enabled("Undo")
+      tab.back()
+    }
+    :same_link => tab.visit(stuck_link)
+    :broken_link => tab.visit("/?level=bell&a=1")
+    :new_tab => {
+      tab.close()
+      tab = open_quiet_tab("mine")
+    }
+    :no_move => {
+      for _ in 0..2 { tab.press_in(cluster(4), "enter") }
+      tab.reload()
+    }
+  }
+
+  expect counts(tab) == stuck_counts
+  tab.click("Undo")
+  expect counts(tab) == own_counts and tab.is_disabled("Undo") and is_helped(tab)
+  tab.reload()
+  expect counts(tab) == own_counts and tab.is_disabled("Undo")
+}
+
+test "each of several links is one move, so mine is still there behind them" {
+  tab = with_my_own()
+  tab.visit(stuck_link)
+  tab.visit(winning_link)
+  tab.reload()
+  for wanted in [stuck_counts, own_counts] {
+    tab.click("Undo")
+    expect counts(tab) == wanted
+  }
+
+  expect tab.is_disabled("Undo")
+}
+
+test "undoing the second of two links leaves mine behind the first, through a reload" {
+  tab = with_my_own()
+  tab.visit(stuck_link)
+  tab.visit(winning_link)
+  tab.click("Undo")
+  tab.reload()
+  expect counts(tab) == stuck_counts
+  tab.click("Undo")
+  expect counts(tab) == own_counts and tab.is_disabled("Undo")
+}
+
+test "any other change ends the keeping of mine, even one that's undone" {
+  tab = with_my_own()
+  tab.visit(stuck_link)
+  for key in [each("r", "h", "e"), "ctrl+z"] { tab.press_in(cluster(3), key) }
+  tab.reload()
+  expect counts(tab) == stuck_counts and tab.is_disabled("Undo")
+}
+
+test "a link is a move in a new browser too, but opening it again leaves none to undo" {
+  tab = open_tab(stuck_link)
+  expect tab.is_enabled("Undo")
+  tab.visit(stuck_link)
+  expect counts(tab) == stuck_counts and tab.is_disabled("Undo")
+}
+
+test "a link with an empty frame doesn't clear the help of what it replaced" {
+  tab = open_quiet_tab("mine")
+  player.hint_until_it_matches(tab)
+  tab.visit("/?level=bell&a=000000000000")
+  if each(false, true) { tab.reload() }
+  expect not is_helped(tab)
+  tab.click("Undo")
+  expect message(tab) == "Every bin matches. Release the beads!" and is_helped(tab)
+}
+
 // The last two are to my own arrangement, and to one with nothing moved or turned.
 const links: List<Text> = [
   stuck_link,
-  "/?level=bell&a=125065342045",
+  winning_link,
   "/?level=bell&a=000062000000",
   "/?level=bell&a=000000000000",
 ]
@@ -54,8 +154,7 @@ fn Model.reloaded(self) -> Model {
 
 test "a reload keeps all that links replaced, back to the last change of any other kind" {
   set_time_limit(120s)
-  tab = open_quiet_tab("mine")
-  place(tab, 2, 5, 1)
+  tab = with_my_own()
   tab.reload()
   var model = Model { entries: [Entry { places: places(tab), is_by_link: false }] }
   var rng = random.new(each(1, 2, 3))
@@ -118,17 +217,16 @@ test "a tab that slept through my move and a link over it still leads back to th
   elsewhere.visit(stuck_link)
   sleep_through(asleep, elsewhere)
   asleep.click("Undo")
-  expect player.counts(asleep) == "0 0 0 0 1 2 1"
+  expect counts(asleep) == own_counts
 }
 
 test "another tab's link leaves my earlier moves there to undo, and is kept when it's redone" {
-  tab = open_quiet_tab("shared")
-  place(tab, 2, 5, 1)
+  tab = with_my_own(browser: "shared")
   open_quiet_tab("shared").visit(stuck_link)
   for _ in 0..2 { tab.click("Undo") }
-  expect player.counts(tab) == "0 0 0 0 0 0 0"
+  expect counts(tab) == "0 0 0 0 0 0 0"
   for _ in 0..2 { tab.click("Redo") }
   tab.reload()
   tab.click("Undo")
-  expect player.counts(tab) == "0 0 0 0 1 2 1"
+  expect counts(tab) == own_counts
 }

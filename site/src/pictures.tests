@@ -1,5 +1,5 @@
 // These read the pictures back, by where their parts are on the screen.
-import test_tabs { BoundingBox, css, open_blank_tab, open_tab, wait }
+import test_tabs { BoundingBox, css, open_tab, wait }
 import ./player { cluster, open_still_tab, place }
 
 with test_tabs

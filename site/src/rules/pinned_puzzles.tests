@@ -1,6 +1,6 @@
-// Whoever opens a link gets the very same puzzle, however long ago it was shared. The answers here
-// are what the links gave when they were first made. If a change fails one of these tests, it has
-// changed other people's puzzles, so mend the change and not the answer.
+// Whoever opens a workshop link gets the very same puzzle, however long ago it was shared. The
+// answers here are what the links gave when they were first made. If a change fails one of these
+// tests, it has changed other people's puzzles, so mend the change and not the answer.
 import codec
 import sha256
 import ./cluster { Cell, Cluster }
@@ -61,6 +61,11 @@ test "plain links give the same clusters, in the same order and at the same turn
   expect opened_by("curve-1245421-3")[1] == ".c/.c/.C/cc ..s/sSs .a/aA/.a/.a jJjj/j..."
   expect opened_by("curve-3455543-1")[1]
     == "cC./.cc ss/Ss/s. .a./.A./aaa jjJj/..j. vv../.Vvv r./r./R./rr"
+}
+
+test "a link goes on giving the same clusters" {
+  clusters = recipe.from_id("curve-1245421-7")?.level()?.design.puzzle.clusters else []
+  expect clusters.map(glued => glued.column_counts(0)) == [[1, 3, 1], [1, 2, 1], [3, 2], [1, 3, 1]]
 }
 
 test "a link with layers gives the same color to every bead and slot" {
