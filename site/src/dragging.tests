@@ -45,6 +45,14 @@ test "a cluster that's dropped on another goes back, and the page says why" {
   expect tallies(tab) == "0/1 0/2 3/4 2/5 0/4 0/2 0/1"
 }
 
+test "a cluster that's dragged where there's no room is named by where it would go back to" {
+  tab = open_tab("/")
+  drag(tab, 1, 3.0, 2.0)
+  carry(tab, 3, 2.5, 4.0)
+  expect tab.count(css(".in-hand.blocked")) == 1 and message(tab) == "Bins that match: 0 of 7."
+  expect whereabouts(tab, 3) == "Cluster 3, columns of 1, 3, 1, in the tray"
+}
+
 test "a cluster that's dragged out of the frame goes back to the tray" {
   tab = open_tab("/")
   drag(tab, 1, 3.0, 2.0)

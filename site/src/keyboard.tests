@@ -113,3 +113,24 @@ test "putting a cluster back where it was isn't a move to undo" {
   for key in ["enter", "enter", "ctrl+z"] { tab.press(key) }
   expect tallies(tab) == nothing_placed
 }
+
+test "Delete sends a steered cluster to the tray at the turn that it's held at, as one move" {
+  tab = open_tab("/")
+  for key in ["enter", "r", "delete"] { tab.press_in(cluster(1), key) }
+  expect whereabouts(tab, 1) == "Cluster 1, columns of 1, 2, 2, in the tray"
+  tab.click("Undo")
+  expect whereabouts(tab, 1) == "Cluster 1, columns of 3, 2, in the tray"
+  expect tab.is_disabled("Undo")
+}
+
+test "holding Undo's key down takes back another move each time that it repeats" {
+  tab = open_tab("/")
+  place(tab, 1, 1, 1)
+  place(tab, 2, 5, 1)
+  place(tab, 4, 3, 4)
+  expect player.counts(tab) == "3 2 1 3 2 2 1"
+  for key in ["ctrl", "z"] { tab.key_down(key) }
+  tab.key_repeat("z")
+  for key in ["z", "ctrl"] { tab.key_up(key) }
+  expect player.counts(tab) == "3 2 0 0 0 0 0"
+}

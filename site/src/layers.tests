@@ -44,6 +44,16 @@ test "the same counts with the snow underneath don't win" {
   expect message(tab) == "Not yet: 3 bins have the wrong colors."
 }
 
+test "a miss lists the bins that are short, over and wrongly colored in one sentence" {
+  tab = open_tab("/?level=snowcap")
+  place(tab, 4, 1, 1)
+  place(tab, 1, 6, 4)
+  player.pour(tab)
+  expect player.counts(tab) == "1 2 1 1 0 2 2"
+  expect message(tab)
+    == "Not yet: 3 bins are short, 1 bin has too many and 2 bins have the wrong colors."
+}
+
 const wave = "M-0.17 0.02 Q-0.085 -0.13 0 0 T0.17 -0.02"
 const ring = "M0.12 0 a0.12 0.12 0 1 0 -0.24 0 a0.12 0.12 0 1 0 0.24 0"
 

@@ -104,6 +104,19 @@ test "on every level, the count of solved levels is at least 12 pixels high, and
   }
 }
 
+test "the count of solved levels takes two lines only where the tray is a column" {
+  (level, size, lines) = each(
+    ("bell", (360, 640), 2),
+    ("tipping", (360, 640), 1),
+    ("tipping", (800, 380), 1),
+  )
+  tab = open_still_tab("/?level={level}", size: size)
+  player.hint_until_it_matches(tab)
+  tab.press("g")
+  parts = tab.bounding_boxes(css(".solved tspan"))
+  expect (if parts[0].y == parts[1].y { 1 } else { 2 }) == lines
+}
+
 test "Share arrangement overlaps nothing, however narrow the bar along the top is" {
   set_time_limit(120s)
   tab = on_a_small_phone(each("both", "curve-3353124-2"))

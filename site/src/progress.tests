@@ -1,5 +1,5 @@
 import test_tabs { BrowserTab, css, open_blank_tab, open_tab, wait }
-import ./player { bell_win, build, cluster, message, nothing_placed, place, tallies, whereabouts }
+import ./player { bell_win, build, cluster, counts, is_helped, message, nothing_placed, place, tallies, whereabouts }
 import ./rules/levels
 
 with test_tabs
@@ -135,6 +135,34 @@ test "progress that was saved by an earlier version is still there" {
   expect whereabouts(tab, 2) == "Cluster 2, columns of 3, 1, from column 3 and row 2"
   tab.click("Levels")
   expect tab.texts(css(".level.solved .name")) == ["The Bell Curve ✓"]
+}
+
+// People's browsers have text like this already, so if a test of it fails, mend the code.
+const todays_save = `{"solved":[],"arrangements":{"bell":[`
+  + `{"frame":{"pivot":{"x":1,"y":4},"turn":1}},{"tray":1},{"tray":0},`
+  + `{"frame":{"pivot":{"x":3,"y":4},"turn":0}}],`
+  + `"dice":[{"frame":{"pivot":{"x":1,"y":1},"turn":0}},{"tray":0},{"tray":0},{"tray":0}]},`
+  + `"unhelped":["dice"],"displaced":{"bell":[`
+  + `[{"tray":0},{"frame":{"pivot":{"x":5,"y":1},"turn":0}},{"tray":0},{"tray":0}]`
+  + `]},"last_level":"dice"}`
+
+test "arrangements, help and what a link replaced are saved as just this text" {
+  tab = player.with_my_own()
+  tab.visit(player.stuck_link)
+  player.choose_level(tab, "Two Dice")
+  place(tab, 1, 1, 1)
+  expect tab.stored(:local, "bell-curve") == todays_save
+}
+
+test "that text opens each level as it was left" {
+  tab = open_blank_tab()
+  tab.store(:local, "bell-curve", todays_save)
+  tab.visit("/")
+  expect title(tab) == "Two Dice" and counts(tab) == "2 2 0 0 0 0 0" and not is_helped(tab)
+  player.choose_level(tab, "The Bell Curve")
+  expect counts(tab) == player.stuck_counts and is_helped(tab)
+  tab.click("Undo")
+  expect counts(tab) == player.own_counts
 }
 
 test "a winning pour that's left before its verdict solves no level, until it's released again" {

@@ -1,6 +1,6 @@
 // What a link replaced, and how long Undo leads back to it.
 import random
-import test_tabs { BrowserTab, open_tab }
+import test_tabs { BrowserTab, css, open_tab }
 import ./player {
   cluster, counts, is_helped, message, open_quiet_tab, own_counts, picture, place, saved_by,
   sleep_through, stuck_counts, stuck_link, winning_link, with_my_own,
@@ -89,6 +89,43 @@ test "any other change ends the keeping of mine, even one that's undone" {
   for key in [each("r", "h", "e"), "ctrl+z"] { tab.press_in(cluster(3), key) }
   tab.reload()
   expect counts(tab) == stuck_counts and tab.is_disabled("Undo")
+}
+
+test "choosing a way ends the keeping of mine only if that changes the frame" {
+  tab = with_my_own()
+  tab.visit(winning_link)
+  player.pour(tab)
+  changes_the_frame = each(false, true)
+  if changes_the_frame { tab.visit(stuck_link) }
+  tab.click(css("button.ways"))
+  tab.click("Way 1, with no star")
+  tab.reload()
+  expect counts(tab) == "1 2 4 5 4 2 1" and tab.is_disabled("Undo") == changes_the_frame
+  if not changes_the_frame {
+    tab.click("Undo")
+    expect counts(tab) == own_counts
+  }
+}
+
+test "a workshop puzzle keeps what a link replaced too, with no word of help" {
+  tab = open_quiet_tab("mine")
+  tab.visit("/?level=curve-3353124-2")
+  (mine, linked) = ("1 2 1 0 0 0 0", "3 3 5 3 1 2 4")
+  always(
+    () => not is_helped(tab),
+    () => {
+      place(tab, 1, 1, 1)
+      expect counts(tab) == mine
+      tab.visit("/?level=curve-3353124-2&a=025356233021074")
+      for look in ["Undo", "Redo"] { tab.click(look) }
+      tab.reload()
+      expect counts(tab) == linked
+      tab.click("Undo")
+      expect counts(tab) == mine
+      tab.reload()
+      expect tab.is_disabled("Undo") and tab.is_disabled("Redo")
+    },
+  )
 }
 
 test "a link is a move in a new browser too, but opening it again leaves none to undo" {
@@ -229,4 +266,17 @@ test "another tab's link leaves my earlier moves there to undo, and is kept when
   tab.reload()
   tab.click("Undo")
   expect counts(tab) == own_counts
+}
+
+test "undoing another tab's Undo of a link brings the link back, with mine kept behind it" {
+  first = with_my_own()
+  first.visit(stuck_link)
+  second = open_quiet_tab("mine")
+  second.click("Undo")
+  expect counts(first) == own_counts and counts(second) == own_counts
+  first.click("Undo")
+  expect counts(first) == stuck_counts and counts(second) == stuck_counts
+  second.reload()
+  second.click("Undo")
+  expect counts(second) == own_counts
 }
