@@ -105,11 +105,8 @@ test "on every level, the count of solved levels is at least 12 pixels high, and
 }
 
 test "the count of solved levels takes two lines only where the tray is a column" {
-  (level, size, lines) = each(
-    ("bell", (360, 640), 2),
-    ("tipping", (360, 640), 1),
-    ("tipping", (800, 380), 1),
-  )
+  (level, size, lines) =
+    each(("bell", (360, 640), 2), ("tipping", (360, 640), 1), ("tipping", (800, 380), 1))
   tab = open_still_tab("/?level={level}", size: size)
   player.hint_until_it_matches(tab)
   tab.press("g")

@@ -1,5 +1,7 @@
 import test_tabs { BrowserTab, css, open_blank_tab, open_tab, wait }
-import ./player { bell_win, build, cluster, counts, is_helped, message, nothing_placed, place, tallies, whereabouts }
+import ./player {
+  bell_win, build, cluster, counts, is_helped, message, nothing_placed, place, tallies, whereabouts,
+}
 import ./rules/levels
 
 with test_tabs

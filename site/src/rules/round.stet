@@ -5,31 +5,21 @@ import extra/undo as history
 import ./board { Board, Place }
 import ./hints { Hint }
 import ./levels { Level }
+import ./replaced { Cause, Replaced, is_untouched, replaced_after }
 import ./sharing
 import ./way { Way }
 
 pub type Phase = arranging | pouring | won | missed
 
-// What kind of step led to an arrangement. `undone` is the kind of step that takes it back.
-table Cause   | undone: Cause {
-  move        | :move
-  link        | :link_undone
-  link_undone | :link
-}
-
 // An arrangement that Undo or Redo can bring back, and whether it was left while helped.
 data Snapshot { places: List<Place>, is_helped: Bool, cause: Cause }
-
-// The arrangements that links have replaced since the latest change of any other kind, oldest
-// first.
-pub type Displaced = List<List<Place>>
 
 pub type Round {
   pub readonly level: Level,
   pub readonly board: Board,
   pub readonly phase: Phase = :arranging,
   pub readonly is_helped: Bool,
-  pub readonly displaced: Displaced = [],
+  pub readonly replaced: Replaced = [],
   cause: Cause = :move,
   steps: history.History<Snapshot> = history.History<Snapshot>.new(),
 }
@@ -58,9 +48,9 @@ pub type Round {
   claim every method except [take_hint, rearrange, follow, receive, undo, redo] {
     if @is_helped { old @is_helped }
   }
-  // Any move or hint ends the keeping of what links displaced, and nothing less does.
+  // Any move or hint ends the keeping of what links replaced, and nothing less does.
   claim every method except [rearrange, follow, receive, undo, redo, note_step] {
-    if @board == old @board { @displaced == old @displaced } else { @displaced.is_empty() }
+    if @board == old @board { @replaced == old @replaced } else { @replaced.is_empty() }
   }
   // The only way to a verdict is by a release, and then a pour.
   claim every method except [release] {
@@ -76,19 +66,19 @@ pub fn Round.new(take level: Level, places: [Place], is_helped: Bool) -> Round {
   Round { is_helped: is_helped and not board.is_empty(), board, level }
 }
 
-// The same, with a step to undo for each arrangement that a link displaced.
-pub fn resume(take level: Level, displaced: Displaced, places: [Place], is_helped: Bool) -> Round {
+// The same, with a step to undo for each arrangement that a link replaced.
+pub fn resume(take level: Level, replaced: Replaced, places: [Place], is_helped: Bool) -> Round {
   claim result.level == old level and result.phase == :arranging
   claim result.is_helped == (is_helped and not result.board.is_empty())
-  claim result.displaced == displaced
+  claim result.replaced == replaced
 
-  oldest = displaced.first() else return Round(level, places, is_helped)
+  oldest = replaced.first() else return Round(level, places, is_helped)
 
   // Undo doesn't end the help that a link began.
   var round = Round(level, oldest, is_helped: true)
-  for later in displaced[1..] { round.rearrange(later, is_helped: true, cause: :link) }
+  for later in replaced[1..] { round.rearrange(later, is_helped: true, cause: :link) }
   round.rearrange(places, is_helped, cause: :link)
-  round.displaced = displaced
+  round.replaced = replaced
   round
 }
 
@@ -141,22 +131,22 @@ pub fn Round.rearrange(edit self, places: [Place], is_helped: Bool, cause: Cause
 
 // Takes up what another tab has saved, as one step. Returns false if that isn't enough, because
 // this round has missed several steps with a link among them, and so has to be resumed afresh.
-pub fn Round.follow(edit self, displaced: Displaced, places: [Place], is_helped: Bool) -> Bool {
-  claim if result { @displaced == displaced }
+pub fn Round.follow(edit self, replaced: Replaced, places: [Place], is_helped: Bool) -> Bool {
+  claim if result { @replaced == replaced }
   claim if result and @phase == :arranging { @is_helped == (is_helped and not @board.is_empty()) }
 
   here = @board.places()
-  if displaced == displaced_after(@displaced, :link, here, places) {
+  if replaced == replaced_after(@replaced, :link, here, places) {
     @rearrange(places, is_helped, cause: :link)
-  } else if @displaced == displaced_after(displaced, :link, places, here) {
+  } else if @replaced == replaced_after(replaced, :link, places, here) {
     @rearrange(places, is_helped, cause: :link_undone)
-  } else if not @displaced.has(places) {
+  } else if not @replaced.has(places) {
     @rearrange(places, is_helped)
   } else {
     return false
   }
 
-  @displaced == displaced
+  @replaced == replaced
 }
 
 // Takes up the arrangement that a link holds. If that changes anything it's help, since it may be a
@@ -196,7 +186,7 @@ fn received_and_undone(take round: Round, text: Str) -> Board {
 }
 
 // The arrangement that links were opened over, or the one in the frame if there have been none.
-spec fn Round.own(self) -> [Place] { @displaced.first() else @board.places() }
+spec fn Round.own(self) -> [Place] { @replaced.first() else @board.places() }
 
 fn Round.snapshot(self) -> Snapshot {
   Snapshot { places: @board.places(), is_helped: @is_helped, cause: @cause }
@@ -205,31 +195,10 @@ fn Round.snapshot(self) -> Snapshot {
 // Each change to the arrangement is one step that can be undone.
 fn Round.note_step(edit self, take before: Snapshot, cause: Cause = :move) {
   if before.places == @board.places() { return }
-  @displaced = displaced_after(@displaced, cause, before.places, @board.places())
+  @replaced = replaced_after(@replaced, cause, before.places, @board.places())
   @cause = cause
   @steps.record(before)
 }
-
-// What's displaced after a step from one arrangement to another.
-fn displaced_after(
-  take displaced: Displaced,
-  cause: Cause,
-  from: [Place],
-  to: [Place],
-) -> Displaced {
-  match cause {
-    :move => displaced.clear()
-    :link => if not is_untouched(from) { displaced.push(from) }
-    :link_undone => if displaced.find_last_where(kept => kept == to) is some(at) {
-      displaced.truncate(at)
-    }
-  }
-
-  displaced
-}
-
-// An arrangement with nothing moved or turned is nobody's work.
-fn is_untouched(places: [Place]) -> Bool { places.all(place => place == :tray(0)) }
 
 // Makes the move that a hint suggests, and returns it. That's help, unless there's nothing to
 // change.
@@ -253,13 +222,13 @@ pub fn Round.can_redo(self) -> Bool { @steps.can_redo() }
 
 pub fn Round.undo(edit self) {
   // Undoing a link leaves my own arrangement kept, or puts it back in the frame.
-  claim if old @cause != :move and not (old @displaced).is_empty() { @own() == old @own() }
+  claim if old @cause != :move and not (old @replaced).is_empty() { @own() == old @own() }
 
   var wanted = @snapshot()
   if @phase == :arranging and @steps.undo(edit wanted) {
     left = @board.places()
     (@board, @is_helped) = brought_back(@level, wanted, @is_helped)
-    @displaced = displaced_after(@displaced, @cause.undone, left, @board.places())
+    @replaced = replaced_after(@replaced, @cause.undone, left, @board.places())
     @cause = wanted.cause
   }
 }
@@ -272,7 +241,7 @@ pub fn Round.redo(edit self) {
   if @phase == :arranging and @steps.redo(edit wanted) {
     left = @board.places()
     (@board, @is_helped) = brought_back(@level, wanted, @is_helped)
-    @displaced = displaced_after(@displaced, wanted.cause, left, @board.places())
+    @replaced = replaced_after(@replaced, wanted.cause, left, @board.places())
     @cause = wanted.cause
   }
 }

@@ -3,23 +3,25 @@
 import json { Json }
 import ./board { Place }
 import ./levels { Level }
-import ./round { Displaced, Round, resume }
+import ./replaced { Replaced }
+import ./round { Round, resume }
 
 pub type Saved {
   solved: List<Text> = [],
   arrangements: Map<Text, List<Place>> = Map(),
   // An earlier version of the page leaves this out, so whatever it saves counts as helped.
   unhelped: Set<Text> = Set(),
-  displaced: Map<Text, Displaced> = Map(),
+  replaced: Map<Text, Replaced> = Map(),
   pub readonly last_level: Text = "",
 }
   claim every method except [note_win] { @solved == old @solved }
   claim every method except [note_arrangement] {
     @arrangements == old @arrangements and @unhelped == old @unhelped
   }
-  claim every method except [note_arrangement] { @displaced == old @displaced }
+  claim every method except [note_arrangement] { @replaced == old @replaced }
 
-pub Saved is Json
+// People's browsers have it under this name already.
+pub Saved is Json { replaced as "displaced" }
 
 pub fn Saved.new() -> Saved {
   claim result.solved.is_empty()
@@ -33,16 +35,16 @@ pub fn Saved.arrangement(self, id: Str) -> List<Place> { @arrangements.get(id) e
 
 pub fn Saved.is_helped(self, id: Str) -> Bool { not @unhelped.has(id) }
 
-pub fn Saved.displaced_on(self, id: Str) -> Displaced { @displaced.get(id) else [] }
+pub fn Saved.replaced_on(self, id: Str) -> Replaced { @replaced.get(id) else [] }
 
-// Opens a level as it was left. What links have displaced is there to undo back to, since a reload
+// Opens a level as it was left. What links have replaced is there to undo back to, since a reload
 // or a second link would otherwise lose it.
 pub fn Saved.reopen(self, take level: Level) -> Round {
   claim result.level == old level and result.phase == :arranging
   claim result.is_helped == (@is_helped(result.level.id) and not result.board.is_empty())
-  claim result.displaced == @displaced_on(result.level.id)
+  claim result.replaced == @replaced_on(result.level.id)
 
-  resume(level, @displaced_on(level.id), @arrangement(level.id), @is_helped(level.id))
+  resume(level, @replaced_on(level.id), @arrangement(level.id), @is_helped(level.id))
 }
 
 pub fn Saved.note_visit(edit self, id: Str) { @last_level = id }
@@ -50,18 +52,18 @@ pub fn Saved.note_visit(edit self, id: Str) { @last_level = id }
 pub fn Saved.note_arrangement(edit self, round: Round) {
   claim @arrangement(round.level.id) == round.board.places()
   claim @is_helped(round.level.id) == round.is_helped
-  claim @displaced_on(round.level.id) == round.displaced
+  claim @replaced_on(round.level.id) == round.replaced
   claim every other: Text {
     other == round.level.id
       or (@arrangement(other) == old @arrangement(other)
         and @is_helped(other) == old @is_helped(other)
-        and @displaced_on(other) == old @displaced_on(other))
+        and @replaced_on(other) == old @replaced_on(other))
   }
 
-  if round.displaced.is_empty() {
-    @displaced.swap_remove(round.level.id)
+  if round.replaced.is_empty() {
+    @replaced.swap_remove(round.level.id)
   } else {
-    @displaced[round.level.id] = round.displaced
+    @replaced[round.level.id] = round.replaced
   }
 
   @arrangements[round.level.id] = round.board.places()

@@ -18,8 +18,8 @@ test "no link, Undo or Redo loses my own arrangement, however much a tab has sle
   var rounds = [saved.reopen(level), saved.reopen(level)]
   for (tab, step) in steps {
     edit round = rounds[tab]
-    (displaced, places) = (saved.displaced_on(level.id), saved.arrangement(level.id))
-    if step is not :undo | :redo or not round.follow(displaced, places, saved.is_helped(level.id)) {
+    (replaced, places) = (saved.replaced_on(level.id), saved.arrangement(level.id))
+    if step is not :undo | :redo or not round.follow(replaced, places, saved.is_helped(level.id)) {
       round = saved.reopen(level)
     }
 

@@ -4,7 +4,8 @@ import ../rules/board { Place }
 import ../rules/collection { Find, Reward }
 import ../rules/hints
 import ../rules/levels { Level }
-import ../rules/round { Displaced, Round }
+import ../rules/replaced { Replaced }
+import ../rules/round { Round }
 import ./progress
 import ./sound
 
@@ -34,17 +35,17 @@ pub live has_unfound = @level.design.has_unfound(@found_ways)
 pub live can_choose = @round.phase != :pouring
 pub live can_share = @has_beads_in_frame and @round.phase != :pouring
 
-live saved_displaced = progress.displaced_on(@level.id)
+live saved_replaced = progress.replaced_on(@level.id)
 live saved_places = progress.arrangement(@level.id)
 live saved_help = progress.is_helped(@level.id)
 
 // A move saves the whole arrangement, so a round that fell behind would erase another tab's work,
-// or forget its help or what its links displaced.
-tested claim is_as_saved(@round, @saved_displaced, @saved_places, @saved_help)
+// or forget its help or what its links replaced.
+tested claim is_as_saved(@round, @saved_replaced, @saved_places, @saved_help)
 
-fn is_as_saved(shown: Round, displaced: Displaced, places: [Place], is_helped: Bool) -> Bool {
+fn is_as_saved(shown: Round, replaced: Replaced, places: [Place], is_helped: Bool) -> Bool {
   saved = Round(shown.level, places, is_helped)
-  saved.board == shown.board and saved.is_helped == shown.is_helped and displaced == shown.displaced
+  saved.board == shown.board and saved.is_helped == shown.is_helped and replaced == shown.replaced
 }
 
 // Opens a level as it was left.
@@ -65,11 +66,11 @@ pub fn receive(text: Str) {
 }
 
 task follow_other_tabs {
-  restart on @saved_displaced, @saved_places, @saved_help
+  restart on @saved_replaced, @saved_places, @saved_help
 
-  if is_as_saved(@round, @saved_displaced, @saved_places, @saved_help) { return }
+  if is_as_saved(@round, @saved_replaced, @saved_places, @saved_help) { return }
   @round.glue_again()
-  if not @round.follow(@saved_displaced, @saved_places, @saved_help) {
+  if not @round.follow(@saved_replaced, @saved_places, @saved_help) {
     @round = progress.reopen(@level)
   }
 

@@ -3,7 +3,8 @@ import storage
 import ../rules/board { Place }
 import ../rules/collection { Collection, Find, Reward, Score }
 import ../rules/levels { Level }
-import ../rules/round { Displaced, Round }
+import ../rules/replaced { Replaced }
+import ../rules/round { Round }
 import ../rules/saved { Saved }
 
 live store = storage.slot("bell-curve", Saved())
@@ -22,7 +23,7 @@ pub fn arrangement(id: Str) -> List<Place> { @store.value.arrangement(id) }
 
 pub fn is_helped(id: Str) -> Bool { @store.value.is_helped(id) }
 
-pub fn displaced_on(id: Str) -> Displaced { @store.value.displaced_on(id) }
+pub fn replaced_on(id: Str) -> Replaced { @store.value.replaced_on(id) }
 
 pub fn reopen(take level: Level) -> Round { @store.value.reopen(level) }
 
