@@ -153,7 +153,7 @@ pub const tipping_sideways_miss: Arrangement = [(1, 2, 2), (0, 1, 1), (3, 4, 1)]
 pub fn build(tab: BrowserTab, wanted: Arrangement) {
   address = tab.address()
   level = address.strip_prefix("/?level=") else panic("no level is open")
-  places = saved_by(tab).arrangement(level)
+  places = saved_by(tab).bookmark(level).places
   for index, (turns, column, row) in wanted {
     now = places.get(index) else :tray(0)
     :tray(turn) = now else continue

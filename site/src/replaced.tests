@@ -154,7 +154,7 @@ const links: List<Text> = [
 ]
 
 // It's checked after every event that this is the arrangement on show.
-fn places(tab: BrowserTab) -> List<Place> { saved_by(tab).arrangement("bell") }
+fn places(tab: BrowserTab) -> List<Place> { saved_by(tab).bookmark("bell").places }
 
 // What Undo would lead back through after a reload, oldest first and ending with what's on show.
 fn kept_by(tab: BrowserTab) -> List<List<Place>> { undo_all(saved_by(tab).reopen(levels.all[0])) }

@@ -3,6 +3,7 @@
 // its claims.
 import extra/undo as history
 import ./board { Board, Place }
+import ./bookmark { Bookmark }
 import ./hints { Hint }
 import ./levels { Level }
 import ./replaced { Cause, Replaced, is_untouched, replaced_after }
@@ -67,19 +68,30 @@ pub fn Round.new(take level: Level, places: [Place], is_helped: Bool) -> Round {
 }
 
 // The same, with a step to undo for each arrangement that a link replaced.
-pub fn resume(take level: Level, replaced: Replaced, places: [Place], is_helped: Bool) -> Round {
+pub fn resume(take level: Level, left: Bookmark) -> Round {
   claim result.level == old level and result.phase == :arranging
-  claim result.is_helped == (is_helped and not result.board.is_empty())
-  claim result.replaced == replaced
+  claim result.is_helped == (left.is_helped and not result.board.is_empty())
+  claim result.replaced == left.replaced
 
-  oldest = replaced.first() else return Round(level, places, is_helped)
+  oldest = left.replaced.first() else return Round(level, left.places, left.is_helped)
 
   // Undo doesn't end the help that a link began.
   var round = Round(level, oldest, is_helped: true)
-  for later in replaced[1..] { round.rearrange(later, is_helped: true, cause: :link) }
-  round.rearrange(places, is_helped, cause: :link)
-  round.replaced = replaced
+  for later in left.replaced[1..] { round.rearrange(later, is_helped: true, cause: :link) }
+  round.rearrange(left.places, left.is_helped, cause: :link)
+  round.replaced = left.replaced
   round
+}
+
+pub fn Round.bookmark(self) -> Bookmark {
+  Bookmark { places: @board.places(), is_helped: @is_helped, replaced: @replaced }
+}
+
+// Whether resuming from a bookmark would give the board, help and replaced arrangements that this
+// has.
+pub fn Round.is_at(self, saved: Bookmark) -> Bool {
+  opened = Round(@level, saved.places, saved.is_helped)
+  opened.board == @board and opened.is_helped == @is_helped and saved.replaced == @replaced
 }
 
 // The level's board with its clusters at places that were saved.
@@ -131,22 +143,24 @@ pub fn Round.rearrange(edit self, places: [Place], is_helped: Bool, cause: Cause
 
 // Takes up what another tab has saved, as one step. Returns false if that isn't enough, because
 // this round has missed several steps with a link among them, and so has to be resumed afresh.
-pub fn Round.follow(edit self, replaced: Replaced, places: [Place], is_helped: Bool) -> Bool {
-  claim if result { @replaced == replaced }
-  claim if result and @phase == :arranging { @is_helped == (is_helped and not @board.is_empty()) }
+pub fn Round.follow(edit self, saved: Bookmark) -> Bool {
+  claim if result { @replaced == saved.replaced }
+  claim if result and @phase == :arranging {
+    @is_helped == (saved.is_helped and not @board.is_empty())
+  }
 
   here = @board.places()
-  if replaced == replaced_after(@replaced, :link, here, places) {
-    @rearrange(places, is_helped, cause: :link)
-  } else if @replaced == replaced_after(replaced, :link, places, here) {
-    @rearrange(places, is_helped, cause: :link_undone)
-  } else if not @replaced.has(places) {
-    @rearrange(places, is_helped)
+  if saved.replaced == replaced_after(@replaced, :link, here, saved.places) {
+    @rearrange(saved.places, saved.is_helped, cause: :link)
+  } else if @replaced == replaced_after(saved.replaced, :link, saved.places, here) {
+    @rearrange(saved.places, saved.is_helped, cause: :link_undone)
+  } else if not @replaced.has(saved.places) {
+    @rearrange(saved.places, saved.is_helped)
   } else {
     return false
   }
 
-  @replaced == replaced
+  @replaced == saved.replaced
 }
 
 // Takes up the arrangement that a link holds. If that changes anything it's help, since it may be a

@@ -2,10 +2,13 @@
 // private, so the page can only mark a level as solved by showing the round that won it.
 import json { Json }
 import ./board { Place }
+import ./bookmark { Bookmark }
 import ./levels { Level }
 import ./replaced { Replaced }
 import ./round { Round, resume }
 
+// A level's bookmark is spread over `arrangements`, `unhelped` and `replaced`, since that's the
+// layout that people's browsers have.
 pub type Saved {
   solved: List<Text> = [],
   arrangements: Map<Text, List<Place>> = Map(),
@@ -16,11 +19,9 @@ pub type Saved {
 }
   claim every method except [note_win] { @solved == old @solved }
   claim every method except [note_arrangement] {
-    @arrangements == old @arrangements and @unhelped == old @unhelped
+    @arrangements == old @arrangements and @unhelped == old @unhelped and @replaced == old @replaced
   }
-  claim every method except [note_arrangement] { @replaced == old @replaced }
 
-// People's browsers have it under this name already.
 pub Saved is Json { replaced as "displaced" }
 
 pub fn Saved.new() -> Saved {
@@ -31,33 +32,29 @@ pub fn Saved.new() -> Saved {
 
 pub fn Saved.is_solved(self, id: Str) -> Bool { @solved.has(id) }
 
-pub fn Saved.arrangement(self, id: Str) -> List<Place> { @arrangements.get(id) else [] }
+pub fn Saved.bookmark(self, id: Str) -> Bookmark {
+  Bookmark {
+    places: @arrangements.get(id) else [],
+    is_helped: not @unhelped.has(id),
+    replaced: @replaced.get(id) else [],
+  }
+}
 
-pub fn Saved.is_helped(self, id: Str) -> Bool { not @unhelped.has(id) }
-
-pub fn Saved.replaced_on(self, id: Str) -> Replaced { @replaced.get(id) else [] }
-
-// Opens a level as it was left. What links have replaced is there to undo back to, since a reload
-// or a second link would otherwise lose it.
+// Opens a level as it was left.
 pub fn Saved.reopen(self, take level: Level) -> Round {
   claim result.level == old level and result.phase == :arranging
-  claim result.is_helped == (@is_helped(result.level.id) and not result.board.is_empty())
-  claim result.replaced == @replaced_on(result.level.id)
+  claim result.is_helped == (@bookmark(result.level.id).is_helped and not result.board.is_empty())
+  claim result.replaced == @bookmark(result.level.id).replaced
 
-  resume(level, @replaced_on(level.id), @arrangement(level.id), @is_helped(level.id))
+  resume(level, @bookmark(level.id))
 }
 
 pub fn Saved.note_visit(edit self, id: Str) { @last_level = id }
 
 pub fn Saved.note_arrangement(edit self, round: Round) {
-  claim @arrangement(round.level.id) == round.board.places()
-  claim @is_helped(round.level.id) == round.is_helped
-  claim @replaced_on(round.level.id) == round.replaced
+  claim @bookmark(round.level.id) == round.bookmark()
   claim every other: Text {
-    other == round.level.id
-      or (@arrangement(other) == old @arrangement(other)
-        and @is_helped(other) == old @is_helped(other)
-        and @replaced_on(other) == old @replaced_on(other))
+    other == round.level.id or @bookmark(other) == old @bookmark(other)
   }
 
   if round.replaced.is_empty() {

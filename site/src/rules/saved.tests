@@ -18,8 +18,7 @@ test "no link, Undo or Redo loses my own arrangement, however much a tab has sle
   var rounds = [saved.reopen(level), saved.reopen(level)]
   for (tab, step) in steps {
     edit round = rounds[tab]
-    (replaced, places) = (saved.replaced_on(level.id), saved.arrangement(level.id))
-    if step is not :undo | :redo or not round.follow(replaced, places, saved.is_helped(level.id)) {
+    if step is not :undo | :redo or not round.follow(saved.bookmark(level.id)) {
       round = saved.reopen(level)
     }
 

@@ -4,7 +4,6 @@ import ../rules/board { Place }
 import ../rules/collection { Find, Reward }
 import ../rules/hints
 import ../rules/levels { Level }
-import ../rules/replaced { Replaced }
 import ../rules/round { Round }
 import ./progress
 import ./sound
@@ -35,18 +34,11 @@ pub live has_unfound = @level.design.has_unfound(@found_ways)
 pub live can_choose = @round.phase != :pouring
 pub live can_share = @has_beads_in_frame and @round.phase != :pouring
 
-live saved_replaced = progress.replaced_on(@level.id)
-live saved_places = progress.arrangement(@level.id)
-live saved_help = progress.is_helped(@level.id)
+live saved = progress.bookmark(@level.id)
 
 // A move saves the whole arrangement, so a round that fell behind would erase another tab's work,
 // or forget its help or what its links replaced.
-tested claim is_as_saved(@round, @saved_replaced, @saved_places, @saved_help)
-
-fn is_as_saved(shown: Round, replaced: Replaced, places: [Place], is_helped: Bool) -> Bool {
-  saved = Round(shown.level, places, is_helped)
-  saved.board == shown.board and saved.is_helped == shown.is_helped and replaced == shown.replaced
-}
+tested claim @round.is_at(@saved)
 
 // Opens a level as it was left.
 pub fn open(take opened: Level) {
@@ -66,14 +58,11 @@ pub fn receive(text: Str) {
 }
 
 task follow_other_tabs {
-  restart on @saved_replaced, @saved_places, @saved_help
+  restart on @saved
 
-  if is_as_saved(@round, @saved_replaced, @saved_places, @saved_help) { return }
+  if @round.is_at(@saved) { return }
   @round.glue_again()
-  if not @round.follow(@saved_replaced, @saved_places, @saved_help) {
-    @round = progress.reopen(@level)
-  }
-
+  if not @round.follow(@saved) { @round = progress.reopen(@level) }
   dismiss_notice()
 }
 

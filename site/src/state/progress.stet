@@ -1,9 +1,8 @@
 // The player's progress, which is kept in the browser.
 import storage
-import ../rules/board { Place }
+import ../rules/bookmark { Bookmark }
 import ../rules/collection { Collection, Find, Reward, Score }
 import ../rules/levels { Level }
-import ../rules/replaced { Replaced }
 import ../rules/round { Round }
 import ../rules/saved { Saved }
 
@@ -19,11 +18,7 @@ pub live total = @collection.value.score(levels.all)
 
 pub fn is_solved(id: Str) -> Bool { @store.value.is_solved(id) }
 
-pub fn arrangement(id: Str) -> List<Place> { @store.value.arrangement(id) }
-
-pub fn is_helped(id: Str) -> Bool { @store.value.is_helped(id) }
-
-pub fn replaced_on(id: Str) -> Replaced { @store.value.replaced_on(id) }
+pub fn bookmark(id: Str) -> Bookmark { @store.value.bookmark(id) }
 
 pub fn reopen(take level: Level) -> Round { @store.value.reopen(level) }
 
