@@ -1,19 +1,16 @@
 // One level as it's being played: its arrangement, the steps that led there, the help that it has
 // had, and the release. Only this file can change a Round, so no handler on the page can get around
 // its claims.
-import extra/undo as history
 import ./board { Board, Place }
 import ./bookmark { Bookmark }
 import ./hints { Hint }
 import ./levels { Level }
 import ./replaced { Cause, Replaced, is_untouched, replaced_after }
 import ./sharing
+import ./trail { Snapshot, Trail, Travel }
 import ./way { Way }
 
 pub type Phase = arranging | pouring | won | missed
-
-// An arrangement that Undo or Redo can bring back, and whether it was left while helped.
-data Snapshot { places: List<Place>, is_helped: Bool, cause: Cause }
 
 pub type Round {
   pub readonly level: Level,
@@ -21,15 +18,12 @@ pub type Round {
   pub readonly phase: Phase = :arranging,
   pub readonly is_helped: Bool,
   pub readonly replaced: Replaced = [],
-  cause: Cause = :move,
-  steps: history.History<Snapshot> = history.History<Snapshot>.new(),
+  trail: Trail = Trail(),
 }
   // The board has this level's own frame and clusters, and the verdict is the right one for it.
   claim @level.design.puzzle.owns(@board)
   claim if @phase == :won { @level.design.puzzle.is_solved_by(@board) }
   claim if @phase == :missed { not @level.design.puzzle.is_won_by(@board.beads()) }
-  // The latest move can always be undone.
-  claim @steps.max_steps > 0
   // An empty frame is never poured.
   claim @phase == :arranging or any piece in @board.pieces { piece.is_in_frame() }
   claim every method { @level == old @level }
@@ -46,11 +40,11 @@ pub type Round {
     any piece in @board.pieces { piece.is_in_frame() }
   }
   // Nothing else counts as help.
-  claim every method except [take_hint, rearrange, follow, receive, undo, redo] {
+  claim every method except [take_hint, rearrange, follow, receive, undo, redo, retrace] {
     if @is_helped { old @is_helped }
   }
   // Any move or hint ends the keeping of what links replaced, and nothing less does.
-  claim every method except [rearrange, follow, receive, undo, redo, note_step] {
+  claim every method except [rearrange, follow, receive, undo, redo, retrace, note_step] {
     if @board == old @board { @replaced == old @replaced } else { @replaced.is_empty() }
   }
   // The only way to a verdict is by a release, and then a pour.
@@ -171,7 +165,7 @@ pub fn Round.receive(edit self, text: Str) -> Bool {
     == (old @phase == :arranging and sharing.read(text, @level.design.puzzle) is not none)
   claim if result { sharing.read(text, @level.design.puzzle) == @board }
   claim if result and @board != old @board {
-    @is_helped == not @board.is_empty() and @cause == :link
+    @is_helped == not @board.is_empty() and @trail.cause == :link
   } else {
     identical(self, old self)
   }
@@ -202,16 +196,13 @@ fn received_and_undone(take round: Round, text: Str) -> Board {
 // The arrangement that links were opened over, or the one in the frame if there have been none.
 spec fn Round.own(self) -> [Place] { @replaced.first() else @board.places() }
 
-fn Round.snapshot(self) -> Snapshot {
-  Snapshot { places: @board.places(), is_helped: @is_helped, cause: @cause }
-}
+fn Round.snapshot(self) -> Snapshot { Snapshot { places: @board.places(), is_helped: @is_helped } }
 
 // Each change to the arrangement is one step that can be undone.
 fn Round.note_step(edit self, take before: Snapshot, cause: Cause = :move) {
   if before.places == @board.places() { return }
   @replaced = replaced_after(@replaced, cause, before.places, @board.places())
-  @cause = cause
-  @steps.record(before)
+  @trail.record(before, cause)
 }
 
 // Makes the move that a hint suggests, and returns it. That's help, unless there's nothing to
@@ -230,34 +221,30 @@ pub fn Round.take_hint(edit self, found: [Way]) -> Hint? {
   hint
 }
 
-pub fn Round.can_undo(self) -> Bool { @steps.can_undo() }
+pub fn Round.can_undo(self) -> Bool { @trail.can_undo() }
 
-pub fn Round.can_redo(self) -> Bool { @steps.can_redo() }
+pub fn Round.can_redo(self) -> Bool { @trail.can_redo() }
 
 pub fn Round.undo(edit self) {
   // Undoing a link leaves my own arrangement kept, or puts it back in the frame.
-  claim if old @cause != :move and not (old @replaced).is_empty() { @own() == old @own() }
+  claim if old @trail.cause != :move and not (old @replaced).is_empty() { @own() == old @own() }
 
-  var wanted = @snapshot()
-  if @phase == :arranging and @steps.undo(edit wanted) {
-    left = @board.places()
-    (@board, @is_helped) = brought_back(@level, wanted, @is_helped)
-    @replaced = replaced_after(@replaced, @cause.undone, left, @board.places())
-    @cause = wanted.cause
-  }
+  @retrace(:back)
 }
 
 pub fn Round.redo(edit self) {
   // Redoing a link keeps it too.
-  claim if @cause == :link and not is_untouched(old @own()) { @own() == old @own() }
+  claim if @trail.cause == :link and not is_untouched(old @own()) { @own() == old @own() }
 
-  var wanted = @snapshot()
-  if @phase == :arranging and @steps.redo(edit wanted) {
-    left = @board.places()
-    (@board, @is_helped) = brought_back(@level, wanted, @is_helped)
-    @replaced = replaced_after(@replaced, wanted.cause, left, @board.places())
-    @cause = wanted.cause
-  }
+  @retrace(:forward)
+}
+
+fn Round.retrace(edit self, travel: Travel) {
+  if @phase != :arranging { return }
+  (wanted, cause) = @trail.retrace(@snapshot(), travel) else return
+  left = @board.places()
+  (@board, @is_helped) = brought_back(@level, wanted, @is_helped)
+  @replaced = replaced_after(@replaced, cause, left, @board.places())
 }
 
 // Returns the board of a snapshot, and whether it's helped once it's back.
