@@ -1,5 +1,5 @@
 // A puzzle, and the one test of whether it has been won.
-import ./board { Board, Frame }
+import ./board { Board, Frame, Place }
 import ./cluster { Bead, Cluster }
 import ./pour { Bin, fills, gives, tipped }
 
@@ -27,6 +27,18 @@ pub fn Puzzle.empty_board(self) -> Board {
   claim every piece in result.pieces { piece.place == :tray(0) }
 
   Board(@frame, @clusters)
+}
+
+// The board with its clusters at places that were saved.
+pub fn Puzzle.board_at(self, places: [Place]) -> Board {
+  claim @owns(result)
+  claim every saved: Board {
+    if @owns(saved) and saved.places() == places { result == saved }
+  }
+
+  var board = @empty_board()
+  board.restore(places)
+  board
 }
 
 pub fn Puzzle.is_won_by(self, beads: [Bead]) -> Bool {

@@ -40,6 +40,7 @@ type Step =
   | to_tray(Index, Turn)
   | clear
   | rearrange(seed: u8, is_helped: Bool)
+  | choose(seed: u8)
   | receive(seed: u8)
   | receive_the_same
   | hint
@@ -106,6 +107,12 @@ test "a round agrees with a plain list of its boards and their help" (steps: Lis
         round.rearrange(elsewhere.places(), is_helped)
         model.change((edit board) => board = elsewhere)
         model.set_help(is_helped)
+      }
+      :choose(seed) => {
+        chosen = scattered(dealt.puzzle, seed)
+        round.choose(chosen.places())
+        model.change((edit board) => board = chosen)
+        model.set_help(true)
       }
       :receive(seed) => {
         shared = scattered(dealt.puzzle, seed)

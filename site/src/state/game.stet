@@ -120,7 +120,7 @@ pub fn clear() {
 pub fn choose(find: Find) {
   if not @can_choose { return }
   @round.glue_again()
-  @round.rearrange(find.places, is_helped: true)
+  @round.choose(find.places)
   after_change()
 }
 

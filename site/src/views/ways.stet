@@ -1,7 +1,6 @@
 // The open level's ways, in the order that they were found, and a blank for each that's left.
 import ../rules/board { Board }
 import ../rules/collection { Find }
-import ../rules/round
 import ../state/game
 import ../state/hand
 import ../state/progress
@@ -47,7 +46,7 @@ fn advice() -> Str {
 }
 
 view Found(number: Int, find: Find, on.choose) {
-  board = round.arranged(game.level, find.places)
+  board = game.puzzle.board_at(find.places)
 
   <button
     class="plain way"
