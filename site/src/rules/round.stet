@@ -237,25 +237,17 @@ pub fn resume(take level: Level, left: Bookmark) -> Round {
   round
 }
 
-// Takes up what another tab has saved, as one step. Returns false if that isn't enough, because
-// this round has missed several steps with a link among them, and so has to be resumed afresh.
+// Takes up what another tab has saved, as one step. Returns false if no one step would keep what
+// that tab has kept. This round has then missed several, with a link among them, and has to be
+// resumed afresh.
 pub fn Round.follow(edit self, saved: Bookmark) -> Bool {
   claim if result { @replaced == saved.replaced }
   claim if result and @phase == :arranging {
     @is_helped == (saved.is_helped and not @board.is_empty())
   }
 
-  here = @board.places()
-  if saved.replaced == replaced_after(@replaced, :link, here, saved.places) {
-    @rearrange(saved.places, saved.is_helped, cause: :link)
-  } else if @replaced == replaced_after(saved.replaced, :link, saved.places, here) {
-    @rearrange(saved.places, saved.is_helped, cause: :link_undone)
-  } else if not @replaced.has(saved.places) {
-    @rearrange(saved.places, saved.is_helped)
-  } else {
-    return false
-  }
-
+  cause = @bookmark().cause_of(saved) else return false
+  @rearrange(saved.places, saved.is_helped, cause: cause)
   @replaced == saved.replaced
 }
 
