@@ -70,9 +70,12 @@ fn stays_helped(board: Board, is_helped: Bool) -> Bool { is_helped and not board
 // Every change to the arrangement or its help is made here.
 fn Round.show(edit self, take board: Board, is_helped: Bool, cause: Cause) {
   proved require @phase == :arranging and @level.design.puzzle.owns(board)
+  claim @board == old board and @is_helped == (is_helped and not @board.is_empty())
 
-  (from, to) = (@board.places(), board.places())
-  if from != to { @replaced = replaced_after(@replaced, cause, from, to) }
+  if board != @board {
+    @replaced = replaced_after(@replaced, cause, @board.places(), board.places())
+  }
+
   @is_helped = stays_helped(board, is_helped)
   @board = board
 }
@@ -81,8 +84,7 @@ fn Round.show(edit self, take board: Board, is_helped: Bool, cause: Cause) {
 fn Round.step_to(edit self, take board: Board, is_helped: Bool, cause: Cause = :move) {
   proved require @phase == :arranging and @level.design.puzzle.owns(board)
 
-  here = @snapshot()
-  if here.places != board.places() { @trail.record(here, cause) }
+  if board != @board { @trail.record(@snapshot(), cause) }
   @show(board, is_helped, cause)
 }
 
