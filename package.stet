@@ -5,5 +5,7 @@ limits site
   may connect to self
   // A sound from anywhere else would get around the Sound switch.
   only site/src/state/sound may use Media
+  // A link that was copied anywhere else would get around the port that tests fake.
+  only site/src/state/copying may use Clipboard
 
 ui site/

@@ -1,4 +1,4 @@
-// The Share arrangement button, and the link that it gives.
+// The Share arrangement and Copy link buttons, and the links that they give.
 import test_tabs { BrowserTab, css, open_tab, wait }
 import ./player { cluster, counts, get_stuck, message, open_quiet_tab, picture, stuck_link }
 import ./rules/levels
@@ -142,4 +142,11 @@ test "if the browser won't copy, the link is shown to copy by hand" with Copier 
   friend = open_tab(address_of(tab.value("Link")), browser: "friend")
   tab.press("escape")
   expect picture(friend) == picture(tab) and tab.is_focused(button)
+}
+
+test "if the browser won't copy, Copy link points to the address bar" with Copier = Refusing {} {
+  tab = open_tab("/?level=curve-3353124-2")
+  tab.click("Copy link")
+  expect tab.is_visible("This browser wouldn't copy it. The link is in the address bar.")
+  expect tab.count(css("dialog")) == 0 and not tab.is_visible("Link copied")
 }

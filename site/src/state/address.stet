@@ -13,6 +13,8 @@ pub fn go_to(id: Str) {
   if id != game.level.id { router.push("?level={id}") }
 }
 
+pub fn link_to_puzzle() -> Text { window.location.href }
+
 pub fn link_to_arrangement() -> Text {
   page = "{window.origin}{window.location.pathname}"
   "{page}?level={game.level.id}&a={sharing.write(game.board)}"

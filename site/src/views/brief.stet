@@ -1,8 +1,7 @@
 // The level's name, a line about it, and its ways.
-import browser
 import icons { Icon }
-import widgets/toasts
 import ../rules/levels
+import ../state/copying
 import ../state/game
 import ../state/progress
 import ./score { ScoreLine }
@@ -15,7 +14,9 @@ pub view Brief() {
     <div class="title">
       <h2>{game.level.title}</h2>
       if game.level.chapter == :workshop {
-        <button class="ghost" on.click={copy_link()}><Icon name={icons.link}/>"Copy link"</button>
+        <button class="ghost" on.click={copying.share_puzzle()}>
+          <Icon name={icons.link}/>"Copy link"
+        </button>
       }
     </div>
     <p class="note">{game.level.note}</p>
@@ -36,14 +37,4 @@ view WaysButton() {
     <ScoreLine score={@score}/>
   </button>
   if @is_open { <Ways on.close={@is_open = false}/> }
-}
-
-action copy_link() {
-  skip if running
-
-  if await Clipboard.write(window.location.href) {
-    toasts.show("Link copied", kind: :success, duration: 2s)
-  } else {
-    toasts.show("This browser wouldn't copy it. The link is in the address bar.", kind: :error)
-  }
 }
