@@ -42,11 +42,15 @@ pub fn resting_point(frame: Frame, column: Int, level: Int) -> Point {
   Point { x: F64(column) + 0.5, y: bin_floor(frame) - F64(level) * bead_pitch - 0.47 }
 }
 
+// Where the tray is, from the machine. A column is beside it too, but on a tall screen.
+pub type TrayPosition = beside | above | column
+
 pub data Layout {
   width: F64,
   height: F64,
   machine: Area,
   tray: Area,
+  tray_position: TrayPosition,
   slots: List<Point>,
   // Clusters are drawn smaller while they're in the tray.
   tray_scale: F64,
@@ -94,6 +98,7 @@ fn with_tray_beside(width: F64, height: F64, count: Size, has_row_counts: Bool) 
     height,
     machine,
     tray,
+    tray_position: :beside,
     slots: slots_in(tray, count, across, has_row_counts),
     tray_scale: min(0.7, (slot_height - 0.9) / 4.0),
   }
@@ -118,6 +123,7 @@ fn with_tray_above(width: F64, height: F64, count: Size, has_row_counts: Bool) -
     height: corner.y + height,
     machine: Area { corner, width, height },
     tray,
+    tray_position: :above,
     slots: slots_in(tray, count, across, has_row_counts),
     tray_scale,
   }
@@ -143,6 +149,7 @@ fn with_tray_in_a_column(width: F64, height: F64, clusters: [Cluster]) -> Layout
     height,
     machine: Area { corner: Point { x: tray.width, y: 0.0 }, width, height },
     tray,
+    tray_position: :column,
     slots,
     tray_scale: min(tray_scale, 0.8),
   }

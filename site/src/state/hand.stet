@@ -26,7 +26,8 @@ var hand = Hand.empty
 tested claim game.round.phase == :arranging or @hand is :empty
 
 // `destination` is where the cluster would go if it were put down now, or none if there's no room.
-pub data Carried { index: Size, stance: Stance, destination: Place? }
+// `steered_to` is where the keys are holding it, or none if it's being dragged.
+pub data Carried { index: Size, stance: Stance, destination: Place?, steered_to: Place? = none }
 
 pub live carried: Carried? = match @hand {
   :empty | :pressing(_) => none
@@ -35,16 +36,11 @@ pub live carried: Carried? = match @hand {
     index,
     stance: screen.stage.stance(index, game.board.pieces[index].cluster, :frame(pose)),
     destination: if game.board.has_room(index, pose) { some(:frame(pose)) } else { none },
+    steered_to: :frame(pose),
   }
 }
 
 pub live is_steering = @hand is :steering(_, _)
-
-// Where the keys are holding a cluster, if it has no room there.
-pub live blocked_pose: Pose? = match @hand {
-  :steering(_, pose) if @carried?.destination is none => pose
-  else => none
-}
 
 // The board as it would be with the carried cluster put down, for the bins to count.
 pub live preview = with_put_down(game.board, @carried)

@@ -2,7 +2,7 @@
 import ../geometry/layout
 import ./game
 
-pub var is_tall = measure_is_tall()
+var is_tall = measure_is_tall()
 
 pub live stage = layout.arrange(game.puzzle, @is_tall)
 

@@ -1,6 +1,6 @@
 // The clusters while they're glued, which are the things to press and drag.
 import ../geometry/layout { middle_of }
-import ../rules/board { Piece, Place }
+import ../rules/board { Piece }
 import ../rules/cluster { Cluster, Turn }
 import ../rules/pour
 import ../state/commands
@@ -45,11 +45,6 @@ pub view Clusters() {
 view Handle(index: Size, piece: Piece) {
   carried = if hand.carried?.index == index { hand.carried } else { none }
   stance = carried?.stance else screen.stage.stance(index, piece.cluster, piece.place)
-  name = if carried is not none and hand.blocked_pose is some(pose) {
-    "{describe(index, piece.cluster, :frame(pose))}, with no room"
-  } else {
-    describe(index, piece.cluster, carried?.destination else piece.place)
-  }
 
   <g
     id="cluster-{index + 1}"
@@ -58,7 +53,7 @@ view Handle(index: Size, piece: Piece) {
     class.hinted={game.hinted == index}
     role="button"
     tabindex="0"
-    aria-label={name}
+    aria-label={describe(index, piece, carried: carried)}
     on.keydown={if commands.press_on_cluster(index, event) { event.prevent_default() }}
     on.blur={hand.lose_focus()}
     on.pointerdown={hand.press(index, event)}
@@ -87,8 +82,11 @@ view Footprint(carried: Carried) {
   </g>
 }
 
-pub fn describe(index: Size, cluster: Cluster, place: Place) -> Text {
-  turn = place.turn()
+// A cluster's name, for a screen reader. One that's steered is named by where it's held, even with
+// no room there, and one that's dragged by where it would end up.
+pub fn describe(index: Size, piece: Piece, carried: Carried? = none) -> Text {
+  place = carried?.steered_to else carried?.destination else piece.place
+  (cluster, turn) = (piece.cluster, place.turn())
   columns = if game.has_layers {
     colors_by_column(cluster, turn)
   } else {
@@ -104,7 +102,9 @@ pub fn describe(index: Size, cluster: Cluster, place: Place) -> Text {
     }
   }
 
-  "Cluster {index + 1}, columns of {columns}{rows}, {whereabouts}"
+  has_no_room = carried?.steered_to is not none and carried?.destination is none
+  warning = if has_no_room { ", with no room" } else { "" }
+  "Cluster {index + 1}, columns of {columns}{rows}, {whereabouts}{warning}"
 }
 
 fn listed(counts: [Int]) -> Text { counts.map(count => "{count}").join(", ") }

@@ -71,7 +71,7 @@ fn message() -> Text {
   beads = hand.preview.beads()
   match release.phase {
     :arranging if game.notice is some(notice) => notice
-    :arranging if hand.blocked_pose is not none =>
+    :arranging if hand.is_steering and hand.carried?.destination is none =>
       "No room here. The arrows move it, and R turns it."
     :arranging if hand.is_steering => "The arrows move it, R turns it, and Enter puts it down."
     :arranging => wording.progress(game.puzzle, beads, settings.shows_forecast)

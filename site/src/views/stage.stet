@@ -48,14 +48,13 @@ view Tray() {
 view Plaque(area: Area) {
   at = area.corner.plus(Point { x: area.width / 2.0, y: area.height / 2.0 })
   scale = min(0.025, area.width / 190.0)
-  is_a_column = screen.is_tall and area.height > area.width
 
   <g class="plaque" transform="translate({at.x} {at.y}) scale({scale})" aria-hidden="true">
     <text class="cheer" y="6">"Exact!"</text>
     if game.level.chapter != :workshop {
       <text class="solved" y="24" dy="0.8em">
         <tspan>"{progress.solved_count} of {levels.all.size} "</tspan>
-        if is_a_column {
+        if screen.stage.tray_position == :column {
           <tspan x="0" dy="1.2em">"levels solved"</tspan>
         } else {
           <tspan>"levels solved"</tspan>

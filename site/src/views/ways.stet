@@ -64,10 +64,7 @@ view Found(number: Int, find: Find, on.choose) {
 
 fn describe(board: Board) -> Text {
   List
-    .filled_by(
-      board.pieces.size,
-      index => clusters.describe(index, board.pieces[index].cluster, board.pieces[index].place),
-    )
+    .filled_by(board.pieces.size, index => clusters.describe(index, board.pieces[index]))
     .join(". ")
 }
 
