@@ -1,5 +1,6 @@
-// When the first press of a double click or tap closes or opens a dialog, the second lands on
-// something that it wasn't meant for. It's stopped here, before any handler hears it.
+// The second press of a double click or tap can land on something that it wasn't meant for. They
+// can't all be stopped, since two quick presses on a cluster or on Undo mean just that. So there
+// are two guards: one for when a dialog has come or gone, and one for a button whose job has.
 import browser
 import ../geometry/layout { Point }
 import ./hand
@@ -18,6 +19,13 @@ var began_in_dialog = false
 
 var is_stray = false
 
+// For a button that the first click has given another job, or has put under the pointer. No dialog
+// opens or closes then, so `stop_stray_ones` lets the second click through.
+pub fn is_first_click(event: PointerEvent) -> Bool { event.click_count < 2 }
+
+// Stops a second press before any handler hears it, if the first has closed or opened a dialog.
+// `is_first_click` can't do that job, since anything may be under a dialog, and a cluster turns at
+// a pointer's own events, which have no count.
 pub fn stop_stray_ones() {
   document.on_pointerdown(event => hear_pointer_down(event), capture: true)
   document.on_mousedown(event => hear_mouse_down(event), capture: true)

@@ -4,6 +4,7 @@ import ../rules/way { way_of }
 import ../state/commands { Advance, Command }
 import ../state/game
 import ../state/hand
+import ../state/presses
 import ../state/release
 import ../state/settings
 import ./wording
@@ -29,13 +30,16 @@ pub view Controls() {
         class="primary"
         disabled={not commands.is_available(:advance)}
         on.mousedown={if hand.is_steering { event.prevent_default() }}
-        on.click={if event.click_count < 2 { commands.run(:advance) }}
+        on.click={if presses.is_first_click(event) { commands.run(:advance) }}
       >
         {advance_label(commands.next_advance)}
       </button>
       // This one appears where Skip was, so it mustn't take the rest of a double click on that.
       if offers_another {
-        <button class="another" on.click={if event.click_count < 2 { commands.run(:another) }}>
+        <button
+          class="another"
+          on.click={if presses.is_first_click(event) { commands.run(:another) }}
+        >
           {Command.another.label}
         </button>
       }
